@@ -1,0 +1,131 @@
+// Web addresses, each in a single spelling, so that a rule for /~jo also catches /%7Ejo.
+import url
+
+// The parts of a path between its slashes. /a/b is ["a", "b"], /a/ is ["a", ""] and / is [""].
+pub type Segments = List<Text>
+
+pub data Address {
+  site: Text? = none,  // Such as https://example.org, or none for the site that the map covers.
+  path: Segments,
+  query: Text? = none,
+  fragment: Text? = none,
+}
+
+Address is Shown {
+  fn text(self) -> Text {
+    var text = "{@site else ""}/{@path.join("/")}"
+    if @query is some(query) { text.add("?{query}") }
+    if @fragment is some(fragment) { text.add("#{fragment}") }
+    text
+  }
+}
+
+const unreserved = ascii_set_where(c => c.is_letter() or c.is_digit() or "-._~".has(c))
+const allowed = ascii_set_where(c => unreserved.has(c) or "!$&'()*+,;=:@/?[]".has(c))
+
+// Reads an address on the map's own site, which starts with a slash.
+pub fn parse_local(written: [u8]) -> Address? {
+  var address = split(try written.strip_prefix("/"))
+  address.path = without_detours(address.path)
+  address
+}
+
+// Reads an address on the map's own site, or else a full http or https URL. Another site's path is
+// left as it is, since that site may give a meaning to its double slashes.
+pub fn parse(written: [u8]) -> Address? {
+  // A browser would take //name for a host, where a server would take it for a path.
+  if written.starts_with("//") { return none }
+  if written.starts_with("/") { return parse_local(written) }
+
+  host_start = (try written.find_bytes("://")) + 3
+  host_end = host_start + written[host_start..].find_in_or_end(ascii_set("/?#"))
+  site = try parse_site(try written[..host_end].utf8())
+  rest = written[host_end..]
+  Address { ..split(rest.strip_prefix("/") else rest), site }
+}
+
+fn parse_site(written: Str) -> Text? {
+  parts = try url.parse(written)
+  is_web = parts.normalized_scheme() is some("http" | "https")
+  has_host = parts.raw_host is some(host) and not host.is_empty()
+  if is_web and has_host and parts.userinfo is none { written.lower_ascii() } else { none }
+}
+
+// Splits what follows a path's first slash.
+fn split(written: [u8]) -> Address {
+  (before_fragment, fragment) = written.cut('#')
+  (path, query) = before_fragment.cut('?')
+  Address {
+    path: path.split('/').map(segment => respell(segment)),
+    query: query.map(part => respell(part)),
+    fragment: fragment.map(part => respell(part)),
+  }
+}
+
+// Escapes what a URL can't hold, and undoes the escapes that are never needed (RFC 3986, 6.2.2).
+fn respell(written: [u8]) -> Text {
+  var text = "", at = 0
+  while at < written.size {
+    if escape_at(written, at) is some(byte) {
+      add_byte(edit text, byte, unreserved)
+      at += 3
+    } else {
+      add_byte(edit text, written[at], allowed)
+      at += 1
+    }
+  }
+
+  text
+}
+
+fn escape_at(written: [u8], at: Size) -> u8? {
+  ['%', high, low] = try written.slice(at, at + 3) else return none
+  u8((try high.to_digit(16)) * 16 + (try low.to_digit(16)))
+}
+
+fn add_byte(edit text: Text, byte: u8, plain: AsciiSet) {
+  if plain.has(byte) { text.push_char(Char(byte)) } else { text.add([byte].percent_encode()) }
+}
+
+// Merges repeated slashes and resolves . and .., as web servers do before they look for a page.
+fn without_detours(path: [Text]) -> Segments {
+  var kept = Segments()
+  for segment in path {
+    match segment {
+      "" | "." => {}
+      ".." => _ = kept.pop()
+      else => kept.push(segment)
+    }
+  }
+
+  if path.last() is some("" | "." | "..") { kept.push("") }
+  kept
+}
+
+// Returns where a visitor of this address lands when sent to `target`. Their query and fragment go
+// with them, unless the target has its own.
+pub fn Address.sent_to(self, target: Address) -> Address {
+  claim result.site == target.site and result.path == target.path
+
+  Address { ..target, query: target.query else @query, fragment: target.fragment else @fragment }
+}
+
+// Returns where a visitor lands when the folder made of their first `depth` segments has moved.
+pub fn Address.moved_to(self, folder: Address, depth: Size) -> Address {
+  require depth <= @path.size
+
+  // The rest of the path is kept, and the visitor has no say in the site.
+  claim result.path.starts_with(folder.path) and result.site == folder.site
+  claim if depth < @path.size { result.path[folder.path.size..] == @path[depth..] }
+
+  var path = folder.path + @path[depth..]
+  if path.is_empty() { path.push("") }
+  @sent_to(Address { ..folder, path })
+}
+
+// Returns this address as a folder, whose path has no empty segment for a final slash.
+pub fn Address.as_folder(take self) -> Address {
+  var folder = self
+  if folder.path.last() is some("") { _ = folder.path.pop() }
+  folder
+}
