@@ -1,0 +1,50 @@
+const header = "kind,from,to,department\n"
+
+fn problems_in(contents: [u8]) -> Text {
+  var rules = RuleSet {}
+  read_into(edit rules, "a.csv", contents).map(problem => problem.text()).join("\n")
+}
+
+fn problems_below_header(rows: Str) -> Text { problems_in("{header}{rows}") }
+
+test "a spreadsheet's export is read, whatever its columns' order and case" {
+  var rules = RuleSet {}
+  sheet = "\u{feff}Department,Year, From ,To,Kind,Note\r\n"
+    + "Physics,1998, /a ,/b,Exact,\"Moved, twice\"\r\n,,,,,\r\nLaw,2004,/a/,/c/,folder,\r\n"
+  expect read_into(edit rules, "a.csv", sheet).is_empty()
+  expect rules.exact.size == 1 and rules.folders.size == 1
+  expect rules.exact[["a"]].to.text() == "/b" and rules.folders[["a"]].to.text() == "/c"
+  expect rules.exact[["a"]].sources
+    == [Source { department: "Physics", note: "Moved, twice", file: "a.csv", line: 2 }]
+}
+
+test "departments that agree are both credited" {
+  var rules = RuleSet {}
+  expect read_into(edit rules, "a.csv", "{header}folder,/~a,/b,Law").is_empty()
+  expect read_into(edit rules, "b.csv", "{header}folder,/%7Ea/,/b/,Art").is_empty()
+  expect rules.folders[["~a"]].sources.map(source => source.department) == ["Law", "Art"]
+}
+
+test problems_below_header {
+  ""                                 => ""
+  "page,/a,/b,Law"                   => "a.csv:2: 'kind' has to be exact or folder"
+  "exact,a,/b,Law"                   => "a.csv:2: 'from' has to be a path that starts with one /"
+  "exact,//a,/b,Law"                 => "a.csv:2: 'from' has to be a path that starts with one /"
+  "exact,http://a/,/b,Law"           => "a.csv:2: 'from' has to be a path that starts with one /"
+  "exact,/a,/b, "                    => "a.csv:2: 'department' is empty"
+  "exact,/a,/b,Law\nexact,/a,/c,Art" => "a.csv:3: Law already sends this to /b (a.csv:2)"
+  "exact,/a,\"/b,Law"                => "a.csv:2: a quote isn't closed"
+}
+
+test "every bad row is reported" {
+  expect problems_below_header("exact,/a?id=7,/b,Law\nexact,/c,/d,Law\nexact,/e,f,Law") == """
+    a.csv:2: 'from' can't have a ? or a #, since rules match only the path
+    a.csv:4: 'to' has to be a path that starts with one /, or an http or https URL
+    """
+}
+
+test "a file that isn't a sheet of rules is refused" {
+  expect problems_in("") == "a.csv:1: the header has no 'kind' column"
+  expect problems_in("kind,from,to\n") == "a.csv:1: the header has no 'department' column"
+  expect problems_in(concat([header, "exact,/caf", [0xe9]])) == "a.csv:2: the text isn't UTF-8"
+}
