@@ -24,7 +24,9 @@ pub fn RuleSet.add(edit self, kind: Kind, from: Address, to: Address, source: So
 
 fn add_rule(edit rules: Map<Segments, Rule>, from: Segments, to: Address, source: Source) {
   claim fails == ((old rules).get(from) is some(earlier) and earlier.to != to)
-  claim if succeeds { rules.get(from) is some(rule) and rule.to == to and rule.sources.has(source) }
+  claim if succeeds {
+    rules.get(from) is some(rule) and rule.to == to and rule.sources.has(source)
+  }
 
   // No rule is ever replaced, and no department loses its credit.
   claim every path, earlier in old rules {
