@@ -123,9 +123,9 @@ pub fn Address.moved_to(self, folder: Address, depth: Size) -> Address {
   @sent_to(Address { ..folder, path })
 }
 
-// Returns this address as a folder, whose path has no empty segment for a final slash.
+// Returns this address as a folder, without the empty segments of its final slashes.
 pub fn Address.as_folder(take self) -> Address {
   var folder = self
-  if folder.path.last() is some("") { _ = folder.path.pop() }
+  while folder.path.last() is some("") { _ = folder.path.pop() }
   folder
 }

@@ -61,6 +61,11 @@ test "moving a folder to the top never spells another site's address" (pieces: L
     and full.starts_with("https://uni.example/")
 }
 
+test "a folder reads back from its own spelling" (pieces: List<Piece>) {
+  folder = at("http://a/{join_pieces(pieces)}").as_folder()
+  expect at(folder.text()).as_folder() == folder
+}
+
 fn after_move(visited: Str, folder: Str) -> Text {
   at(visited).moved_to(at(folder).as_folder(), 1).text()
 }
