@@ -1,0 +1,175 @@
+// Finds rules in a compiled map by following the offsets in its bytes, without rebuilding the tree.
+// layout.stet describes the records.
+import crc
+import ./address { Address }
+import ./layout { word_size }
+import ./rule_set { Kind, Source }
+
+// No file can crash the reader, even one that was forged along with its checksum.
+must not panic
+
+pub table Unreadable | message: Str {
+  not_a_map          | "it isn't a compiled redirect map"
+  other_version      | "it has another version of the format, so build it again"
+  damaged            | "the map is damaged"
+}
+
+pub type MapFile { bytes: List<u8>, root: Offset }
+
+type Offset = u32
+
+// The rule that applies to a path, and how many of the path's segments it names.
+pub data Match { kind: Kind, depth: Size, rule: Offset }
+
+pub fn open(take bytes: List<u8>) -> MapFile {
+  if not bytes.starts_with(layout.magic) { fail Unreadable.not_a_map }
+  version = bytes.le32(layout.version_at) else fail Unreadable.damaged
+  if version != layout.version { fail Unreadable.other_version }
+  root = bytes.le32(layout.root_at) else fail Unreadable.damaged
+  checksum = crc.crc32(0, bytes[layout.root_at..])
+  if bytes.le32(layout.checksum_at) != checksum { fail Unreadable.damaged }
+  MapFile { bytes, root }
+}
+
+pub fn MapFile.find(self, path: [Text]) -> Match? {
+  claim if succeeds { @is_winner(path, result) }
+
+  var node = @root, longest_folder = @match_at(@root, :folder, 0)
+  for depth, segment in path {
+    invariant @node_at(path, depth) returns reached and reached == node
+    invariant @is_longest_folder(path, depth, longest_folder)
+
+    node = @child(node, segment) else {
+      proof nothing_below(self, path, depth + 1)
+      return longest_folder
+    }
+
+    longest_folder = @match_at(node, :folder, depth + 1) else longest_folder
+  }
+
+  @match_at(node, :exact, path.size) else longest_folder
+}
+
+// An exact rule beats a folder rule, and the longest matching folder wins.
+pub spec fn MapFile.is_winner(self, path: [Text], found: Match?) -> Bool {
+  if @lacks(path, path.size, :exact) { return @is_longest_folder(path, path.size, found) }
+  found is some(winner)
+    and winner.kind == :exact
+    and winner.depth == path.size
+    and @has(path, winner)
+}
+
+// Whether it's the longest of the folders that name at most `limit` of the path's segments.
+spec fn MapFile.is_longest_folder(self, path: [Text], limit: Int, found: Match?) -> Bool {
+  winner = found else return every depth in 0..=limit { @lacks(path, depth, :folder) }
+  winner.kind == :folder
+    and winner.depth <= limit
+    and @has(path, winner)
+    and every depth in winner.depth + 1..=limit { @lacks(path, depth, :folder) }
+}
+
+spec fn MapFile.has(self, path: [Text], found: Match) -> Bool {
+  @rule_at(path, found.depth, found.kind) returns rule and rule == found.rule
+}
+
+spec fn MapFile.lacks(self, path: [Text], depth: Int, kind: Kind) -> Bool {
+  @rule_at(path, depth, kind) returns none
+}
+
+// The rule of this kind that the tree has for the path's first `depth` segments.
+spec fn MapFile.rule_at(self, path: [Text], depth: Int, kind: Kind) -> Offset? fails Unreadable {
+  @rule_of(try @node_at(path, depth), kind)
+}
+
+spec fn MapFile.node_at(self, path: [Text], depth: Int) -> Offset? fails Unreadable {
+  if depth <= 0 { return @root }
+  @child(try @node_at(path, depth - 1), try path.get(depth - 1))
+}
+
+proof fn nothing_below(map: MapFile, path: [Text], depth: Int) {
+  require depth >= 0, map.node_at(path, depth) returns none
+  claim every deeper in depth..=path.size { map.node_at(path, deeper) returns none }
+}
+
+fn MapFile.match_at(self, node: Offset, kind: Kind, depth: Size) -> Match? {
+  Match { kind, depth, rule: try @rule_of(node, kind) }
+}
+
+fn MapFile.rule_of(self, node: Offset, kind: Kind) -> Offset? {
+  rule = @word(node, match kind {
+    :exact => 0
+    :folder => 1
+  })
+
+  if rule == layout.nothing { none } else { rule }
+}
+
+// A binary search of the node's branches.
+fn MapFile.child(self, node: Offset, segment: Str) -> Offset? {
+  claim terminates
+
+  var low = 0, high = Int(@word(node, 2))
+  while low < high {
+    middle = (low + high) / 2
+    branch = Int(node) + layout.node_head_size + middle * layout.branch_size
+    label = @bytes_at(@word(branch, 0))
+    if label == segment.bytes { return @word(branch, 1) }
+    if label.less(segment) { low = middle + 1 } else { high = middle }
+  }
+
+  none
+}
+
+// Returns the destination that the rule's department wrote.
+pub fn MapFile.written_destination(self, found: Match) -> Address {
+  @destination_at(@word(found.rule, 0), found.kind)
+}
+
+// Returns the destination after shortening.
+pub fn MapFile.destination(self, found: Match) -> Address {
+  @destination_at(@word(found.rule, 1), found.kind)
+}
+
+// Returns how many rules were shortened into this one, counting itself.
+pub fn MapFile.chain_length(self, found: Match) -> Size {
+  length = Int(@word(found.rule, 2))
+  if not 1 <= length <= @bytes.size / layout.rule_head_size { fail Unreadable.damaged }
+  length
+}
+
+pub fn MapFile.sources(self, found: Match) -> List<Source> {
+  var sources = List<Source>()
+  for index in 0..Int(@word(found.rule, 3)) {
+    source = Int(found.rule) + layout.rule_head_size + index * layout.source_size
+    sources.push(Source {
+      department: @text_at(@word(source, 0)),
+      note: @text_at(@word(source, 1)),
+      file: @text_at(@word(source, 2)),
+      line: @word(source, 3),
+    })
+  }
+
+  sources
+}
+
+fn MapFile.destination_at(self, text: Offset, kind: Kind) -> Address {
+  destination = address.parse(@bytes_at(text)) else fail Unreadable.damaged
+  match kind {
+    :exact => destination
+    :folder => destination.as_folder()
+  }
+}
+
+fn MapFile.text_at(self, text: Offset) -> Str {
+  @bytes_at(text).utf8() else fail Unreadable.damaged
+}
+
+fn MapFile.bytes_at(self, text: Offset) -> [u8] {
+  start = Int(text) + word_size
+  @bytes.slice(start, start + @word(text, 0)) else fail Unreadable.damaged
+}
+
+// Returns one field of the record at this offset.
+fn MapFile.word(self, record: Size, field: u8) -> u32 {
+  @bytes.le32(record + Int(field) * word_size) else fail Unreadable.damaged
+}

@@ -1,0 +1,69 @@
+import ./samples { at, compile_rows }
+
+fn sample() -> List<u8> {
+  compile_rows([
+    "folder,/sci/,/science/,Science",
+    "folder,/sci/phys/labs/,https://labs.example/,Labs",
+    "exact,/sci/phys/labs/fees,/fees,Physics",
+    "exact,/sci/phys/labs/fees,/fees,Bursar",
+    "exact,/sci,/about,Press",
+    "exact,/fees,/tuition,Bursar",
+  ])
+}
+
+fn found_in(map: MapFile, written: Str) -> Text? {
+  found = try map.find(at(written).path)
+  departments = map.sources(found).map(source => source.department).join("+")
+  chain = "{map.written_destination(found)} {map.destination(found)} {map.chain_length(found)}"
+  "{found.kind} {found.depth} {chain} {departments}"
+}
+
+fn found_in_sample(written: Str) -> Text? { found_in(open(sample()), written) }
+
+test found_in_sample {
+  "/"                    => none
+  "/science"             => none
+  "/Sci/a"               => none
+  "/fees/a"              => none
+  "/sci"                 => "exact 1 /about /about 1 Press"
+  "/sci/"                => "folder 1 /science /science 1 Science"
+  "/sci/phys"            => "folder 1 /science /science 1 Science"
+  "/sci/phys/labsx"      => "folder 1 /science /science 1 Science"
+  "/sci/phys/labs"       => "folder 3 https://labs.example/ https://labs.example/ 1 Labs"
+  "/sci/phys/labs/fees"  => "exact 4 /fees /tuition 2 Physics+Bursar"
+  "/sci/phys/labs/fees/" => "folder 3 https://labs.example/ https://labs.example/ 1 Labs"
+}
+
+test "a node's children are found however many there are" (names: List<u8>, wanted: u8) {
+  rows = names.map(name => "exact,/{name},/to/{name},Law")
+  map = open(compile_rows(rows.map(row => row[..])))
+  for name in names + [wanted] {
+    expect map.find(["{name}"]).map(found => map.destination(found).text())
+      == if names.has(name) { "/to/{name}" } else { none }
+  }
+}
+
+test "a map that's cut short, or has any bit flipped, is refused" {
+  bytes = sample()
+  for position in 0..bytes.size {
+    expect open(bytes[..position]) fails _
+    for bit in 0..8 {
+      var flipped = copy bytes
+      flipped[position] ^= u8(1) << bit
+      expect open(flipped) fails _
+    }
+  }
+}
+
+test "a refusal says what's wrong" {
+  expect open("kind,from,to") fails :not_a_map
+  expect open("RMAP\u{2}\0\0\0") fails :other_version
+  expect open(sample() + [0]) fails :damaged
+}
+
+test "an offset that leads out of the file is damage, even under a good checksum" {
+  var bytes = sample()
+  bytes.store_le32(layout.root_at, u32(bytes.size))
+  bytes.store_le32(layout.checksum_at, crc.crc32(0, bytes[layout.root_at..]))
+  expect open(bytes).find(["sci"]) fails :damaged
+}
