@@ -1,0 +1,30 @@
+// Words the commands' results for the person at the terminal.
+import printf
+import ./address { Address, Segments }
+import ./map_writer { Compiled }
+import ./rule_set { Rule, RuleSet, Source }
+
+pub fn build_summary(rules: RuleSet, compiled: Compiled) -> Text {
+  exact = rules.exact.size.with_noun("exact rule")
+  folders = rules.folders.size.with_noun("folder rule")
+  shortened = compiled.shortened_count.with_commas()
+  "{exact} ({shortened} shortened) and {folders} in {compiled.bytes.size.with_noun("byte")}"
+}
+
+// Lists a loop's rules, each with those who supplied it.
+pub fn loop_text(rules: Map<Segments, Rule>, positions: [Int]) -> Text {
+  var text = "a loop of {positions.size.with_noun("exact rule")}:"
+  for position in positions {
+    rule = rules.value_at(position)
+    text.add("\n  {Address { path: rules.key_at(position) }} -> {rule.to}")
+    for source in rule.sources { text.add("\n    {credit(source)}") }
+  }
+
+  text
+}
+
+// A department's own words can't add a line, or send codes to the terminal.
+fn credit(source: Source) -> Text {
+  note = if source.note.is_empty() { "" } else { ": {source.note}" }
+  printf.replace_control_chars("{source.department} ({source.file}:{source.line}){note}")
+}
