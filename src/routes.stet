@@ -1,0 +1,63 @@
+// Follows an address from rule to rule, until none applies or the hop limit is reached.
+import ./address { Address }
+import ./map_file { MapFile, Match }
+
+pub type HopLimit = Int where it >= 1, "has to be at least 1"
+
+// One redirect. A shortened chain of exact rules is a single hop.
+pub data Hop { from: Address, rule: Match, to: Address }
+
+pub type Ending = arrived(Address) | over_limit
+
+pub data Route { start: Address, hops: List<Hop>, ending: Ending }
+
+pub fn follow(map: MapFile, start: Address, limit: HopLimit) -> Route {
+  claim if succeeds { result.start == start and is_trail(map, start, result.hops) }
+  claim if succeeds { result.hops.size <= limit }
+
+  // An answer is the end of the trail, and no rule would move the visitor on from it.
+  claim if succeeds and result.ending is :arrived(end) {
+    end == end_of(start, result.hops) and next_hop(map, end) returns none
+  }
+
+  // It gives up only if every hop has been used and another is needed.
+  claim if succeeds and result.ending is :over_limit {
+    result.hops.size == limit and next_hop(map, end_of(start, result.hops)) returns some(_)
+  }
+
+  var hops = List<Hop>(), at = start
+  while next_hop(map, at) is some(hop) {
+    invariant hops.size <= limit and at == end_of(start, hops) and is_trail(map, start, hops)
+
+    if hops.size == limit { return Route { start, hops, ending: :over_limit } }
+    at = hop.to
+    hops.push(hop)
+  }
+
+  Route { start, hops, ending: :arrived(at) }
+}
+
+fn next_hop(map: MapFile, from: Address) -> Hop? {
+  claim if succeeds and from.site is none { map.is_winner(from.path, result?.rule) }
+
+  if from.site is not none { return none }
+  rule = try map.find(from.path)
+  destination = map.destination(rule)
+  to = match rule.kind {
+    :exact => from.sent_to(destination)
+    :folder => from.moved_to(destination, rule.depth)
+  }
+
+  Hop { from, rule, to }
+}
+
+spec fn end_of(start: Address, hops: [Hop]) -> Address {
+  if hops.last() is some(hop) { hop.to } else { start }
+}
+
+// Whether each hop is the one that the map gives for where the hops before it led.
+spec fn is_trail(map: MapFile, start: Address, hops: [Hop]) -> Bool {
+  every i, hop in hops {
+    next_hop(map, end_of(start, hops[..i])) returns some(next) and next == hop
+  }
+}
