@@ -2,9 +2,13 @@
 import cli
 import io
 import printf
+import system
+import ./address { Address }
 import ./chains
+import ./map_file { MapFile, Unreadable }
 import ./map_writer
 import ./report
+import ./routes { HopLimit, Route }
 import ./rule_set { RuleSet }
 import ./sheet
 
@@ -18,6 +22,8 @@ claim never uses files except [files.read, io.save]
 // Compiles redirect rules into a map, and answers lookups from it.
 type Command =
   | build(sheets: Sheets, Build)  // compile CSV files of rules into a map
+  // say where addresses lead (none: read standard input)
+  | lookup(map: cli.File, addresses: List<Text>, Follow)
 
 type Sheets = List<cli.File> where it.size > 0
 
@@ -25,7 +31,12 @@ data Build {
   out: cli.File,  // where to write the map
 }
 
+data Follow {
+  max_hops: HopLimit = 10,  // how many redirects one lookup may follow
+}
+
 Command is cli.Cli
+Follow is cli.Cli
 Build is cli.Cli { out as "-o --out MAP" }
 
 // How a run went, from best to worst.
@@ -33,6 +44,19 @@ table Status | exit_code: u8 {
   fine       | 0
   findings   | 1
   trouble    | 2
+}
+
+fn Status.or_worse(self, other: Status) -> Status {
+  if other.exit_code > @exit_code { other } else { self }
+}
+
+// A map, and the name to blame if it turns out to be damaged.
+type NamedMap { name: Text, contents: MapFile }
+
+data BadMap { name: Text, reason: Unreadable }
+
+BadMap is Shown {
+  fn text(self) -> Text { "{@name}: {@reason.message}" }
 }
 
 fn main() -> u8 {
@@ -48,6 +72,7 @@ fn main() -> u8 {
 fn run(command: Command) -> Status {
   match command {
     :build(sheets, options) => build(sheets, options.out.path())
+    :lookup(map, addresses, options) => lookup(NamedMap.open(map), addresses, options.max_hops)
   }
 }
 
@@ -87,6 +112,63 @@ fn build(sheets: [cli.File], out: Path) -> Status {
   io.save(out, compiled.bytes)
   Console.print(report.build_summary(rules, compiled))
   :fine
+}
+
+fn lookup(map: NamedMap, addresses: [Text], limit: HopLimit) -> Status {
+  each_given(addresses, start => {
+    route = map.follow(start, limit)
+    Console.print(report.answer(route))
+    status_of(route)
+  })
+}
+
+fn status_of(route: Route) -> Status {
+  match route.ending {
+    :arrived(_) => :fine
+    :over_limit => :findings
+  }
+}
+
+fn NamedMap.open(file: cli.File) -> NamedMap {
+  bytes = io.read(file.path())
+  contents = map_file.open(bytes) catch reason { fail BadMap { name: file.text(), reason } }
+  NamedMap { name: file.text(), contents }
+}
+
+fn NamedMap.follow(self, start: Address, limit: HopLimit) -> Route {
+  routes.follow(@contents, start, limit) catch reason { fail BadMap { name: @name, reason } }
+}
+
+// Handles the addresses on the command line, or else those on standard input.
+fn each_given<E>(addresses: [Text], handle: fn(Address) -> Status fails E) -> Status {
+  if addresses.is_empty() { return each_listed(io.stdin(), handle) }
+  var worst = Status.fine
+  for written in addresses {
+    start = address.parse_local(system.raw_name_bytes(written))
+    status = if start is some(valid) { handle(valid) } else { refuse_address("'{written}'") }
+    worst = worst.or_worse(status)
+  }
+
+  worst
+}
+
+// Handles the address on each line, and carries on past a line that has something else.
+fn each_listed<E>(take list: io.Reader, handle: fn(Address) -> Status fails E) -> Status {
+  var worst = Status.fine, line_number = 0
+  list.each_line(line => {
+    line_number += 1
+    if line.trim().is_empty() { return }
+    start = address.parse_local(line.trim())
+    status = if start is some(valid) { handle(valid) } else { refuse_address("line {line_number}") }
+    worst = worst.or_worse(status)
+  })
+
+  worst
+}
+
+fn refuse_address(place: Str) -> Status {
+  complain("{place} isn't a path that starts with /")
+  :trouble
 }
 
 fn complain(message: Str) {

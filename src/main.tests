@@ -1,6 +1,7 @@
 // These tests run the real main on a simulated machine.
 import server/scenarios {
-  CommandResult, check_all_or_nothing, read_file, read_file_bytes, run_command, write_file,
+  CommandResult, check_all_or_nothing, check_concurrent, read_file, read_file_bytes, run_command,
+  write_file,
 }
 
 const header = "kind,from,to,department,note\n"
@@ -74,5 +75,64 @@ test "whatever fails during a build, the map is the old one or the new one" with
   with_map(() => {
     write_file("new.csv", "{header}exact,/a,/b,Law,")
     check_all_or_nothing("build new.csv -o old.map")
+  })
+}
+
+test "a lookup during a build answers from the old map or the new one" with scenarios {
+  with_map(() => {
+    write_file("new.csv", "{header}exact,/fees.html,/b,Law,")
+    build = "build new.csv -o old.map"
+    other = each("lookup old.map /fees.html", "build old.csv -o old.map")
+    check_concurrent(build, other)
+    check_concurrent(other, build)
+  })
+}
+
+test "lookup answers each address on its own line" with scenarios {
+  with_map(() => {
+    expected = CommandResult {
+      stdout: "/fees.html?y=1 -> /science/physics/tuition?y=1\n/~jo has no rule\n",
+    }
+
+    expect run_command("lookup old.map /fees.html?y=1 /%7Ejo") == expected
+    expect run_command("lookup old.map", input: "/fees.html?y=1\r\n\n /~jo ") == expected
+  })
+}
+
+test "a lookup over the hop limit is reported with its trail, and the rest go on" with scenarios {
+  with_map(() => {
+    expect run_command("lookup old.map /news/a /fees.html --max-hops 2") == CommandResult {
+      exit_code: 1,
+      stdout: "/news/a exceeds the limit of 2 hops: "
+        + "/news/a -> /news/archive/a -> /news/archive/archive/a -> ...\n"
+        + "/fees.html -> /science/physics/tuition\n",
+    }
+
+    expect run_command("lookup old.map /news").stdout.contains("the limit of 10 hops")
+    expect run_command("lookup old.map /news --max-hops 0")
+      == trouble("--max-hops: has to be at least 1 (see --help)")
+  })
+}
+
+test "a bad address is named, and the rest go on" with scenarios {
+  with_map(() => {
+    expect run_command("lookup old.map fees /a") == CommandResult {
+      ..trouble("'fees' isn't a path that starts with /"),
+      stdout: "/a has no rule\n",
+    }
+
+    expect run_command("lookup old.map", input: "\nhttp://a/\n/a\n") == CommandResult {
+      ..trouble("line 2 isn't a path that starts with /"),
+      stdout: "/a has no rule\n",
+    }
+  })
+}
+
+test "a file that isn't a whole map gives no answers" with scenarios {
+  with_map(() => {
+    bytes = read_file_bytes("old.map") else panic("it was built")
+    write_file("cut.map", bytes[..bytes.size - 1])
+    expect run_command("lookup cut.map /a") == trouble("cut.map: the map is damaged")
+    expect run_command("lookup old.csv /a") == trouble("old.csv: it isn't a compiled redirect map")
   })
 }

@@ -2,6 +2,7 @@
 import printf
 import ./address { Address, Segments }
 import ./map_writer { Compiled }
+import ./routes { Route }
 import ./rule_set { Rule, RuleSet, Source }
 
 pub fn build_summary(rules: RuleSet, compiled: Compiled) -> Text {
@@ -21,6 +22,22 @@ pub fn loop_text(rules: Map<Segments, Rule>, positions: [Int]) -> Text {
   }
 
   text
+}
+
+pub fn answer(route: Route) -> Text {
+  arrow = if route.ending is :arrived(_) and not route.hops.is_empty() { "-> " } else { "" }
+  "{route.start} {arrow}{outcome(route)}"
+}
+
+fn outcome(route: Route) -> Text {
+  match route.ending {
+    :arrived(_) if route.hops.is_empty() => "has no rule"
+    :arrived(end) => end.text()
+    :over_limit => {
+      trail = route.hops.map(hop => " -> {hop.to}").join("")
+      "exceeds the limit of {route.hops.size.with_noun("hop")}: {route.start}{trail} -> ..."
+    }
+  }
 }
 
 // A department's own words can't add a line, or send codes to the terminal.

@@ -26,5 +26,9 @@ printf 'kind,from,to,department\nexact,/c,/a,Law\n' > loop.csv
 expect_exit 1 "$PROGRAM" build rules.csv loop.csv -o site.map
 expect_text err 'a loop of 3 exact rules'
 
+# The second address has a Latin-1 byte, as an old log might.
+expect_exit 0 "$PROGRAM" lookup site.map /a "$(printf '/caf\351')"
+printf '/a -> /c\n/caf%%E9 has no rule\n' | diff - out
+
 expect_exit 0 "$PROGRAM" --help
 expect_text out usage
