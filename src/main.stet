@@ -7,6 +7,7 @@ import ./address { Address }
 import ./chains
 import ./map_file { MapFile, Unreadable }
 import ./map_writer
+import ./provenance { TracedHop }
 import ./report
 import ./routes { HopLimit, Route }
 import ./rule_set { RuleSet }
@@ -19,11 +20,12 @@ claim before io.save(_, bytes, _) {
 
 claim never uses files except [files.read, io.save]
 
-// Compiles redirect rules into a map, and answers lookups from it.
+// Compiles redirect rules into a map, and answers lookups from it. Given no addresses, lookup and
+// explain read one from each line of standard input.
 type Command =
-  | build(sheets: Sheets, Build)  // compile CSV files of rules into a map
-  // say where addresses lead (none: read standard input)
-  | lookup(map: cli.File, addresses: List<Text>, Follow)
+  | build(sheets: Sheets, Build)                           // compile CSV files of rules
+  | lookup(map: cli.File, addresses: List<Text>, Follow)   // say where each address leads
+  | explain(map: cli.File, addresses: List<Text>, Follow)  // show each hop, and who supplied it
 
 type Sheets = List<cli.File> where it.size > 0
 
@@ -73,6 +75,7 @@ fn run(command: Command) -> Status {
   match command {
     :build(sheets, options) => build(sheets, options.out.path())
     :lookup(map, addresses, options) => lookup(NamedMap.open(map), addresses, options.max_hops)
+    :explain(map, addresses, options) => explain(NamedMap.open(map), addresses, options.max_hops)
   }
 }
 
@@ -122,6 +125,14 @@ fn lookup(map: NamedMap, addresses: [Text], limit: HopLimit) -> Status {
   })
 }
 
+fn explain(map: NamedMap, addresses: [Text], limit: HopLimit) -> Status {
+  each_given(addresses, start => {
+    route = map.follow(start, limit)
+    Console.print(report.explanation(route, map.trace_route(route)))
+    status_of(route)
+  })
+}
+
 fn status_of(route: Route) -> Status {
   match route.ending {
     :arrived(_) => :fine
@@ -137,6 +148,10 @@ fn NamedMap.open(file: cli.File) -> NamedMap {
 
 fn NamedMap.follow(self, start: Address, limit: HopLimit) -> Route {
   routes.follow(@contents, start, limit) catch reason { fail BadMap { name: @name, reason } }
+}
+
+fn NamedMap.trace_route(self, route: Route) -> List<TracedHop> {
+  provenance.trace_route(@contents, route) catch reason { fail BadMap { name: @name, reason } }
 }
 
 // Handles the addresses on the command line, or else those on standard input.

@@ -35,11 +35,11 @@ test "a loop across two departments' files stops the build, and the old map stay
       exit_code: 1,
       stderr: """
         redirects: a loop of 3 exact rules:
-          /fees.html -> /bursar/fees
+          exact /fees.html -> /bursar/fees
             Bursar (old.csv:2): 2004 redesign
-          /bursar/fees -> /phys/tuition
+          exact /bursar/fees -> /phys/tuition
             Physics (old.csv:3)
-          /phys/tuition -> /fees.html
+          exact /phys/tuition -> /fees.html
             Law (law.csv:2): Back\u{fffd}again
 
         """,
@@ -134,5 +134,43 @@ test "a file that isn't a whole map gives no answers" with scenarios {
     write_file("cut.map", bytes[..bytes.size - 1])
     expect run_command("lookup cut.map /a") == trouble("cut.map: the map is damaged")
     expect run_command("lookup old.csv /a") == trouble("old.csv: it isn't a compiled redirect map")
+  })
+}
+
+test "explain shows every rule of a shortened chain, and all who supplied it" with scenarios {
+  with_map(() => {
+    write_file("law.csv", "{header}exact,/bursar/fees,/phys/tuition,Law,Ours too")
+    expect run_command("build old.csv law.csv -o new.map").exit_code == 0
+    expect run_command("explain new.map /fees.html#top /a") == CommandResult {
+      stdout: """
+        /fees.html#top -> /science/physics/tuition#top
+          hop 1 to /phys/tuition#top, shortened from 2 rules
+            exact /fees.html -> /bursar/fees
+              Bursar (old.csv:2): 2004 redesign
+            exact /bursar/fees -> /phys/tuition
+              Physics (old.csv:3)
+              Law (law.csv:2): Ours too
+          hop 2 to /science/physics/tuition#top
+            folder /phys/ -> /science/physics/
+              Physics (old.csv:4): Merged into Science
+        /a has no rule
+
+        """,
+    }
+  })
+}
+
+test "explain shows the rules of a route that exceeds the hop limit" with scenarios {
+  with_map(() => {
+    expect run_command("explain old.map /news/a --max-hops 1") == CommandResult {
+      exit_code: 1,
+      stdout: """
+        /news/a exceeds the limit of 1 hop: /news/a -> /news/archive/a -> ...
+          hop 1 to /news/archive/a
+            folder /news/ -> /news/archive/
+              Press (old.csv:5)
+
+        """,
+    }
   })
 }

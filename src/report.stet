@@ -2,6 +2,7 @@
 import printf
 import ./address { Address, Segments }
 import ./map_writer { Compiled }
+import ./provenance { TracedHop, WrittenRule }
 import ./routes { Route }
 import ./rule_set { Rule, RuleSet, Source }
 
@@ -16,9 +17,8 @@ pub fn build_summary(rules: RuleSet, compiled: Compiled) -> Text {
 pub fn loop_text(rules: Map<Segments, Rule>, positions: [Int]) -> Text {
   var text = "a loop of {positions.size.with_noun("exact rule")}:"
   for position in positions {
-    rule = rules.value_at(position)
-    text.add("\n  {Address { path: rules.key_at(position) }} -> {rule.to}")
-    for source in rule.sources { text.add("\n    {credit(source)}") }
+    from = Address { path: rules.key_at(position) }
+    add_rule(edit text, "  ", WrittenRule { kind: :exact, from, rule: rules.value_at(position) })
   }
 
   text
@@ -39,6 +39,33 @@ fn outcome(route: Route) -> Text {
     }
   }
 }
+
+pub fn explanation(route: Route, hops: [TracedHop]) -> Text {
+  var text = answer(route)
+  for index, hop in hops {
+    text.add("\n  hop {index + 1} to {hop.to}")
+    if hop.rules.size > 1 {
+      text.add(", shortened from {hop.rules.size.with_noun("rule")}")
+    }
+
+    for written in hop.rules { add_rule(edit text, "    ", written) }
+  }
+
+  text
+}
+
+// Adds a line for the rule, and one below it for each of its sources.
+fn add_rule(edit text: Text, indent: Str, written: WrittenRule) {
+  (from, to) = match written.kind {
+    :exact => (written.from.text(), written.rule.to.text())
+    :folder => (folder_text(written.from), folder_text(written.rule.to))
+  }
+
+  text.add("\n{indent}{written.kind} {from} -> {to}")
+  for source in written.rule.sources { text.add("\n{indent}  {credit(source)}") }
+}
+
+fn folder_text(folder: Address) -> Text { Address { ..folder, path: folder.path + [""] }.text() }
 
 // A department's own words can't add a line, or send codes to the terminal.
 fn credit(source: Source) -> Text {
