@@ -5,6 +5,7 @@ import printf
 import system
 import ./address { Address }
 import ./chains
+import ./comparison { Tally }
 import ./map_file { MapFile, Unreadable }
 import ./map_writer
 import ./provenance { TracedHop }
@@ -26,6 +27,8 @@ type Command =
   | build(sheets: Sheets, Build)                           // compile CSV files of rules
   | lookup(map: cli.File, addresses: List<Text>, Follow)   // say where each address leads
   | explain(map: cli.File, addresses: List<Text>, Follow)  // show each hop, and who supplied it
+  // list the addresses in LIST that two maps send to different places
+  | compare(old_map: cli.File, new_map: cli.File, list: cli.FileOrDash, Follow)
 
 type Sheets = List<cli.File> where it.size > 0
 
@@ -76,6 +79,8 @@ fn run(command: Command) -> Status {
     :build(sheets, options) => build(sheets, options.out.path())
     :lookup(map, addresses, options) => lookup(NamedMap.open(map), addresses, options.max_hops)
     :explain(map, addresses, options) => explain(NamedMap.open(map), addresses, options.max_hops)
+    :compare(old_map, new_map, list, options) =>
+      compare(NamedMap.open(old_map), NamedMap.open(new_map), list.path(), options.max_hops)
   }
 }
 
@@ -131,6 +136,22 @@ fn explain(map: NamedMap, addresses: [Text], limit: HopLimit) -> Status {
     Console.print(report.explanation(route, map.trace_route(route)))
     status_of(route)
   })
+}
+
+fn compare(old_map: NamedMap, new_map: NamedMap, list: Path?, limit: HopLimit) -> Status {
+  var tally = Tally {}
+  status = each_listed(io.reader_or_stdin(list), start => {
+    before = old_map.follow(start, limit)
+    after = new_map.follow(start, limit)
+    verdict = comparison.judge(before.ending, after.ending)
+    tally.add(verdict)
+    if verdict is :same { return :fine }
+    Console.print(report.difference(before, after))
+    :findings
+  })
+
+  Console.print(report.comparison_summary(tally))
+  status
 }
 
 fn status_of(route: Route) -> Status {

@@ -174,3 +174,61 @@ test "explain shows the rules of a route that exceeds the hop limit" with scenar
     }
   })
 }
+
+test "compare lists the addresses that end elsewhere, but not those with a new route"
+    with scenarios {
+  with_map(() => {
+    write_file(
+      "new.csv",
+      """
+        kind,from,to,department
+        exact,/fees.html,/science/physics/tuition,Bursar
+        folder,/phys/labs/,/labs/,Physics
+        exact,/jobs,https://jobs.example/,Personnel
+        """,
+    )
+    write_file("list", "/fees.html\n/phys/labs/a\n/phys/a\n/jobs\n/other\n")
+    expect run_command("build new.csv -o new.map").exit_code == 0
+    expect run_command("compare old.map new.map list") == CommandResult {
+      exit_code: 1,
+      stdout: """
+        /phys/labs/a
+          old: /science/physics/labs/a
+          new: /labs/a
+        /phys/a
+          old: /science/physics/a
+          new: has no rule
+        /jobs
+          old: has no rule
+          new: https://jobs.example/
+        2 the same, 3 changed, 0 over the hop limit
+
+        """,
+    }
+
+    expect run_command("compare old.map old.map list")
+      == CommandResult { stdout: "5 the same, 0 changed, 0 over the hop limit\n" }
+  })
+}
+
+test "compare reports a route over the hop limit even if both maps have it" with scenarios {
+  with_map(() => {
+    trail = "exceeds the limit of 1 hop: /news -> /news/archive -> ..."
+    expect run_command("compare old.map old.map - --max-hops 1", input: "/news") == CommandResult {
+      exit_code: 1,
+      stdout: "/news\n  old: {trail}\n  new: {trail}\n0 the same, 0 changed, 1 over the hop limit\n",
+    }
+  })
+}
+
+test "compare names the file or the line that it can't read" with scenarios {
+  with_map(() => {
+    expect run_command("compare old.map old.csv -")
+      == trouble("old.csv: it isn't a compiled redirect map")
+    expect run_command("compare old.map old.map x") == trouble("\"x\": no such file or folder")
+    expect run_command("compare old.map old.map -", input: "a\n/a") == CommandResult {
+      ..trouble("line 1 isn't a path that starts with /"),
+      stdout: "1 the same, 0 changed, 0 over the hop limit\n",
+    }
+  })
+}

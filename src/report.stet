@@ -1,6 +1,7 @@
 // Words the commands' results for the person at the terminal.
 import printf
 import ./address { Address, Segments }
+import ./comparison { Tally }
 import ./map_writer { Compiled }
 import ./provenance { TracedHop, WrittenRule }
 import ./routes { Route }
@@ -38,6 +39,15 @@ fn outcome(route: Route) -> Text {
       "exceeds the limit of {route.hops.size.with_noun("hop")}: {route.start}{trail} -> ..."
     }
   }
+}
+
+pub fn difference(before: Route, after: Route) -> Text {
+  "{before.start}\n  old: {outcome(before)}\n  new: {outcome(after)}"
+}
+
+pub fn comparison_summary(tally: Tally) -> Text {
+  "{tally.same.with_commas()} the same, {tally.changed.with_commas()} changed, "
+    + "{tally.over_limit.with_commas()} over the hop limit"
 }
 
 pub fn explanation(route: Route, hops: [TracedHop]) -> Text {
