@@ -106,6 +106,7 @@ fn without_detours(path: [Text]) -> Segments {
 // with them, unless the target has its own.
 pub fn Address.sent_to(self, target: Address) -> Address {
   claim result.site == target.site and result.path == target.path
+  claim @keeps_extras(target, result)
 
   Address { ..target, query: target.query else @query, fragment: target.fragment else @fragment }
 }
@@ -115,12 +116,18 @@ pub fn Address.moved_to(self, folder: Address, depth: Size) -> Address {
   require depth <= @path.size
 
   // The rest of the path is kept, and the visitor has no say in the site.
-  claim result.path.starts_with(folder.path) and result.site == folder.site
-  claim if depth < @path.size { result.path[folder.path.size..] == @path[depth..] }
+  spec joined = folder.path + @path[depth..]
+  claim result.path == if joined.size == 0 { [""] } else { joined }
+  claim result.site == folder.site and @keeps_extras(folder, result)
 
   var path = folder.path + @path[depth..]
   if path.is_empty() { path.push("") }
   @sent_to(Address { ..folder, path })
+}
+
+spec fn Address.keeps_extras(self, target: Address, landing: Address) -> Bool {
+  landing.query == (if target.query is none { @query } else { target.query })
+    and landing.fragment == (if target.fragment is none { @fragment } else { target.fragment })
 }
 
 // Returns this address as a folder, without the empty segments of its final slashes.
