@@ -18,3 +18,17 @@ SPEC.md is a brief, so these were decided without the owner.
 5. A lookup that needs more hops than the limit is reported with its trail, and is never passed off as an answer.
 6. Every rule is credited to the departments that supplied it.
 7. A build that fails leaves the old map as it was, and a damaged map is refused.
+
+## Other rules
+- Paths are case-sensitive, and `/a` and `/a/` are different pages for an exact rule.
+- A folder rule matches whole segments, with or without a final slash. `/old/` to `/new/` sends `/old` to `/new` and `/old/` to `/new/`, and leaves `/older` alone.
+- An address is matched and printed in one spelling. Repeated slashes are merged, `.` and `..` are resolved, needless escapes such as `%7E` are undone, and spaces, stray `%` signs and bytes beyond ASCII are escaped. Another site's path keeps its slashes and dots.
+- A visitor's query and fragment go with them, unless the rule's destination has its own.
+- A rule's address can't start with `//`, and a destination URL can't have a user name.
+- An exact rule and a folder rule may name the same path.
+- A loop that includes a folder rule doesn't stop the build. It shows as a lookup over the hop limit.
+- A build reports every bad row and every loop, but stops reading a file where its CSV is broken, as by a row with too few cells.
+- A build won't write its map over one of its own rule files.
+- In a list of addresses, blank lines are skipped. A line that isn't a path, even a full URL, is reported, and the rest are still answered.
+- A map records each rule file's name as it was given on the command line.
+- A map can't pass 4 GiB, since its offsets have 32 bits.

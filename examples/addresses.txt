@@ -1,0 +1,3 @@
+/fees.html
+/phys/labs/laser.html
+/library

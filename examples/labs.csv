@@ -1,0 +1,2 @@
+kind,from,to,department
+folder,/phys/labs/,/labs/,Estates
