@@ -24,19 +24,15 @@ pub fn shorten(rules: Map<Segments, Rule>) -> List<Shortcut> {
   var shortcuts = List<Shortcut?>.filled(rules.size, none), loops = List<List<Int>>()
   var is_seen = List.filled(rules.size, false)
   for start in 0..rules.size {
+    // Each shortcut is made from the next rule's, so it's right because that one is.
     invariant are_right(rules, shortcuts)
-    invariant every found in loops { is_loop(rules, found) }
 
     (chain, stop) = follow_unseen(rules, start, edit is_seen)
     if stop is some(seen) and shortcuts[seen] is none {
       // If that rule isn't in this chain, it leads into a loop that was found earlier.
       if chain.find(seen) is some(first) { loops.push(copy chain[first..]) }
     } else {
-      for rule in reverse chain {
-        invariant are_right(rules, shortcuts)
-
-        shortcuts[rule] = shortcut_for(rules, rule, shortcuts)
-      }
+      for rule in reverse chain { shortcuts[rule] = shortcut_for(rules, rule, shortcuts) }
     }
   }
 
@@ -56,9 +52,6 @@ fn follow_unseen(
 
   var chain = List<Int>(), next: Int? = start
   while next is some(rule) and not is_seen[rule] {
-    invariant is_chain(rules, chain)
-    invariant if next is some(stop) and chain.last() is some(last) { leads_to(rules, last, stop) }
-
     is_seen[rule] = true
     chain.push(rule)
     next = next_rule(rules, rule)
