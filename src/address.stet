@@ -125,7 +125,8 @@ pub fn Address.moved_to(self, folder: Address, depth: Size) -> Address {
   @sent_to(Address { ..folder, path })
 }
 
-spec fn Address.keeps_extras(self, target: Address, landing: Address) -> Bool {
+// Whether the landing has the target's query and fragment, or else the visitor's.
+pub spec fn Address.keeps_extras(self, target: Address, landing: Address) -> Bool {
   landing.query == (if target.query is none { @query } else { target.query })
     and landing.fragment == (if target.fragment is none { @fragment } else { target.fragment })
 }

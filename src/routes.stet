@@ -13,6 +13,10 @@ pub data Route { start: Address, hops: List<Hop>, ending: Ending }
 
 pub fn follow(map: MapFile, start: Address, limit: HopLimit) -> Route {
   claim if succeeds { result.start == start and is_trail(map, start, result.hops) }
+  claim if succeeds {
+    every hop in result.hops { obeys(map, hop) }
+  }
+
   claim if succeeds { result.hops.size <= limit }
 
   // An answer is the end of the trail, and no rule would move the visitor on from it.
@@ -39,6 +43,10 @@ pub fn follow(map: MapFile, start: Address, limit: HopLimit) -> Route {
 
 fn next_hop(map: MapFile, from: Address) -> Hop? {
   claim if succeeds and from.site is none { map.is_winner(from.path, result?.rule) }
+  claim if succeeds and result is some(hop) { hop.from == from and obeys(map, hop) }
+
+  // Another site's pages are never moved by this site's rules.
+  claim if from.site is not none { succeeds and result is none }
 
   if from.site is not none { return none }
   rule = try map.find(from.path)
@@ -49,6 +57,27 @@ fn next_hop(map: MapFile, from: Address) -> Hop? {
   }
 
   Hop { from, rule, to }
+}
+
+// Whether a hop takes the winning rule, and goes to that rule's destination.
+spec fn obeys(map: MapFile, hop: Hop) -> Bool {
+  hop.from.site is none
+    and map.is_winner(hop.from.path, hop.rule)
+    and map.destination(hop.rule) returns destination
+    and hop.lands_at(destination)
+}
+
+// The site is the destination's alone. A folder keeps the rest of the visitor's path.
+spec fn Hop.lands_at(self, destination: Address) -> Bool {
+  path = match @rule.kind {
+    :exact => destination.path
+    :folder => {
+      joined = destination.path + @from.path[min(@rule.depth, @from.path.size)..]
+      if joined.size == 0 { [""] } else { joined }
+    }
+  }
+
+  @to.site == destination.site and @to.path == path and @from.keeps_extras(destination, @to)
 }
 
 spec fn end_of(start: Address, hops: [Hop]) -> Address {
