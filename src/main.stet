@@ -52,6 +52,8 @@ table Status | exit_code: u8 {
 }
 
 fn Status.or_worse(self, other: Status) -> Status {
+  claim result.exit_code == max(@exit_code, other.exit_code)
+
   if other.exit_code > @exit_code { other } else { self }
 }
 
@@ -123,6 +125,8 @@ fn build(sheets: [cli.File], out: Path) -> Status {
 }
 
 fn lookup(map: NamedMap, addresses: [Text], limit: HopLimit) -> Status {
+  claim if succeeds and result is :fine { has_every_route_arrived() }
+
   each_given(addresses, start => {
     route = map.follow(start, limit)
     Console.print(report.answer(route))
@@ -131,6 +135,8 @@ fn lookup(map: NamedMap, addresses: [Text], limit: HopLimit) -> Status {
 }
 
 fn explain(map: NamedMap, addresses: [Text], limit: HopLimit) -> Status {
+  claim if succeeds and result is :fine { has_every_route_arrived() }
+
   each_given(addresses, start => {
     route = map.follow(start, limit)
     Console.print(report.explanation(route, map.trace_route(route)))
@@ -139,8 +145,20 @@ fn explain(map: NamedMap, addresses: [Text], limit: HopLimit) -> Status {
 }
 
 fn compare(old_map: NamedMap, new_map: NamedMap, list: Path?, limit: HopLimit) -> Status {
+  // The maps pass only if every address that was judged ends at the same place in both.
+  claim if succeeds and result is :fine {
+    every comparison.judge returned verdict { verdict is :same }
+  }
+
   var tally = Tally {}
   status = each_listed(io.reader_or_stdin(list), start => {
+    // What's judged is this address's route in the old map, and its route in the new one.
+    claim if succeeds {
+      old_map.follow(start, limit) returns old_route
+        and new_map.follow(start, limit) returns new_route
+        and (result is :fine) == (comparison.judge(old_route.ending, new_route.ending) is :same)
+    }
+
     before = old_map.follow(start, limit)
     after = new_map.follow(start, limit)
     verdict = comparison.judge(before.ending, after.ending)
@@ -154,7 +172,14 @@ fn compare(old_map: NamedMap, new_map: NamedMap, list: Path?, limit: HopLimit) -
   status
 }
 
+// A run that met a route over the hop limit mustn't exit with 0.
+spec fn has_every_route_arrived() -> Bool {
+  every routes.follow returned route { route.ending is :arrived(_) }
+}
+
 fn status_of(route: Route) -> Status {
+  claim (result is :fine) == (route.ending is :arrived(_))
+
   match route.ending {
     :arrived(_) => :fine
     :over_limit => :findings
