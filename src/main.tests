@@ -3,6 +3,7 @@ import server/scenarios {
   CommandResult, check_all_or_nothing, check_concurrent, read_file, read_file_bytes, run_command,
   write_file,
 }
+import ./model { Campus, Draft, Drafts, Journey, Limit, Spelling }
 
 const header = "kind,from,to,department,note\n"
 
@@ -230,5 +231,95 @@ test "compare names the file or the line that it can't read" with scenarios {
       ..trouble("line 1 isn't a path that starts with /"),
       stdout: "1 the same, 0 changed, 0 over the hop limit\n",
     }
+  })
+}
+
+fn build_campus(campus: Campus, map: Str) -> CommandResult {
+  for (file, text) in campus.sheets { write_file(file, text) }
+  run_command("build a.csv b.csv -o {map}")
+}
+
+// Leaves out each draft that would stop the build.
+fn buildable(drafts: [Draft]) -> Campus {
+  var kept = List<Draft>()
+  for draft in drafts {
+    if Campus(kept + [draft]).is_buildable() { kept.push(draft) }
+  }
+
+  Campus(kept)
+}
+
+fn outcome_of(journey: Journey) -> Text {
+  if journey.end is some(end) {
+    return if journey.hops.is_empty() { "has no rule" } else { end }
+  }
+
+  trail = [journey.start] + journey.hops.map(hop => hop.to) + ["..."]
+  "exceeds the limit of {journey.hops.size.with_noun("hop")}: {trail.join(" -> ")}"
+}
+
+fn visit_list(spelling: Spelling) -> Text {
+  model.visits().map(visit => "{visit.written(spelling)}\n").join("")
+}
+
+test "a build replaces the map only if no rules clash or loop" (drafts: Drafts) with scenarios {
+  with_map(() => {
+    before = read_file_bytes("old.map")
+    campus = Campus(drafts)
+    expect build_campus(campus, "old.map").exit_code == if campus.is_buildable() { 0 } else { 1 }
+    expect (read_file_bytes("old.map") != before) == campus.is_buildable()
+  })
+}
+
+test "lookup prints the model's ends and trails" (drafts: Drafts, spelling: Spelling, limit: Limit)
+    with scenarios {
+  with_map(() => {
+    campus = buildable(drafts)
+    expect build_campus(campus, "new.map").exit_code == 0
+    var expected = CommandResult {}
+    for visit in model.visits() {
+      journey = campus.journey(visit, limit)
+      arrow = if journey.end is none or journey.hops.is_empty() { "" } else { "-> " }
+      expected.stdout.add("{journey.start} {arrow}{outcome_of(journey)}\n")
+      if journey.end is none { expected.exit_code = 1 }
+    }
+
+    expect run_command("lookup new.map --max-hops {limit}", input: visit_list(spelling)) == expected
+  })
+}
+
+// The maps share most of their rules, so that they often differ at just a few addresses.
+test "compare lists just the addresses whose ends differ in the model" (
+  common: Drafts,
+  dropped: Draft?,
+  added: Draft?,
+  limit: Limit,
+) with scenarios {
+  with_map(() => {
+    old_campus = buildable(if dropped is some(draft) { common + [draft] } else { common })
+    new_campus = buildable(if added is some(draft) { common + [draft] } else { common })
+    expect build_campus(old_campus, "old.map").exit_code == 0
+    expect build_campus(new_campus, "new.map").exit_code == 0
+
+    var listed = "", same = 0, changed = 0, over = 0
+    for visit in model.visits() {
+      (before, after) = (old_campus.journey(visit, limit), new_campus.journey(visit, limit))
+      if before.end is none or after.end is none {
+        over += 1
+      } else if before.end != after.end {
+        changed += 1
+      } else {
+        same += 1
+        continue
+      }
+
+      listed.add("{before.start}\n  old: {outcome_of(before)}\n  new: {outcome_of(after)}\n")
+    }
+
+    expect run_command("compare old.map new.map - --max-hops {limit}", input: visit_list(:plain))
+      == CommandResult {
+        exit_code: if listed == "" { 0 } else { 1 },
+        stdout: "{listed}{same} the same, {changed} changed, {over} over the hop limit\n",
+      }
   })
 }

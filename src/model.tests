@@ -150,7 +150,7 @@ fn Campus.winner(self, path: Str) -> PlainRule? {
 }
 
 // Returns the paths from which exact rules lead back to where they started.
-pub fn Campus.looping_paths(self) -> List<Text> {
+fn Campus.looping_paths(self) -> List<Text> {
   @rules.filter(rule => rule.move.is_exact).map(rule => rule.move.from).filter(first => {
     var path = copy first
     for _ in 0..@rules.size {
@@ -162,6 +162,8 @@ pub fn Campus.looping_paths(self) -> List<Text> {
     false
   })
 }
+
+pub fn Campus.is_buildable(self) -> Bool { @clashes.is_empty() and @looping_paths().is_empty() }
 
 // A hop's rules are written as "exact /a /b?1" or "folder /a /b", each with its credits.
 pub data PlainHop { to: Text, rules: List<(Text, List<Credit>)> }
