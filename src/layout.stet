@@ -27,3 +27,62 @@ pub const node_head_size = 3 * word_size
 pub const branch_size = 2 * word_size
 pub const rule_head_size = 4 * word_size
 pub const source_size = 4 * word_size
+
+// The rest of this file says the same for proofs. Neither the writer nor the reader runs any of it.
+
+// One field of a record, or none if it isn't in the file. No record starts in the header.
+pub spec fn word(file: [u8], record: Int, field: Int) -> u32? {
+  at = record + field * word_size
+  if at < header_size or at + word_size > file.size { return none }
+  file.le32(at)
+}
+
+pub spec fn text_at(file: [u8], offset: Int) -> [u8]? {
+  start = offset + word_size
+  end = start + (try word(file, offset, 0))
+  if start <= end <= file.size { file[start..end] } else { none }
+}
+
+// The text that a field refers to.
+pub spec fn text(file: [u8], record: Int, field: Int) -> [u8]? {
+  text_at(file, try word(file, record, field))
+}
+
+pub spec fn label(file: [u8], node: Int, branch: Int) -> [u8]? {
+  text(file, node + node_head_size + branch * branch_size, 0)
+}
+
+pub spec fn target(file: [u8], node: Int, branch: Int) -> u32? {
+  word(file, node + node_head_size + branch * branch_size, 1)
+}
+
+// Whether a whole node is there, with its branches in order.
+pub spec fn is_node(file: [u8], node: Int) -> Bool {
+  count = word(file, node, 2) else return false
+  word(file, node, 0) is not none
+    and word(file, node, 1) is not none
+    and every i in 0..count {
+      label(file, node, i) is not none and target(file, node, i) is not none
+    }
+    and every j in 0..count {
+      every i in 0..j {
+        label(file, node, i) is some(earlier)
+          and label(file, node, j) is some(later)
+          and earlier.less(later)
+      }
+    }
+}
+
+// Where a node's branch for this segment leads, found by looking at every branch.
+pub spec fn child(file: [u8], node: Int, segment: [u8]) -> u32? {
+  branches = range_list(0, try word(file, node, 2))
+  target(file, node, try branches.find_where(branch => label(file, node, branch) == segment))
+}
+
+// No two branches of a node have the same label, so the first match is the only one.
+pub proof fn child_is_target(file: [u8], node: Int, branch: Int) {
+  claim if is_node(file, node) and 0 <= branch < (word(file, node, 2) else 0) {
+    label(file, node, branch) is some(segment)
+      and child(file, node, segment) == target(file, node, branch)
+  }
+}

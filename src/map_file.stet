@@ -107,12 +107,23 @@ fn MapFile.rule_of(self, node: Offset, kind: Kind) -> Offset? {
 // A binary search of the node's branches.
 fn MapFile.child(self, node: Offset, segment: Str) -> Offset? {
   claim terminates
+  claim if layout.is_node(@bytes, node) {
+    succeeds and result == layout.child(@bytes, node, segment.bytes)
+  }
 
   var low = 0, high = Int(@word(node, 2))
   while low < high {
+    invariant if layout.is_node(@bytes, node) and layout.word(@bytes, node, 2) is some(count) {
+      0 <= low and high <= count and every branch in 0..count {
+        if layout.label(@bytes, node, branch) == segment.bytes { low <= branch < high }
+      }
+    }
+
     middle = (low + high) / 2
     branch = Int(node) + layout.node_head_size + middle * layout.branch_size
     label = @bytes_at(@word(branch, 0))
+    prove if layout.is_node(@bytes, node) { layout.label(@bytes, node, middle) == label }
+    proof layout.child_is_target(@bytes, node, middle)
     if label == segment.bytes { return @word(branch, 1) }
     if label.less(segment) { low = middle + 1 } else { high = middle }
   }
@@ -165,11 +176,15 @@ fn MapFile.text_at(self, text: Offset) -> Str {
 }
 
 fn MapFile.bytes_at(self, text: Offset) -> [u8] {
+  claim if layout.text_at(@bytes, text) is some(stored) { succeeds and result == stored }
+
   start = Int(text) + word_size
   @bytes.slice(start, start + @word(text, 0)) else fail Unreadable.damaged
 }
 
 // Returns one field of the record at this offset.
 fn MapFile.word(self, record: Size, field: u8) -> u32 {
+  claim if layout.word(@bytes, record, field) is some(stored) { succeeds and result == stored }
+
   @bytes.le32(record + Int(field) * word_size) else fail Unreadable.damaged
 }
