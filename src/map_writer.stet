@@ -1,8 +1,8 @@
 // Compiles rules into the bytes of a map.
 import crc
-import ./address { Segments }
 import ./chains { Shortcut }
 import ./layout
+import ./path_tree { Tree }
 import ./rule_set { Rule, RuleSet }
 
 // The map would pass 4 GiB, which is as far as its offsets reach.
@@ -12,18 +12,16 @@ pub data Compiled { bytes: List<u8>, shortened_count: Int }
 
 pub fn compile(rules: RuleSet) -> Compiled {
   shortcuts = chains.shorten(rules.exact)
-  var writer = Writer {}, tree = Tree { nodes: [Node {}] }
+  var writer = Writer {}, tree = Tree()
   for position, shortcut in shortcuts {
     rule = writer.add_rule(rules.exact.value_at(position), shortcut)
-    node = tree.grow_to(rules.exact.key_at(position))
-    tree.nodes[node].exact = rule
+    tree.put(:exact, rules.exact.key_at(position), rule)
   }
 
   // Where a folder rule leads next depends on the rest of the path, so it's never shortened.
   for path, folder in rules.folders {
     rule = writer.add_rule(folder, Shortcut { end: folder.to, length: 1 })
-    node = tree.grow_to(path)
-    tree.nodes[node].folder = rule
+    tree.put(:folder, path, rule)
   }
 
   root = writer.add_tree(tree)
@@ -31,28 +29,6 @@ pub fn compile(rules: RuleSet) -> Compiled {
     bytes: writer.finish(root),
     shortened_count: shortcuts.count(shortcut => shortcut.length > 1),
   }
-}
-
-// The root comes first, and every node comes before its children.
-type Tree { nodes: List<Node> }
-
-// The rules are offsets in the file, and the children are positions in the Tree.
-type Node {
-  exact: Int = layout.nothing,
-  folder: Int = layout.nothing,
-  children: Map<Text, Int> = Map(),
-}
-
-// Returns the path's node, after adding any that are missing on the way to it.
-fn Tree.grow_to(edit self, path: Segments) -> Int {
-  var node = 0
-  for segment in path {
-    fresh = @nodes.size
-    node = @nodes[node].children.get_or_insert(segment, fresh)
-    if node == fresh { @nodes.push(Node {}) }
-  }
-
-  node
 }
 
 // Each add_ method returns the offset of what it added.
