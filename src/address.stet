@@ -13,11 +13,20 @@ pub data Address {
 
 Address is Shown {
   fn text(self) -> Text {
+    claim result.bytes == @spelling()
+
     var text = "{@site else ""}/{@path.join("/")}"
     if @query is some(query) { text.add("?{query}") }
     if @fragment is some(fragment) { text.add("#{fragment}") }
     text
   }
+}
+
+pub spec fn Address.spelling(self) -> [u8] {
+  site = if @site is some(site) { site.bytes } else { [] }
+  query = if @query is some(query) { ['?'] + query.bytes } else { [] }
+  fragment = if @fragment is some(fragment) { ['#'] + fragment.bytes } else { [] }
+  site + ['/'] + @path.join("/") + query + fragment
 }
 
 const unreserved = ascii_set_where(c => c.is_letter() or c.is_digit() or "-._~".has(c))

@@ -12,6 +12,8 @@
 //   text    a count, and that many bytes of UTF-8
 //
 // Texts are pooled, so each is stored once however many records use it.
+import ./address { Address }
+import ./rule_set { Rule, Source }
 
 pub const magic = "RMAP"
 pub const version = 1
@@ -46,6 +48,24 @@ pub spec fn text_at(file: [u8], offset: Int) -> [u8]? {
 // The text that a field refers to.
 pub spec fn text(file: [u8], record: Int, field: Int) -> [u8]? {
   text_at(file, try word(file, record, field))
+}
+
+// Whether the record at this offset is this rule, with the end of its chain and all of its credits.
+pub spec fn is_rule(file: [u8], offset: Int, rule: Rule, end: Address, length: Int) -> Bool {
+  text(file, offset, 0) == rule.to.spelling()
+    and text(file, offset, 1) == end.spelling()
+    and word(file, offset, 2) == length
+    and word(file, offset, 3) == rule.sources.size
+    and every index, source in rule.sources {
+      is_source(file, offset + rule_head_size + index * source_size, source)
+    }
+}
+
+pub spec fn is_source(file: [u8], offset: Int, source: Source) -> Bool {
+  text(file, offset, 0) == source.department.bytes
+    and text(file, offset, 1) == source.note.bytes
+    and text(file, offset, 2) == source.file.bytes
+    and word(file, offset, 3) == source.line
 }
 
 pub spec fn label(file: [u8], node: Int, branch: Int) -> [u8]? {

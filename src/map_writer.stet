@@ -3,7 +3,7 @@ import crc
 import ./chains { Shortcut }
 import ./layout
 import ./path_tree { Tree }
-import ./rule_set { Rule, RuleSet }
+import ./rule_set { Rule, RuleSet, Source }
 
 // The map would pass 4 GiB, which is as far as its offsets reach.
 pub data TooLarge {}
@@ -31,19 +31,61 @@ pub fn compile(rules: RuleSet) -> Compiled {
   }
 }
 
-// Each add_ method returns the offset of what it added.
+// Each add_ method returns the offset of what it added. It claims that the record is there in any
+// file that the writer could go on to make, so no claim is undone by a later one.
 type Writer {
   bytes: List<u8> = List.filled(layout.header_size, u8(0)),
   pool: Map<Text, Int> = Map(),
 }
+  claim @bytes.size >= layout.header_size
+  claim every file: List<u8> {
+    if leads_to(@bytes, file) {
+      every text, offset in @pool { layout.text_at(file, offset) == text.bytes }
+    }
+  }
+
+// Whether a file starts with what has been written, apart from the header, which is filled in last.
+spec fn leads_to(written: [u8], file: [u8]) -> Bool {
+  written.size <= file.size
+    and every at in layout.header_size..written.size { file[at] == written[at] }
+}
 
 fn Writer.add_words(edit self, words: [Int]) -> Int {
+  claim identical(@pool, old @pool)
+  claim if succeeds {
+    result == old @bytes.size and @bytes.size == result + words.size * layout.word_size
+  }
+
+  claim every file: List<u8> {
+    if succeeds and leads_to(@bytes, file) {
+      leads_to(old @bytes, file)
+        and every field, word in words { layout.word(file, result, field) == word }
+    }
+  }
+
   offset = @bytes.size
-  for word in words { @bytes.put_le32(to_word(word)) }
+  for done, word in words {
+    invariant @bytes.size == offset + done * layout.word_size
+    invariant every file: List<u8> {
+      if leads_to(@bytes, file) {
+        leads_to(old @bytes, file)
+          and every field in 0..done { layout.word(file, offset, field) == words[field] }
+      }
+    }
+
+    @bytes.put_le32(to_word(word))
+  }
+
   offset
 }
 
 fn Writer.add_text(edit self, text: Str) -> Int {
+  claim every file: List<u8> {
+    if succeeds and leads_to(@bytes, file) {
+      leads_to(old @bytes, file) and layout.text_at(file, result) == text.bytes
+    }
+  }
+
   if @pool.get(text) is some(offset) { return offset }
   offset = @add_words([text.size])
   @bytes.extend(text)
@@ -52,18 +94,49 @@ fn Writer.add_text(edit self, text: Str) -> Int {
 }
 
 fn Writer.add_rule(edit self, rule: Rule, shortcut: Shortcut) -> Int {
+  claim every file: List<u8> {
+    if succeeds and leads_to(@bytes, file) {
+      leads_to(old @bytes, file)
+        and layout.is_rule(file, result, rule, shortcut.end, shortcut.length)
+    }
+  }
+
   to = @add_text(rule.to.text())
   end = @add_text(shortcut.end.text())
   var words: List<Int> = [to, end, shortcut.length, rule.sources.size]
-  for source in rule.sources {
-    for text in [source.department[..], source.note[..], source.file[..]] {
-      words.push(@add_text(text))
+  for done, source in rule.sources {
+    invariant words.size == 4 + 4 * done
+    invariant words[0] == to
+      and words[1] == end
+      and words[2] == shortcut.length
+      and words[3] == rule.sources.size
+    invariant every file: List<u8> {
+      if leads_to(@bytes, file) {
+        leads_to(old @bytes, file)
+          and layout.text_at(file, to) == rule.to.spelling()
+          and layout.text_at(file, end) == shortcut.end.spelling()
+          and every index in 0..done {
+            lists_source(file, words, 4 + 4 * index, rule.sources[index])
+          }
+      }
     }
 
+    words.push(@add_text(source.department))
+    words.push(@add_text(source.note))
+    words.push(@add_text(source.file))
     words.push(source.line)
   }
 
   @add_words(words)
+}
+
+// Whether the four words from `at` on are this source's.
+spec fn lists_source(file: [u8], words: [Int], at: Int, source: Source) -> Bool {
+  0 <= at <= words.size - 4
+    and layout.text_at(file, words[at]) == source.department.bytes
+    and layout.text_at(file, words[at + 1]) == source.note.bytes
+    and layout.text_at(file, words[at + 2]) == source.file.bytes
+    and words[at + 3] == source.line
 }
 
 // Children are written first, so that their parent can hold their offsets.
