@@ -99,6 +99,11 @@ pub spec fn child(file: [u8], node: Int, segment: [u8]) -> u32? {
   target(file, node, try branches.find_where(branch => label(file, node, branch) == segment))
 }
 
+pub spec fn node_at(file: [u8], root: Int, path: [Text]) -> Int? {
+  segment = path.last() else return root
+  Int(try child(file, try node_at(file, root, path[..path.size - 1]), segment.bytes))
+}
+
 // No two branches of a node have the same label, so the first match is the only one.
 pub proof fn child_is_target(file: [u8], node: Int, branch: Int) {
   claim if is_node(file, node) and 0 <= branch < (word(file, node, 2) else 0) {

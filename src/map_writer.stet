@@ -1,8 +1,11 @@
 // Compiles rules into the bytes of a map.
+part proofs/map_writer
+
 import crc
+import ./address { Segments }
 import ./chains { Shortcut }
 import ./layout
-import ./path_tree { Tree }
+import ./path_tree { Node, Tree }
 import ./rule_set { Rule, RuleSet, Source }
 
 // The map would pass 4 GiB, which is as far as its offsets reach.
@@ -130,28 +133,87 @@ fn Writer.add_rule(edit self, rule: Rule, shortcut: Shortcut) -> Int {
   @add_words(words)
 }
 
-// Whether the four words from `at` on are this source's.
-spec fn lists_source(file: [u8], words: [Int], at: Int, source: Source) -> Bool {
-  0 <= at <= words.size - 4
-    and layout.text_at(file, words[at]) == source.department.bytes
-    and layout.text_at(file, words[at + 1]) == source.note.bytes
-    and layout.text_at(file, words[at + 2]) == source.file.bytes
-    and words[at + 3] == source.line
-}
-
 // Children are written first, so that their parent can hold their offsets.
 fn Writer.add_tree(edit self, tree: Tree) -> Int {
+  claim every file: List<u8> {
+    if succeeds and leads_to(@bytes, file) {
+      leads_to(old @bytes, file) and has_tree(file, result, tree)
+    }
+  }
+
   var offsets = List.filled(tree.nodes.size, layout.nothing)
   for position, node in reverse tree.nodes {
-    var words: List<Int> = [node.exact, node.folder, node.children.size]
-    for segment in node.children.keys().sorted() {
-      words.extend([@add_text(segment), offsets[node.children[segment]]])
+    invariant offsets.size == tree.nodes.size
+    invariant every file: List<u8> {
+      if leads_to(@bytes, file) {
+        leads_to(old @bytes, file) and every done in position..tree.nodes.size {
+          has_node(file, offsets[done], tree.nodes[done], offsets)
+        }
+      }
     }
 
-    offsets[position] = @add_words(words)
+    offsets[position] = @add_node(node, offsets)
+  }
+
+  prove every file: List<u8> {
+    if leads_to(@bytes, file) { has_tree(file, offsets[0], tree) }
+  } by {
+    prove every path: Segments { has_path(file, offsets[0], tree, path) } by {
+      same_way_down(file, tree, offsets, path)
+    }
   }
 
   offsets[0]
+}
+
+fn Writer.add_node(edit self, node: Node, offsets: [Int]) -> Int {
+  claim every file: List<u8> {
+    if succeeds and leads_to(@bytes, file) {
+      leads_to(old @bytes, file) and has_node(file, result, node, offsets)
+    }
+  }
+
+  segments = node.children.keys().sorted()
+  prove every j in 0..segments.size {
+    every i in 0..j { segments[i].bytes.less(segments[j].bytes) }
+  }
+
+  prove every segment: Text { segments.has(segment) == node.children.has(segment) }
+  var words: List<Int> = [node.exact, node.folder, node.children.size]
+  for done, segment in segments {
+    invariant words.size == 3 + 2 * done
+    invariant words[0] == node.exact and words[1] == node.folder and words[2] == segments.size
+    invariant every branch in 0..done {
+      words[4 + 2 * branch] == offsets[node.children[segments[branch]]]
+    }
+
+    invariant every file: List<u8> {
+      if leads_to(@bytes, file) {
+        leads_to(old @bytes, file) and every branch in 0..done {
+          layout.text_at(file, words[3 + 2 * branch]) == segments[branch].bytes
+        }
+      }
+    }
+
+    words.extend([@add_text(segment), offsets[node.children[segment]]])
+  }
+
+  offset = @add_words(words)
+  prove every file: List<u8> {
+    if leads_to(@bytes, file) { has_node(file, offset, node, offsets) }
+  } by {
+    prove every branch, segment in segments {
+      layout.label(file, offset, branch) == segment.bytes
+        and layout.target(file, offset, branch) == offsets[node.children[segment]]
+    } by {
+      prove layout.word(file, offset, 3 + 2 * branch) == words[3 + 2 * branch]
+      prove layout.word(file, offset, 4 + 2 * branch) == words[4 + 2 * branch]
+    }
+
+    branches_make_node(file, offset, node, offsets, segments)
+  }
+
+  offset
 }
 
 fn Writer.finish(take self, root: Int) -> List<u8> {

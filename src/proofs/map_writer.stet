@@ -1,0 +1,71 @@
+// The terms and lemmas behind the claims of map_writer.stet.
+part of map_writer
+
+// Whether the four words from `at` on are this source's.
+spec fn lists_source(file: [u8], words: [Int], at: Int, source: Source) -> Bool {
+  0 <= at <= words.size - 4
+    and layout.text_at(file, words[at]) == source.department.bytes
+    and layout.text_at(file, words[at + 1]) == source.note.bytes
+    and layout.text_at(file, words[at + 2]) == source.file.bytes
+    and words[at + 3] == source.line
+}
+
+// Whether the record at this offset is this node, given the offset of each node in the tree.
+spec fn has_node(file: [u8], offset: Int, node: Node, offsets: [Int]) -> Bool {
+  layout.is_node(file, offset)
+    and layout.word(file, offset, 0) == node.exact
+    and layout.word(file, offset, 1) == node.folder
+    and every segment: Text {
+      match node.children.get(segment) {
+        some(child) =>
+          0 <= child < offsets.size and layout.child(file, offset, segment.bytes) == offsets[child]
+        none => layout.child(file, offset, segment.bytes) is none
+      }
+    }
+}
+
+// Whether each path leads to the same rules in the file as in the tree.
+spec fn has_tree(file: [u8], root: Int, tree: Tree) -> Bool {
+  every path: Segments { has_path(file, root, tree, path) }
+}
+
+spec fn has_path(file: [u8], root: Int, tree: Tree, path: [Text]) -> Bool {
+  node = layout.node_at(file, root, path) else return path_tree.node_at(tree.nodes, path) is none
+  layout.is_node(file, node)
+    and layout.word(file, node, 0) == tree.rule_at(path, :exact)
+    and layout.word(file, node, 1) == tree.rule_at(path, :folder)
+}
+
+proof fn branches_make_node(file: [u8], offset: Int, node: Node, offsets: [Int], segments: [Text]) {
+  require every j in 0..segments.size {
+    every i in 0..j { segments[i].bytes.less(segments[j].bytes) }
+  }
+
+  require every segment: Text { segments.has(segment) == node.children.has(segment) }
+  require layout.word(file, offset, 0) == node.exact, layout.word(file, offset, 1) == node.folder
+  require layout.word(file, offset, 2) == segments.size
+  require every branch, segment in segments {
+    node.children.get(segment) is some(child)
+      and 0 <= child < offsets.size
+      and layout.label(file, offset, branch) == segment.bytes
+      and layout.target(file, offset, branch) == offsets[child]
+  }
+
+  claim has_node(file, offset, node, offsets)
+
+  prove layout.is_node(file, offset)
+  prove every branch, segment in segments {
+    layout.child(file, offset, segment.bytes) == layout.target(file, offset, branch)
+  } by {
+    layout.child_is_target(file, offset, branch)
+  }
+}
+
+proof fn same_way_down(file: [u8], tree: Tree, offsets: [Int], path: Segments) {
+  require offsets.size == tree.nodes.size
+  require every position, node in tree.nodes { has_node(file, offsets[position], node, offsets) }
+  claim layout.node_at(file, offsets[0], path)
+    == path_tree.node_at(tree.nodes, path).map(position => offsets[position])
+
+  if path.size > 0 { same_way_down(file, tree, offsets, path[..path.size - 1]) }
+}
