@@ -12,8 +12,9 @@
 //   text    a count, and that many bytes of UTF-8
 //
 // Texts are pooled, so each is stored once however many records use it.
-import ./address { Address }
-import ./rule_set { Rule, Source }
+import crc
+import ./address { Address, Segments }
+import ./rule_set { Kind, Rule, Source }
 
 pub const magic = "RMAP"
 pub const version = 1
@@ -31,6 +32,16 @@ pub const rule_head_size = 4 * word_size
 pub const source_size = 4 * word_size
 
 // The rest of this file says the same for proofs. Neither the writer nor the reader runs any of it.
+
+// Whether the header is whole, and has the checksum of the bytes that are there.
+pub spec fn is_sealed(file: [u8]) -> Bool {
+  file.size >= header_size
+    and file.starts_with(magic)
+    and file.le32(version_at) == version
+    and file.le32(checksum_at) == crc.crc32_of(0, file[root_at..])
+}
+
+pub spec fn root(file: [u8]) -> u32 { file.le32(root_at) else nothing }
 
 // One field of a record, or none if it isn't in the file. No record starts in the header.
 pub spec fn word(file: [u8], record: Int, field: Int) -> u32? {
@@ -99,9 +110,22 @@ pub spec fn child(file: [u8], node: Int, segment: [u8]) -> u32? {
   target(file, node, try branches.find_where(branch => label(file, node, branch) == segment))
 }
 
-pub spec fn node_at(file: [u8], root: Int, path: [Text]) -> Int? {
-  segment = path.last() else return root
-  Int(try child(file, try node_at(file, root, path[..path.size - 1]), segment.bytes))
+pub spec fn node_at(file: [u8], top: Int, path: [Text]) -> Int? {
+  segment = path.last() else return top
+  Int(try child(file, try node_at(file, top, path[..path.size - 1]), segment.bytes))
+}
+
+// Whether every path that leads anywhere leads to a whole node.
+pub spec fn is_tree(file: [u8]) -> Bool {
+  every path: Segments {
+    if node_at(file, root(file), path) is some(node) { is_node(file, node) }
+  }
+}
+
+// The offset of the rule of this kind that's stored for just this path, or nothing.
+pub spec fn rule_at(file: [u8], path: [Text], kind: Kind) -> u32 {
+  node = node_at(file, root(file), path) else return nothing
+  word(file, node, if kind is :exact { 0 } else { 1 }) else nothing
 }
 
 // No two branches of a node have the same label, so the first match is the only one.

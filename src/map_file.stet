@@ -14,7 +14,8 @@ pub table Unreadable | message: Str {
   damaged            | "the map is damaged"
 }
 
-pub type MapFile { bytes: List<u8>, root: Offset }
+pub type MapFile { pub readonly bytes: List<u8>, root: Offset }
+  claim @root == layout.root(@bytes)
 
 type Offset = u32
 
@@ -22,6 +23,9 @@ type Offset = u32
 pub data Match { kind: Kind, depth: Size, rule: Offset }
 
 pub fn open(take bytes: List<u8>) -> MapFile {
+  claim succeeds == layout.is_sealed(old bytes)
+  claim if succeeds { result.bytes == old bytes }
+
   if not bytes.starts_with(layout.magic) { fail Unreadable.not_a_map }
   version = bytes.le32(layout.version_at) else fail Unreadable.damaged
   if version != layout.version { fail Unreadable.other_version }

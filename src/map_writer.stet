@@ -4,6 +4,7 @@ part proofs/map_writer
 import crc
 import ./address { Segments }
 import ./chains { Shortcut }
+import ./contents
 import ./layout
 import ./path_tree { Node, Tree }
 import ./rule_set { Rule, RuleSet, Source }
@@ -14,15 +15,47 @@ pub data TooLarge {}
 pub data Compiled { bytes: List<u8>, shortened_count: Int }
 
 pub fn compile(rules: RuleSet) -> Compiled {
+  claim if succeeds { contents.holds(result.bytes, rules) }
+
   shortcuts = chains.shorten(rules.exact)
   var writer = Writer {}, tree = Tree()
   for position, shortcut in shortcuts {
+    invariant every path: Segments { tree.rule_at(path, :folder) == layout.nothing }
+    invariant every path: Segments {
+      (rules.exact.position(path) else position) < position
+        or tree.rule_at(path, :exact) == layout.nothing
+    }
+
+    invariant every file: List<u8> {
+      if leads_to(writer.bytes, file) {
+        every path: Segments {
+          if (rules.exact.position(path) else position) < position {
+            contents.is_exact_rule(file, tree.rule_at(path, :exact), rules, shortcuts, path)
+          }
+        }
+      }
+    }
+
     rule = writer.add_rule(rules.exact.value_at(position), shortcut)
     tree.put(:exact, rules.exact.key_at(position), rule)
   }
 
   // Where a folder rule leads next depends on the rest of the path, so it's never shortened.
   for path, folder in rules.folders {
+    invariant every other: Segments {
+      rules.folders.has(other) or tree.rule_at(other, :folder) == layout.nothing
+    }
+
+    invariant every file: List<u8> {
+      if leads_to(writer.bytes, file) {
+        every other: Segments {
+          contents.is_exact_rule(file, tree.rule_at(other, :exact), rules, shortcuts, other)
+            and (_rest.has(other)
+              or contents.is_folder_rule(file, tree.rule_at(other, :folder), rules, other))
+        }
+      }
+    }
+
     rule = writer.add_rule(folder, Shortcut { end: folder.to, length: 1 })
     tree.put(:folder, path, rule)
   }
@@ -217,6 +250,10 @@ fn Writer.add_node(edit self, node: Node, offsets: [Int]) -> Int {
 }
 
 fn Writer.finish(take self, root: Int) -> List<u8> {
+  claim if succeeds {
+    layout.is_sealed(result) and layout.root(result) == root and leads_to(old @bytes, result)
+  }
+
   var bytes = take @bytes
   bytes[..layout.version_at].copy_from(layout.magic)
   bytes.store_le32(layout.version_at, layout.version)
