@@ -1,4 +1,6 @@
 // Web addresses, each in a single spelling, so that a rule for /~jo also catches /%7Ejo.
+part proofs/address
+
 import url
 
 // The parts of a path between its slashes. /a/b is ["a", "b"], /a/ is ["a", ""] and / is [""].
@@ -29,11 +31,21 @@ pub spec fn Address.spelling(self) -> [u8] {
   site + ['/'] + @path.join("/") + query + fragment
 }
 
+// Whether the address is in the single spelling, as all are that `parse` returns.
+pub spec fn Address.is_tidy(self) -> Bool {
+  @has_tidy_parts() and if @site is some(site) { is_site(site) } else { is_direct(@path) }
+}
+
 const unreserved = ascii_set_where(c => c.is_letter() or c.is_digit() or "-._~".has(c))
 const allowed = ascii_set_where(c => unreserved.has(c) or "!$&'()*+,;=:@/?[]".has(c))
 
 // Reads an address on the map's own site, which starts with a slash.
 pub fn parse_local(written: [u8]) -> Address? {
+  claim (result is not none) == written.starts_with("/")
+  claim if result is some(address) {
+    address.site is none and address.is_tidy() and address.path.size > 0
+  }
+
   var address = split(try written.strip_prefix("/"))
   address.path = without_detours(address.path)
   address
@@ -42,26 +54,32 @@ pub fn parse_local(written: [u8]) -> Address? {
 // Reads an address on the map's own site, or else a full http or https URL. Another site's path is
 // left as it is, since that site may give a meaning to its double slashes.
 pub fn parse(written: [u8]) -> Address? {
+  claim if result is some(address) { address.is_tidy() and address.path.size > 0 }
+
   // A browser would take //name for a host, where a server would take it for a path.
   if written.starts_with("//") { return none }
   if written.starts_with("/") { return parse_local(written) }
 
   host_start = (try written.find_bytes("://")) + 3
   host_end = host_start + written[host_start..].find_in_or_end(ascii_set("/?#"))
-  site = try parse_site(try written[..host_end].utf8())
+  site = (try written[..host_end].utf8()).lower_ascii()
+  if not is_web_site(site) { return none }
+  proof lowercase_site(written, site, host_start - 3, host_end)
   rest = written[host_end..]
   Address { ..split(rest.strip_prefix("/") else rest), site }
 }
 
-fn parse_site(written: Str) -> Text? {
-  parts = try url.parse(written)
+fn is_web_site(site: Str) -> Bool {
+  parts = url.parse(site) else return false
   is_web = parts.normalized_scheme() is some("http" | "https")
   has_host = parts.raw_host is some(host) and not host.is_empty()
-  if is_web and has_host and parts.userinfo is none { written.lower_ascii() } else { none }
+  is_web and has_host and parts.userinfo is none
 }
 
 // Splits what follows a path's first slash.
 fn split(written: [u8]) -> Address {
+  claim result.site is none and result.has_tidy_parts() and result.path.size > 0
+
   (before_fragment, fragment) = written.cut('#')
   (path, query) = before_fragment.cut('?')
   Address {
@@ -73,8 +91,20 @@ fn split(written: [u8]) -> Address {
 
 // Escapes what a URL can't hold, and undoes the escapes that are never needed (RFC 3986, 6.2.2).
 fn respell(written: [u8]) -> Text {
+  claim is_spelled(result.bytes)
+  claim if is_spelled(written) { result.bytes == written }
+
+  // An escaped / or ? stays escaped, so it can't start another segment or a query.
+  claim written.has('/') or not result.has('/')
+  claim written.has('?') or not result.has('?')
+
   var text = "", at = 0
   while at < written.size {
+    invariant is_spelled(text.bytes)
+    invariant if is_spelled(written) { text.bytes == written[..at] }
+    invariant written.has('/') or not text.has('/')
+    invariant written.has('?') or not text.has('?')
+
     if escape_at(written, at) is some(byte) {
       add_byte(edit text, byte, unreserved)
       at += 3
@@ -93,13 +123,27 @@ fn escape_at(written: [u8], at: Size) -> u8? {
 }
 
 fn add_byte(edit text: Text, byte: u8, plain: AsciiSet) {
+  claim if plain.has(byte) { text.bytes == (old text).bytes + [byte] }
+  claim if not plain.has(byte) and not unreserved.has(byte) {
+    text.bytes == (old text).bytes + ['%', hex_digit(byte / 16), hex_digit(byte % 16)]
+  }
+
   if plain.has(byte) { text.push_char(Char(byte)) } else { text.add([byte].percent_encode()) }
 }
 
 // Merges repeated slashes and resolves . and .., as web servers do before they look for a page.
 fn without_detours(path: [Text]) -> Segments {
+  claim is_direct(result) and (path.is_empty() or result.size > 0)
+  claim every segment in result { segment.is_empty() or path.has(segment) }
+  claim if is_direct(path) { result == path }
+
   var kept = Segments()
-  for segment in path {
+  for done, segment in path {
+    invariant every name in kept { is_name(name) and path.has(name) }
+    invariant if is_direct(path) {
+      kept == path[..done] or (done == path.size and kept + [""] == path)
+    }
+
     match segment {
       "" | "." => {}
       ".." => _ = kept.pop()
@@ -116,6 +160,7 @@ fn without_detours(path: [Text]) -> Segments {
 pub fn Address.sent_to(self, target: Address) -> Address {
   claim result.site == target.site and result.path == target.path
   claim @keeps_extras(target, result)
+  claim if @is_tidy() and target.is_tidy() { result.is_tidy() }
 
   Address { ..target, query: target.query else @query, fragment: target.fragment else @fragment }
 }
@@ -128,6 +173,9 @@ pub fn Address.moved_to(self, folder: Address, depth: Size) -> Address {
   spec joined = folder.path + @path[depth..]
   claim result.path == if joined.size == 0 { [""] } else { joined }
   claim result.site == folder.site and @keeps_extras(folder, result)
+  claim if @site is none and @is_tidy() and folder.is_tidy() and folder.is_folder() {
+    result.is_tidy()
+  }
 
   var path = folder.path + @path[depth..]
   if path.is_empty() { path.push("") }
@@ -142,7 +190,42 @@ pub spec fn Address.keeps_extras(self, target: Address, landing: Address) -> Boo
 
 // Returns this address as a folder, without the empty segments of its final slashes.
 pub fn Address.as_folder(take self) -> Address {
+  claim result.is_folder() and result.is_folder_of(old self)
+  claim if (old self).is_tidy() { result.is_tidy() }
+
   var folder = self
-  while folder.path.last() is some("") { _ = folder.path.pop() }
+  while folder.path.last() is some("") {
+    invariant folder.is_folder_of(old self)
+
+    _ = folder.path.pop()
+  }
+
   folder
+}
+
+pub spec fn Address.is_folder(self) -> Bool { @path.last() is not some("") }
+
+// Whether this is the other address, less nothing but final slashes.
+pub spec fn Address.is_folder_of(self, other: Address) -> Bool {
+  @site == other.site
+    and @query == other.query
+    and @fragment == other.fragment
+    and @path.is_prefix_of(other.path)
+    and every depth in @path.size..other.path.size { other.path[depth] == "" }
+}
+
+// Nothing in a path, a query or a fragment can be taken for a host. A browser would do that after
+// two slashes, and it reads a backslash as a slash, and drops tabs and line breaks.
+pub proof fn names_no_other_site(address: Address) {
+  require address.is_tidy()
+
+  spec text = address.spelling()
+  claim if address.site is some(site) { text.starts_with(site.bytes + ['/']) }
+  claim if address.site is none {
+    text[0] == '/' and (text.size == 1 or (text[1] > ' ' and text[1] is not '/' | '\\'))
+  }
+
+  if address.path.size > 1 {
+    prove address.path.join("/") == address.path[0].bytes + ['/'] + address.path[1..].join("/")
+  }
 }

@@ -168,6 +168,8 @@ pub fn MapFile.sources(self, found: Match) -> List<Source> {
 }
 
 fn MapFile.destination_at(self, text: Offset, kind: Kind) -> Address {
+  claim if succeeds { result.is_tidy() and (kind is :exact or result.is_folder()) }
+
   destination = address.parse(@bytes_at(text)) else fail Unreadable.damaged
   match kind {
     :exact => destination

@@ -19,6 +19,11 @@ pub fn follow(map: MapFile, start: Address, limit: HopLimit) -> Route {
 
   claim if succeeds { result.hops.size <= limit }
 
+  // So `address.names_no_other_site` covers each address on the trail, whatever the map holds.
+  claim if succeeds and start.is_tidy() {
+    every hop in result.hops { hop.to.is_tidy() }
+  }
+
   // An answer is the end of the trail, and no rule would move the visitor on from it.
   claim if succeeds and result.ending is :arrived(end) {
     end == end_of(start, result.hops) and next_hop(map, end) returns none
@@ -44,6 +49,7 @@ pub fn follow(map: MapFile, start: Address, limit: HopLimit) -> Route {
 fn next_hop(map: MapFile, from: Address) -> Hop? {
   claim if succeeds and from.site is none { map.is_winner(from.path, result?.rule) }
   claim if succeeds and result is some(hop) { hop.from == from and obeys(map, hop) }
+  claim if succeeds and result is some(hop) and from.is_tidy() { hop.to.is_tidy() }
 
   // Another site's pages are never moved by this site's rules.
   claim if from.site is not none { succeeds and result is none }
