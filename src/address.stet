@@ -25,10 +25,15 @@ Address is Shown {
 }
 
 pub spec fn Address.spelling(self) -> [u8] {
-  site = if @site is some(site) { site.bytes } else { [] }
-  query = if @query is some(query) { ['?'] + query.bytes } else { [] }
-  fragment = if @fragment is some(fragment) { ['#'] + fragment.bytes } else { [] }
-  site + ['/'] + @path.join("/") + query + fragment
+  (if @site is some(site) { site.bytes } else { [] }) + ['/'] + @after_slash()
+}
+
+spec fn Address.is_spelled_by(self, written: [u8]) -> Bool { @is_tidy() and written == @spelling() }
+
+// Whether it's the other address, as read from its spelling. The top folder, which has no segments,
+// is spelled as the page /.
+pub spec fn Address.is_read_from(self, other: Address) -> Bool {
+  @site == other.site and @has_parts_of(other)
 }
 
 // Whether the address is in the single spelling, as all are that `parse` returns.
@@ -46,6 +51,12 @@ pub fn parse_local(written: [u8]) -> Address? {
     address.site is none and address.is_tidy() and address.path.size > 0
   }
 
+  claim every address: Address {
+    if address.site is none and address.is_tidy() and written == ['/'] + address.after_slash() {
+      result is some(read) and read.is_read_from(address)
+    }
+  }
+
   var address = split(try written.strip_prefix("/"))
   address.path = without_detours(address.path)
   address
@@ -56,13 +67,37 @@ pub fn parse_local(written: [u8]) -> Address? {
 pub fn parse(written: [u8]) -> Address? {
   claim if result is some(address) { address.is_tidy() and address.path.size > 0 }
 
+  // An address reads back from its own spelling, which is how a map stores it.
+  claim every address: Address {
+    if address.is_spelled_by(written) { result is some(read) and read.is_read_from(address) }
+  }
+
+  prove every address: Address {
+    if address.is_spelled_by(written) { is_laid_out(written, address) }
+  } by {
+    lays_out(written, address)
+  }
+
   // A browser would take //name for a host, where a server would take it for a path.
   if written.starts_with("//") { return none }
   if written.starts_with("/") { return parse_local(written) }
 
   host_start = (try written.find_bytes("://")) + 3
   host_end = host_start + written[host_start..].find_in_or_end(ascii_set("/?#"))
+
+  // This step and the next keep the proof quick.
+  prove every address: Address {
+    if address.is_spelled_by(written) {
+      address.site?.bytes == written[..host_end]
+        and written[host_end..] == ['/'] + address.after_slash()
+    }
+  }
+
   site = (try written[..host_end].utf8()).lower_ascii()
+  prove every address: Address {
+    if address.is_spelled_by(written) { address.site == site }
+  }
+
   if not is_web_site(site) { return none }
   proof lowercase_site(written, site, host_start - 3, host_end)
   rest = written[host_end..]
@@ -79,11 +114,43 @@ fn is_web_site(site: Str) -> Bool {
 // Splits what follows a path's first slash.
 fn split(written: [u8]) -> Address {
   claim result.site is none and result.has_tidy_parts() and result.path.size > 0
+  claim every address: Address {
+    if address.has_tidy_parts() and written == address.after_slash() {
+      result.has_parts_of(address)
+    }
+  }
 
   (before_fragment, fragment) = written.cut('#')
   (path, query) = before_fragment.cut('?')
+  prove every address: Address {
+    if address.has_tidy_parts() and written == address.after_slash() {
+      path.parts('/') == or_top(address.path).map(segment => segment.bytes)
+        and query == address.query?.bytes
+        and fragment == address.fragment?.bytes
+    }
+  } by {
+    cuts_apart(address)
+    splits_apart(address.path)
+  }
+
+  segments = path.split('/').map(segment => respell(segment))
+  prove segments.size == path.parts('/').size
+  prove every depth, part in path.parts('/') {
+    if is_spelled(part) { segments[depth].bytes == part }
+  }
+
+  prove every address: Address {
+    if address.has_tidy_parts() and written == address.after_slash() {
+      segments == or_top(address.path)
+    }
+  } by {
+    prove every depth, segment in or_top(address.path) {
+      path.parts('/')[depth] == segment.bytes and segments[depth] == segment
+    }
+  }
+
   Address {
-    path: path.split('/').map(segment => respell(segment)),
+    path: segments,
     query: query.map(part => respell(part)),
     fragment: fragment.map(part => respell(part)),
   }

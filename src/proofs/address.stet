@@ -1,6 +1,22 @@
 // The terms and lemmas behind the claims of address.stet.
 part of address
 
+spec fn Address.after_slash(self) -> [u8] {
+  @path.join("/") + marked('?', @query) + marked('#', @fragment)
+}
+
+spec fn marked(mark: u8, part: Text?) -> [u8] {
+  if part is some(text) { [mark] + text.bytes } else { [] }
+}
+
+spec fn Address.has_parts_of(self, other: Address) -> Bool {
+  @path == or_top(other.path) and @query == other.query and @fragment == other.fragment
+}
+
+spec fn or_top(path: [Text]) -> [Text] {
+  if path.is_empty() { [""] } else { path }
+}
+
 spec fn Address.has_tidy_parts(self) -> Bool {
   (every segment in @path { is_segment(segment.bytes) })
     and (if @query is some(query) { is_spelled(query.bytes) })
@@ -64,5 +80,57 @@ proof fn lowercase_site(written: [u8], site: Str, scheme_end: Int, host_end: Int
 
   prove every at in 0..=scheme_end {
     appears_at(site.bytes, "://", at) == appears_at(written, "://", at)
+  }
+}
+
+// Whether `parse` will find the address's site, and the slash that follows it.
+spec fn is_laid_out(written: [u8], address: Address) -> Bool {
+  site = address.site
+    else return written == ['/'] + address.after_slash() and not written.starts_with("//")
+  written.find_bytes("://") is some(scheme_end)
+    and written[0] != '/'
+    and scheme_end + 3 <= site.size < written.size
+    and (every at in scheme_end + 3..site.size { written[at] is not '/' | '?' | '#' })
+    and written[..site.size] == site.bytes
+    and written[site.size] == '/'
+    and written[site.size + 1..] == address.after_slash()
+}
+
+proof fn lays_out(written: [u8], address: Address) {
+  require address.is_spelled_by(written)
+  claim is_laid_out(written, address)
+
+  names_no_other_site(address)
+  if address.site is some(site) and site.bytes.find_bytes("://") is some(scheme_end) {
+    prove every at in 0..=scheme_end {
+      appears_at(site.bytes, "://", at) == appears_at(written, "://", at)
+    }
+  }
+}
+
+proof fn cuts_apart(address: Address) {
+  require address.has_tidy_parts()
+
+  spec path = address.path.join("/")
+  spec before_fragment = path + marked('?', address.query)
+  claim address.after_slash().cut('#').0 == before_fragment
+  claim address.after_slash().cut('#').1 == address.fragment?.bytes
+  claim before_fragment.cut('?').0 == path and before_fragment.cut('?').1 == address.query?.bytes
+
+  splits_apart(address.path)
+  prove not before_fragment.has('#')
+}
+
+proof fn splits_apart(path: [Text]) {
+  require every segment in path { is_segment(segment.bytes) }
+
+  spec joined = path.join("/")
+  claim not joined.has('?') and not joined.has('#')
+  claim joined.parts('/') == or_top(path).map(segment => segment.bytes)
+
+  if path.size > 1 {
+    splits_apart(path[1..])
+    prove joined == path[0].bytes + ['/'] + path[1..].join("/")
+    parts_join(path[0].bytes, '/', path[1..].join("/"))
   }
 }
