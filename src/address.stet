@@ -41,15 +41,16 @@ pub spec fn Address.is_tidy(self) -> Bool {
   @has_tidy_parts() and if @site is some(site) { is_site(site) } else { is_direct(@path) }
 }
 
+// Only a folder can have no segments.
+pub spec fn Address.is_page(self) -> Bool { @is_tidy() and @path.size > 0 }
+
 const unreserved = ascii_set_where(c => c.is_letter() or c.is_digit() or "-._~".has(c))
 const allowed = ascii_set_where(c => unreserved.has(c) or "!$&'()*+,;=:@/?[]".has(c))
 
 // Reads an address on the map's own site, which starts with a slash.
 pub fn parse_local(written: [u8]) -> Address? {
   claim (result is not none) == written.starts_with("/")
-  claim if result is some(address) {
-    address.site is none and address.is_tidy() and address.path.size > 0
-  }
+  claim if result is some(address) { address.site is none and address.is_page() }
 
   claim every address: Address {
     if address.site is none and address.is_tidy() and written == ['/'] + address.after_slash() {
@@ -65,7 +66,7 @@ pub fn parse_local(written: [u8]) -> Address? {
 // Reads an address on the map's own site, or else a full http or https URL. Another site's path is
 // left as it is, since that site may give a meaning to its double slashes.
 pub fn parse(written: [u8]) -> Address? {
-  claim if result is some(address) { address.is_tidy() and address.path.size > 0 }
+  claim if result is some(address) { address.is_page() }
 
   // An address reads back from its own spelling, which is how a map stores it.
   claim every address: Address {

@@ -92,7 +92,7 @@ fn build(sheets: [cli.File], out: Path) -> Status {
     every sheet.read_into returned problems { problems.is_empty() }
   }
 
-  var rules = RuleSet {}, is_refused = false
+  var rules = RuleSet(), is_refused = false
   for file in sheets {
     invariant is_refused or every sheet.read_into returned problems { problems.is_empty() }
 

@@ -248,7 +248,7 @@ test "a compiled map agrees with following the rules one by one" (
   limit: Limit,
 ) {
   campus = Campus(drafts)
-  var rules = RuleSet {}, problems = List<Problem>()
+  var rules = RuleSet(), problems = List<Problem>()
   for (file, text) in campus.sheets { problems.append(sheet.read_into(edit rules, file, text)) }
   expect problems.map(clash_of) == campus.clashes
 

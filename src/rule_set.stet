@@ -10,12 +10,38 @@ pub data Source { department: Text, note: Text, file: Text, line: Size }
 pub data Rule { to: Address, sources: List<Source> }
 
 // Each rule is kept under the path that it moves.
-pub data RuleSet { exact: Map<Segments, Rule> = Map(), folders: Map<Segments, Rule> = Map() }
+pub type RuleSet {
+  pub readonly exact: Map<Segments, Rule>,
+  pub readonly folders: Map<Segments, Rule>,
+}
+  // Every rule is credited to someone, and has a destination that a map can store.
+  claim every _, rule in @exact { rule.sources.size > 0 and rule.to.is_page() }
+  claim every _, rule in @folders {
+    rule.sources.size > 0 and rule.to.is_tidy() and rule.to.is_folder()
+  }
+
+pub fn RuleSet.new() -> RuleSet {
+  claim result.exact.is_empty() and result.folders.is_empty()
+
+  RuleSet { exact: Map(), folders: Map() }
+}
 
 pub data Conflict { earlier: Rule }
 
 // Fails if an earlier rule of this kind sends the same path somewhere else.
 pub fn RuleSet.add(edit self, kind: Kind, from: Address, to: Address, source: Source) {
+  proved require to.is_page()
+  claim if kind is :exact {
+    identical(@folders, old @folders)
+      and is_added(old @exact, @exact, from.path, to, source) == succeeds
+  }
+
+  claim if kind is :folder {
+    identical(@exact, old @exact)
+      and is_added(old @folders, @folders, from.as_folder().path, to.as_folder(), source)
+        == succeeds
+  }
+
   match kind {
     :exact => add_rule(edit @exact, from.path, to, source)
     :folder => add_rule(edit @folders, from.as_folder().path, to.as_folder(), source)
@@ -28,6 +54,8 @@ fn add_rule(edit rules: Map<Segments, Rule>, from: Segments, to: Address, source
     rules.get(from) is some(rule) and rule.to == to and rule.sources.has(source)
   }
 
+  claim if succeeds { is_added(old rules, rules, from, to, source) } else { rules == old rules }
+
   // No rule is ever replaced, and no department loses its credit.
   claim every path, earlier in old rules {
     rules.get(path) is some(rule)
@@ -38,4 +66,19 @@ fn add_rule(edit rules: Map<Segments, Rule>, from: Segments, to: Address, source
   edit rule = rules.get_or_insert(from, Rule { to, sources: [] })
   if rule.to != to { fail Conflict { earlier: rule } }
   rule.sources.push(source)
+}
+
+// Whether the only change is that this source is now credited with this rule, after any others.
+spec fn is_added(
+  before: Map<Segments, Rule>,
+  after: Map<Segments, Rule>,
+  from: Segments,
+  to: Address,
+  source: Source,
+) -> Bool {
+  credited = if before.get(from) is some(earlier) { earlier.sources } else { [] }
+  after.get(from) is some(rule)
+    and rule.to == to
+    and rule.sources == credited + [source]
+    and every other: Segments { other == from or after.get(other) == before.get(other) }
 }

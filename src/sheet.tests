@@ -1,14 +1,14 @@
 const header = "kind,from,to,department\n"
 
 fn problems_in(contents: [u8]) -> Text {
-  var rules = RuleSet {}
+  var rules = RuleSet()
   read_into(edit rules, "a.csv", contents).map(problem => problem.text()).join("\n")
 }
 
 fn problems_below_header(rows: Str) -> Text { problems_in("{header}{rows}") }
 
 test "a spreadsheet's export is read, whatever its columns' order and case" {
-  var rules = RuleSet {}
+  var rules = RuleSet()
   sheet = "\u{feff}Department,Year, From ,To,Kind,Note\r\n"
     + "Physics,1998, /a ,/b,Exact,\"Moved, twice\"\r\n,,,,,\r\nLaw,2004,/a/,/c/,folder,\r\n"
   expect read_into(edit rules, "a.csv", sheet).is_empty()
@@ -19,7 +19,7 @@ test "a spreadsheet's export is read, whatever its columns' order and case" {
 }
 
 test "departments that agree are both credited" {
-  var rules = RuleSet {}
+  var rules = RuleSet()
   expect read_into(edit rules, "a.csv", "{header}folder,/~a,/b,Law").is_empty()
   expect read_into(edit rules, "b.csv", "{header}folder,/%7Ea/,/b/,Art").is_empty()
   expect rules.folders[["~a"]].sources.map(source => source.department) == ["Law", "Art"]
