@@ -66,10 +66,13 @@ pub spec fn is_rule(file: [u8], offset: Int, rule: Rule, end: Address, length: I
   text(file, offset, 0) == rule.to.spelling()
     and text(file, offset, 1) == end.spelling()
     and word(file, offset, 2) == length
-    and word(file, offset, 3) == rule.sources.size
-    and every index, source in rule.sources {
-      is_source(file, offset + rule_head_size + index * source_size, source)
-    }
+    and has_sources(file, offset, rule.sources)
+}
+
+pub spec fn has_sources(file: [u8], offset: Int, sources: [Source]) -> Bool {
+  word(file, offset, 3) == sources.size and every index, source in sources {
+    is_source(file, offset + rule_head_size + index * source_size, source)
+  }
 }
 
 pub spec fn is_source(file: [u8], offset: Int, source: Source) -> Bool {

@@ -1,5 +1,7 @@
 // Finds rules in a compiled map by following the offsets in its bytes, without rebuilding the tree.
 // layout.stet describes the records.
+part proofs/map_file
+
 import crc
 import ./address { Address }
 import ./layout { word_size }
@@ -37,7 +39,9 @@ pub fn open(take bytes: List<u8>) -> MapFile {
 
 pub fn MapFile.find(self, path: [Text]) -> Match? {
   claim if succeeds { @is_winner(path, result) }
+  claim if layout.is_tree(@bytes) { succeeds and @is_stored_winner(path, result) }
 
+  proof reads_tree(self, path)
   var node = @root, longest_folder = @match_at(@root, :folder, 0)
   for depth, segment in path {
     invariant @node_at(path, depth) returns reached and reached == node
@@ -61,6 +65,26 @@ pub spec fn MapFile.is_winner(self, path: [Text], found: Match?) -> Bool {
     and winner.kind == :exact
     and winner.depth == path.size
     and @has(path, winner)
+}
+
+// The same, in the layout's own terms, so that it doesn't rest on the reader's search.
+pub spec fn MapFile.is_stored_winner(self, path: [Text], found: Match?) -> Bool {
+  exact = layout.rule_at(@bytes, path, :exact)
+  winner = found else return exact == layout.nothing and @has_no_folder(path, 0)
+  match winner.kind {
+    :exact => exact != layout.nothing and winner.rule == exact and winner.depth == path.size
+    :folder => exact == layout.nothing
+      and winner.depth <= path.size
+      and winner.rule != layout.nothing
+      and winner.rule == layout.rule_at(@bytes, path[..winner.depth], :folder)
+      and @has_no_folder(path, winner.depth + 1)
+  }
+}
+
+spec fn MapFile.has_no_folder(self, path: [Text], least_depth: Int) -> Bool {
+  every depth in max(least_depth, 0)..=path.size {
+    layout.rule_at(@bytes, path[..depth], :folder) == layout.nothing
+  }
 }
 
 // Whether it's the longest of the folders that name at most `limit` of the path's segments.
@@ -88,11 +112,6 @@ spec fn MapFile.rule_at(self, path: [Text], depth: Int, kind: Kind) -> Offset? f
 spec fn MapFile.node_at(self, path: [Text], depth: Int) -> Offset? fails Unreadable {
   if depth <= 0 { return @root }
   @child(try @node_at(path, depth - 1), try path.get(depth - 1))
-}
-
-proof fn nothing_below(map: MapFile, path: [Text], depth: Int) {
-  require depth >= 0, map.node_at(path, depth) returns none
-  claim every deeper in depth..=path.size { map.node_at(path, deeper) returns none }
 }
 
 fn MapFile.match_at(self, node: Offset, kind: Kind, depth: Size) -> Match? {
@@ -137,25 +156,49 @@ fn MapFile.child(self, node: Offset, segment: Str) -> Offset? {
 
 // Returns the destination that the rule's department wrote.
 pub fn MapFile.written_destination(self, found: Match) -> Address {
+  claim every to: Address {
+    if is_stored(layout.text(@bytes, found.rule, 0), to, found.kind) { succeeds and result == to }
+  }
+
   @destination_at(@word(found.rule, 0), found.kind)
 }
 
 // Returns the destination after shortening.
 pub fn MapFile.destination(self, found: Match) -> Address {
+  claim every end: Address {
+    if is_stored(layout.text(@bytes, found.rule, 1), end, found.kind) { succeeds and result == end }
+  }
+
   @destination_at(@word(found.rule, 1), found.kind)
 }
 
 // Returns how many rules were shortened into this one, counting itself.
 pub fn MapFile.chain_length(self, found: Match) -> Size {
+  claim if succeeds and layout.word(@bytes, found.rule, 2) is some(length) { result == length }
+
   length = Int(@word(found.rule, 2))
   if not 1 <= length <= @bytes.size / layout.rule_head_size { fail Unreadable.damaged }
   length
 }
 
 pub fn MapFile.sources(self, found: Match) -> List<Source> {
+  claim every stored: List<Source> {
+    if layout.has_sources(@bytes, found.rule, stored) { succeeds and result == stored }
+  }
+
   var sources = List<Source>()
   for index in 0..Int(@word(found.rule, 3)) {
+    invariant every stored: List<Source> {
+      if layout.has_sources(@bytes, found.rule, stored) { sources == stored[..index] }
+    }
+
     source = Int(found.rule) + layout.rule_head_size + index * layout.source_size
+    prove every stored: List<Source> {
+      if layout.has_sources(@bytes, found.rule, stored) {
+        layout.is_source(@bytes, source, stored[index])
+      }
+    }
+
     sources.push(Source {
       department: @text_at(@word(source, 0)),
       note: @text_at(@word(source, 1)),
@@ -169,6 +212,9 @@ pub fn MapFile.sources(self, found: Match) -> List<Source> {
 
 fn MapFile.destination_at(self, text: Offset, kind: Kind) -> Address {
   claim if succeeds { result.is_tidy() and (kind is :exact or result.is_folder()) }
+  claim every stored: Address {
+    if is_stored(layout.text_at(@bytes, text), stored, kind) { succeeds and result == stored }
+  }
 
   destination = address.parse(@bytes_at(text)) else fail Unreadable.damaged
   match kind {
@@ -177,7 +223,19 @@ fn MapFile.destination_at(self, text: Offset, kind: Kind) -> Address {
   }
 }
 
+// Whether the text is the spelling of a destination that a rule of this kind could have.
+spec fn is_stored(text: [u8]?, destination: Address, kind: Kind) -> Bool {
+  text == destination.spelling() and match kind {
+    :exact => destination.is_page()
+    :folder => destination.is_tidy() and destination.is_folder()
+  }
+}
+
 fn MapFile.text_at(self, text: Offset) -> Str {
+  claim every stored: Text {
+    if layout.text_at(@bytes, text) == stored.bytes { succeeds and result == stored }
+  }
+
   @bytes_at(text).utf8() else fail Unreadable.damaged
 }
 

@@ -1,0 +1,43 @@
+// The lemmas behind the claims of map_file.stet.
+part of map_file
+
+proof fn nothing_below(map: MapFile, path: [Text], depth: Int) {
+  require depth >= 0, map.node_at(path, depth) returns none
+  claim every deeper in depth..=path.size { map.node_at(path, deeper) returns none }
+}
+
+// In a sound tree, the reader's search reaches the nodes and the rules that the layout says it has.
+proof fn reads_tree(map: MapFile, path: [Text]) {
+  claim if layout.is_tree(map.bytes) {
+    every depth in 0..=path.size {
+      map.reads_node(path, depth) and every kind: Kind {
+        map.rule_at(path, depth, kind) returns rule
+          and (rule else layout.nothing) == layout.rule_at(map.bytes, path[..depth], kind)
+      }
+    }
+  }
+
+  if layout.is_tree(map.bytes) {
+    prove every depth in 0..=path.size { map.reads_node(path, depth) } by {
+      reads_down(map, path, depth)
+    }
+  }
+}
+
+spec fn MapFile.reads_node(self, path: [Text], depth: Int) -> Bool {
+  0 <= depth <= path.size and @node_at(path, depth) returns reached and match reached {
+    some(node) =>
+      layout.node_at(@bytes, @root, path[..depth]) == Int(node) and layout.is_node(@bytes, node)
+    none => layout.node_at(@bytes, @root, path[..depth]) is none
+  }
+}
+
+proof fn reads_down(map: MapFile, path: [Text], depth: Int) {
+  require layout.is_tree(map.bytes), 0 <= depth <= path.size
+  claim map.reads_node(path, depth)
+
+  if depth > 0 {
+    reads_down(map, path, depth - 1)
+    prove path[..depth][..depth - 1] == path[..depth - 1]
+  }
+}
