@@ -75,20 +75,22 @@ fn next_rule(rules: Map<Segments, Rule>, rule: Int) -> Int? {
   if to.site is none { rules.position(to.path) } else { none }
 }
 
-spec fn has_rule(rules: Map<Segments, Rule>, at: Address) -> Bool {
+pub spec fn has_rule(rules: Map<Segments, Rule>, at: Address) -> Bool {
   at.site is none and rules.has(at.path)
 }
 
 // Where a visitor is after following `count` rules as they were written, one at a time.
-spec fn walk(rules: Map<Segments, Rule>, at: Address, count: Int) -> Address {
+pub spec fn walk(rules: Map<Segments, Rule>, at: Address, count: Int) -> Address {
   if count <= 0 or not has_rule(rules, at) { return at }
   walk(rules, at.sent_to(rules[at.path].to), count - 1)
 }
 
-spec fn is_right(rules: Map<Segments, Rule>, rule: Int, shortcut: Shortcut) -> Bool {
+// Whether the shortcut takes every visitor where this rule's chain would, and no rule leads on.
+pub spec fn is_right(rules: Map<Segments, Rule>, rule: Int, shortcut: Shortcut) -> Bool {
   0 <= rule < rules.size
     and shortcut.length >= 1
     and not has_rule(rules, shortcut.end)
+    and (if every _, written in rules { written.to.is_page() } { shortcut.end.is_page() })
     and every visitor: Address {
       if visitor.site is none and visitor.path == rules.key_at(rule) {
         walk(rules, visitor, shortcut.length) == visitor.sent_to(shortcut.end)

@@ -3,33 +3,59 @@
 import ./address { Segments }
 import ./chains { Shortcut }
 import ./layout
+import ./map_file { MapFile, Match }
 import ./rule_set { RuleSet }
 
 // The file is a sound map that has each of these rules under its own path, and no other rule.
 pub spec fn holds(file: [u8], rules: RuleSet) -> Bool {
-  layout.is_sealed(file)
-    and layout.is_tree(file)
-    and chains.shorten(rules.exact) returns shortcuts
-    and every path: Segments {
-      is_exact_rule(file, layout.rule_at(file, path, :exact), rules, shortcuts, path)
-        and is_folder_rule(file, layout.rule_at(file, path, :folder), rules, path)
-    }
+  layout.is_sealed(file) and layout.is_tree(file) and every path: Segments {
+    is_exact_rule(file, layout.rule_at(file, path, :exact), rules, path)
+      and is_folder_rule(file, layout.rule_at(file, path, :folder), rules, path)
+  }
 }
 
 // Whether the offset is that of the path's exact rule, or is nothing for a path that has none.
-pub spec fn is_exact_rule(
-  file: [u8],
-  offset: Int,
-  rules: RuleSet,
-  shortcuts: [Shortcut],
-  path: Segments,
-) -> Bool {
+pub spec fn is_exact_rule(file: [u8], offset: Int, rules: RuleSet, path: Segments) -> Bool {
   position = rules.exact.position(path) else return offset == layout.nothing
-  shortcuts.get(position) is some(shortcut)
-    and layout.is_rule(file, offset, rules.exact[path], shortcut.end, shortcut.length)
+  any shortcut: Shortcut {
+    chains.is_right(rules.exact, position, shortcut)
+      and layout.is_rule(file, offset, rules.exact[path], shortcut.end, shortcut.length)
+  }
 }
 
 pub spec fn is_folder_rule(file: [u8], offset: Int, rules: RuleSet, path: Segments) -> Bool {
   rule = rules.folders.get(path) else return offset == layout.nothing
   layout.is_rule(file, offset, rule, rule.to, 1)
+}
+
+// Whether what was found is the record of the path's exact rule, or else of its longest folder.
+pub spec fn is_winner(file: [u8], rules: RuleSet, path: Segments, found: Match?) -> Bool {
+  winner = found else return not rules.exact.has(path) and not rules.has_folder(path, 0)
+  match winner.kind {
+    :exact => rules.exact.has(path)
+      and winner.depth == path.size
+      and is_exact_rule(file, winner.rule, rules, path)
+    :folder => not rules.exact.has(path)
+      and winner.depth <= path.size
+      and rules.folders.has(path[..winner.depth])
+      and not rules.has_folder(path, winner.depth + 1)
+      and is_folder_rule(file, winner.rule, rules, path[..winner.depth])
+  }
+}
+
+pub proof fn stored_winner_wins(map: MapFile, rules: RuleSet, path: Segments, found: Match?) {
+  require holds(map.bytes, rules), map.is_stored_winner(path, found)
+  claim is_winner(map.bytes, rules, path, found)
+
+  prove rules.exact.has(path) == (layout.rule_at(map.bytes, path, :exact) != layout.nothing)
+  prove every depth in 0..=path.size {
+    is_folder_rule(
+      map.bytes,
+      layout.rule_at(map.bytes, path[..depth], :folder),
+      rules,
+      path[..depth],
+    )
+      and rules.folders.has(path[..depth])
+        == (layout.rule_at(map.bytes, path[..depth], :folder) != layout.nothing)
+  }
 }

@@ -30,7 +30,7 @@ pub fn compile(rules: RuleSet) -> Compiled {
       if leads_to(writer.bytes, file) {
         every path: Segments {
           if (rules.exact.position(path) else position) < position {
-            contents.is_exact_rule(file, tree.rule_at(path, :exact), rules, shortcuts, path)
+            contents.is_exact_rule(file, tree.rule_at(path, :exact), rules, path)
           }
         }
       }
@@ -49,7 +49,7 @@ pub fn compile(rules: RuleSet) -> Compiled {
     invariant every file: List<u8> {
       if leads_to(writer.bytes, file) {
         every other: Segments {
-          contents.is_exact_rule(file, tree.rule_at(other, :exact), rules, shortcuts, other)
+          contents.is_exact_rule(file, tree.rule_at(other, :exact), rules, other)
             and (_rest.has(other)
               or contents.is_folder_rule(file, tree.rule_at(other, :folder), rules, other))
         }

@@ -1,6 +1,10 @@
 // Follows an address from rule to rule, until none applies or the hop limit is reached.
 import ./address { Address }
+import ./chains
+import ./contents
 import ./map_file { MapFile, Match }
+import ./map_writer
+import ./rule_set { RuleSet }
 
 pub type HopLimit = Int where it >= 1, "has to be at least 1"
 
@@ -34,9 +38,19 @@ pub fn follow(map: MapFile, start: Address, limit: HopLimit) -> Route {
     result.hops.size == limit and next_hop(map, end_of(start, result.hops)) returns some(_)
   }
 
+  // A map that was compiled is never called damaged, and gives the route that its rules do.
+  claim every rules: RuleSet {
+    if contents.holds(map.bytes, rules) { succeeds and result.follows(rules) }
+  }
+
   var hops = List<Hop>(), at = start
   while next_hop(map, at) is some(hop) {
     invariant hops.size <= limit and at == end_of(start, hops) and is_trail(map, start, hops)
+    invariant every rules: RuleSet {
+      if contents.holds(map.bytes, rules) {
+        every taken in hops { taken.follows(rules) }
+      }
+    }
 
     if hops.size == limit { return Route { start, hops, ending: :over_limit } }
     at = hop.to
@@ -44,6 +58,14 @@ pub fn follow(map: MapFile, start: Address, limit: HopLimit) -> Route {
   }
 
   Route { start, hops, ending: :arrived(at) }
+}
+
+// The whole way from rules to a route: whatever compiles can be opened, and answers every lookup as
+// its rules would.
+pub proof fn lookups_follow_the_rules(rules: RuleSet, start: Address, limit: HopLimit) {
+  claim if map_writer.compile(rules) returns compiled {
+    follow(map_file.open(compiled.bytes), start, limit).follows(rules)
+  }
 }
 
 fn next_hop(map: MapFile, from: Address) -> Hop? {
@@ -54,8 +76,23 @@ fn next_hop(map: MapFile, from: Address) -> Hop? {
   // Another site's pages are never moved by this site's rules.
   claim if from.site is not none { succeeds and result is none }
 
+  claim every rules: RuleSet {
+    if contents.holds(map.bytes, rules) {
+      succeeds
+        and (result is not none) == is_moved(rules, from)
+        and if result is some(hop) { hop.follows(rules) }
+    }
+  }
+
   if from.site is not none { return none }
-  rule = try map.find(from.path)
+  found = map.find(from.path)
+  prove every rules: RuleSet {
+    if contents.holds(map.bytes, rules) { contents.is_winner(map.bytes, rules, from.path, found) }
+  } by {
+    contents.stored_winner_wins(map, rules, from.path, found)
+  }
+
+  rule = try found
   destination = map.destination(rule)
   to = match rule.kind {
     :exact => from.sent_to(destination)
@@ -63,6 +100,39 @@ fn next_hop(map: MapFile, from: Address) -> Hop? {
   }
 
   Hop { from, rule, to }
+}
+
+// Whether the hops lead on from the start by these rules, and stop where no rule applies. A route
+// that's over the limit stops where one still does.
+pub spec fn Route.follows(self, rules: RuleSet) -> Bool {
+  last = end_of(@start, @hops)
+  (every i, hop in @hops {
+    hop.from == end_of(@start, @hops[..i]) and hop.follows(rules)
+  })
+    and match @ending {
+      :arrived(end) => end == last and not is_moved(rules, last)
+      :over_limit => is_moved(rules, last)
+    }
+}
+
+// An exact rule beats a folder rule, and leads to where its chain would have, one rule at a time.
+// Otherwise the longest matching folder wins.
+spec fn Hop.follows(self, rules: RuleSet) -> Bool {
+  if chains.has_rule(rules.exact, @from) {
+    return not chains.has_rule(rules.exact, @to)
+      and any count: Int { @to == chains.walk(rules.exact, @from, count) }
+  }
+
+  @from.site is none
+    and @rule.kind == :folder
+    and @rule.depth <= @from.path.size
+    and rules.folders.get(@from.path[..@rule.depth]) is some(folder)
+    and not rules.has_folder(@from.path, @rule.depth + 1)
+    and @lands_at(folder.to)
+}
+
+spec fn is_moved(rules: RuleSet, at: Address) -> Bool {
+  at.site is none and (rules.exact.has(at.path) or rules.has_folder(at.path, 0))
 }
 
 // Whether a hop takes the winning rule, and goes to that rule's destination.

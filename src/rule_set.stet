@@ -82,3 +82,8 @@ spec fn is_added(
     and rule.sources == credited + [source]
     and every other: Segments { other == from or after.get(other) == before.get(other) }
 }
+
+// Whether a folder that has at least this many segments holds the path.
+pub spec fn RuleSet.has_folder(self, path: [Text], least_depth: Int) -> Bool {
+  any depth in max(least_depth, 0)..=path.size { @folders.has(path[..depth]) }
+}
