@@ -17,6 +17,10 @@ pub fn shorten(rules: Map<Segments, Rule>) -> List<Shortcut> {
     result.size == rules.size and every rule, shortcut in result { is_right(rules, rule, shortcut) }
   }
 
+  claim if succeeds {
+    every shortcut in result { shortcut.length <= rules.size }
+  }
+
   claim if fails loops {
     loops.all.size > 0 and every found in loops.all { is_loop(rules, found) }
   }
@@ -26,13 +30,18 @@ pub fn shorten(rules: Map<Segments, Rule>) -> List<Shortcut> {
   for start in 0..rules.size {
     // Each shortcut is made from the next rule's, so it's right because that one is.
     invariant are_right(rules, shortcuts)
+    invariant are_within(shortcuts, is_seen.count(seen => seen))
 
     (chain, stop) = follow_unseen(rules, start, edit is_seen)
     if stop is some(seen) and shortcuts[seen] is none {
       // If that rule isn't in this chain, it leads into a loop that was found earlier.
       if chain.find(seen) is some(first) { loops.push(copy chain[first..]) }
     } else {
-      for rule in reverse chain { shortcuts[rule] = shortcut_for(rules, rule, shortcuts) }
+      for left, rule in reverse chain {
+        invariant are_within(shortcuts, is_seen.count(seen => seen) - left)
+
+        shortcuts[rule] = shortcut_for(rules, rule, shortcuts)
+      }
     }
   }
 
@@ -48,6 +57,7 @@ fn follow_unseen(
   edit is_seen: [Bool],
 ) -> (List<Int>, Int?) {
   claim is_chain(rules, result.0)
+  claim is_seen.count(seen => seen) == (old is_seen).count(seen => seen) + result.0.size
   claim if result.1 is some(stop) and result.0.last() is some(last) { leads_to(rules, last, stop) }
 
   var chain = List<Int>(), next: Int? = start
@@ -63,6 +73,8 @@ fn follow_unseen(
 fn shortcut_for(rules: Map<Segments, Rule>, rule: Int, shortcuts: [Shortcut?]) -> Shortcut {
   proved require are_right(rules, shortcuts)
   claim is_right(rules, rule, result)
+  claim result.length == 1
+    or any known in shortcuts { known is some(rest) and result.length == rest.length + 1 }
 
   to = rules.value_at(rule).to
   next = next_rule(rules, rule) else return Shortcut { end: to, length: 1 }
@@ -85,10 +97,17 @@ pub spec fn walk(rules: Map<Segments, Rule>, at: Address, count: Int) -> Address
   walk(rules, at.sent_to(rules[at.path].to), count - 1)
 }
 
+// Whether the chain from this address has exactly `count` rules.
+pub spec fn has_rules_left(rules: Map<Segments, Rule>, at: Address, count: Int) -> Bool {
+  if count <= 0 { return not has_rule(rules, at) }
+  has_rule(rules, at) and has_rules_left(rules, rules[at.path].to, count - 1)
+}
+
 // Whether the shortcut takes every visitor where this rule's chain would, and no rule leads on.
 pub spec fn is_right(rules: Map<Segments, Rule>, rule: Int, shortcut: Shortcut) -> Bool {
   0 <= rule < rules.size
     and shortcut.length >= 1
+    and has_rules_left(rules, rules.value_at(rule).to, shortcut.length - 1)
     and not has_rule(rules, shortcut.end)
     and (if every _, written in rules { written.to.is_page() } { shortcut.end.is_page() })
     and every visitor: Address {
@@ -101,6 +120,12 @@ pub spec fn is_right(rules: Map<Segments, Rule>, rule: Int, shortcut: Shortcut) 
 spec fn are_right(rules: Map<Segments, Rule>, shortcuts: [Shortcut?]) -> Bool {
   every rule, known in shortcuts {
     if known is some(shortcut) { is_right(rules, rule, shortcut) }
+  }
+}
+
+spec fn are_within(shortcuts: [Shortcut?], longest: Int) -> Bool {
+  longest >= 0 and every known in shortcuts {
+    if known is some(shortcut) { shortcut.length <= longest }
   }
 }
 

@@ -8,10 +8,13 @@ import ./rule_set { RuleSet }
 
 // The file is a sound map that has each of these rules under its own path, and no other rule.
 pub spec fn holds(file: [u8], rules: RuleSet) -> Bool {
-  layout.is_sealed(file) and layout.is_tree(file) and every path: Segments {
-    is_exact_rule(file, layout.rule_at(file, path, :exact), rules, path)
-      and is_folder_rule(file, layout.rule_at(file, path, :folder), rules, path)
-  }
+  layout.is_sealed(file)
+    and layout.is_tree(file)
+    and file.size >= rules.exact.size * layout.rule_head_size
+    and every path: Segments {
+      is_exact_rule(file, layout.rule_at(file, path, :exact), rules, path)
+        and is_folder_rule(file, layout.rule_at(file, path, :folder), rules, path)
+    }
 }
 
 // Whether the offset is that of the path's exact rule, or is nothing for a path that has none.
@@ -19,6 +22,7 @@ pub spec fn is_exact_rule(file: [u8], offset: Int, rules: RuleSet, path: Segment
   position = rules.exact.position(path) else return offset == layout.nothing
   any shortcut: Shortcut {
     chains.is_right(rules.exact, position, shortcut)
+      and shortcut.length <= rules.exact.size
       and layout.is_rule(file, offset, rules.exact[path], shortcut.end, shortcut.length)
   }
 }

@@ -174,7 +174,13 @@ pub fn MapFile.destination(self, found: Match) -> Address {
 
 // Returns how many rules were shortened into this one, counting itself.
 pub fn MapFile.chain_length(self, found: Match) -> Size {
-  claim if succeeds and layout.word(@bytes, found.rule, 2) is some(length) { result == length }
+  claim if layout.word(@bytes, found.rule, 2) is some(length) {
+    if succeeds {
+      result == length
+    } else {
+      length == 0 or length * layout.rule_head_size > @bytes.size
+    }
+  }
 
   length = Int(@word(found.rule, 2))
   if not 1 <= length <= @bytes.size / layout.rule_head_size { fail Unreadable.damaged }

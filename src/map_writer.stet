@@ -20,6 +20,7 @@ pub fn compile(rules: RuleSet) -> Compiled {
   shortcuts = chains.shorten(rules.exact)
   var writer = Writer {}, tree = Tree()
   for position, shortcut in shortcuts {
+    invariant writer.bytes.size >= position * layout.rule_head_size
     invariant every path: Segments { tree.rule_at(path, :folder) == layout.nothing }
     invariant every path: Segments {
       (rules.exact.position(path) else position) < position
@@ -42,6 +43,7 @@ pub fn compile(rules: RuleSet) -> Compiled {
 
   // Where a folder rule leads next depends on the rest of the path, so it's never shortened.
   for path, folder in rules.folders {
+    invariant writer.bytes.size >= rules.exact.size * layout.rule_head_size
     invariant every other: Segments {
       rules.folders.has(other) or tree.rule_at(other, :folder) == layout.nothing
     }
@@ -116,6 +118,7 @@ fn Writer.add_words(edit self, words: [Int]) -> Int {
 }
 
 fn Writer.add_text(edit self, text: Str) -> Int {
+  claim if succeeds { @bytes.size >= old @bytes.size }
   claim every file: List<u8> {
     if succeeds and leads_to(@bytes, file) {
       leads_to(old @bytes, file) and layout.text_at(file, result) == text.bytes
@@ -130,6 +133,7 @@ fn Writer.add_text(edit self, text: Str) -> Int {
 }
 
 fn Writer.add_rule(edit self, rule: Rule, shortcut: Shortcut) -> Int {
+  claim if succeeds { @bytes.size >= old @bytes.size + layout.rule_head_size }
   claim every file: List<u8> {
     if succeeds and leads_to(@bytes, file) {
       leads_to(old @bytes, file)
@@ -168,6 +172,7 @@ fn Writer.add_rule(edit self, rule: Rule, shortcut: Shortcut) -> Int {
 
 // Children are written first, so that their parent can hold their offsets.
 fn Writer.add_tree(edit self, tree: Tree) -> Int {
+  claim if succeeds { @bytes.size >= old @bytes.size }
   claim every file: List<u8> {
     if succeeds and leads_to(@bytes, file) {
       leads_to(old @bytes, file) and has_tree(file, result, tree)
@@ -200,6 +205,7 @@ fn Writer.add_tree(edit self, tree: Tree) -> Int {
 }
 
 fn Writer.add_node(edit self, node: Node, offsets: [Int]) -> Int {
+  claim if succeeds { @bytes.size >= old @bytes.size }
   claim every file: List<u8> {
     if succeeds and leads_to(@bytes, file) {
       leads_to(old @bytes, file) and has_node(file, result, node, offsets)

@@ -1,8 +1,11 @@
 // Recovers the rules behind a route's hops, as their departments wrote them.
 import ./address { Address }
+import ./chains
+import ./contents
 import ./map_file { MapFile, Match, Unreadable }
-import ./routes { Hop, Route }
-import ./rule_set { Kind, Rule }
+import ./map_writer
+import ./routes { Hop, HopLimit, Route }
+import ./rule_set { Kind, Rule, RuleSet }
 
 pub data WrittenRule { kind: Kind, from: Address, rule: Rule }
 
@@ -10,15 +13,69 @@ pub data WrittenRule { kind: Kind, from: Address, rule: Rule }
 pub data TracedHop { to: Address, rules: List<WrittenRule> }
 
 pub fn trace_route(map: MapFile, route: Route) -> List<TracedHop> {
+  claim every given: RuleSet {
+    if is_traceable(map, given, route) {
+      succeeds
+        and result.size == route.hops.size
+        and every i, hop in route.hops { result[i].explains(given, hop) }
+    }
+  }
+
   route.hops.map(hop => TracedHop { to: hop.to, rules: rules_behind(map, hop) })
+}
+
+// Every hop of every lookup is credited to all who supplied its rules, and to nobody else.
+pub proof fn lookups_are_credited(given: RuleSet, start: Address, limit: HopLimit) {
+  claim if map_writer.compile(given) returns compiled
+      and map_file.open(compiled.bytes) returns map
+      and routes.follow(map, start, limit) returns route {
+    is_traceable(map, given, route)
+      and if trace_route(map, route) returns traced {
+        traced.size == route.hops.size
+          and every i, hop in route.hops { traced[i].explains(given, hop) }
+      }
+  }
 }
 
 // Shortening leaves every rule in the tree, so a chain can be walked again from its first rule.
 fn rules_behind(map: MapFile, hop: Hop) -> List<WrittenRule> {
+  claim every given: RuleSet {
+    if contents.holds(map.bytes, given) and hop.is_from(map) {
+      succeeds and is_chain(given, hop, result)
+    }
+  }
+
+  prove every given: RuleSet {
+    if contents.holds(map.bytes, given) and hop.is_from(map) {
+      contents.is_winner(map.bytes, given, hop.from.path, hop.rule)
+    }
+  } by {
+    contents.stored_winner_wins(map, given, hop.from.path, hop.rule)
+  }
+
   var rules: List<WrittenRule> = [written_rule(map, hop.from, hop.rule)]
-  for previous in 0..map.chain_length(hop.rule) - 1 {
+  length = map.chain_length(hop.rule)
+  for previous in 0..length - 1 {
+    invariant rules.size == previous + 1
+    invariant every given: RuleSet {
+      if contents.holds(map.bytes, given) and hop.is_from(map) {
+        starts_chain(given, hop, rules)
+          and if hop.rule.kind is :folder {
+            length == 1
+          } else {
+            chains.has_rules_left(given.exact, rules[previous].rule.to, length - 1 - previous)
+          }
+      }
+    }
+
     at = rules[previous].rule.to
     found = map.find(at.path) else fail Unreadable.damaged
+    prove every given: RuleSet {
+      if contents.holds(map.bytes, given) { contents.is_winner(map.bytes, given, at.path, found) }
+    } by {
+      contents.stored_winner_wins(map, given, at.path, found)
+    }
+
     rules.push(written_rule(map, at, found))
   }
 
@@ -26,9 +83,52 @@ fn rules_behind(map: MapFile, hop: Hop) -> List<WrittenRule> {
 }
 
 fn written_rule(map: MapFile, at: Address, found: Match) -> WrittenRule {
+  claim if succeeds {
+    result.kind == found.kind and result.from == Address { path: at.path[..found.depth] }
+  }
+
+  claim every given: RuleSet {
+    if contents.is_winner(map.bytes, given, at.path, found) { succeeds and result.is_in(given) }
+  }
+
   WrittenRule {
     kind: found.kind,
     from: Address { path: at.path[..found.depth] },
     rule: Rule { to: map.written_destination(found), sources: map.sources(found) },
+  }
+}
+
+spec fn is_traceable(map: MapFile, given: RuleSet, route: Route) -> Bool {
+  contents.holds(map.bytes, given) and every hop in route.hops { hop.is_from(map) }
+}
+
+spec fn TracedHop.explains(self, given: RuleSet, hop: Hop) -> Bool {
+  @to == hop.to and is_chain(given, hop, @rules)
+}
+
+// Whether it's the hop's one folder rule, or else the whole chain of exact rules from its address.
+spec fn is_chain(given: RuleSet, hop: Hop, rules: [WrittenRule]) -> Bool {
+  starts_chain(given, hop, rules) and match hop.rule.kind {
+    :folder => rules.size == 1
+    :exact => not chains.has_rule(given.exact, rules[rules.size - 1].rule.to)
+  }
+}
+
+// Whether the first rule is the hop's own, and each of the rest is for where the one before it led.
+spec fn starts_chain(given: RuleSet, hop: Hop, rules: [WrittenRule]) -> Bool {
+  rules.size > 0
+    and rules[0].from.path.size == hop.rule.depth
+    and rules[0].from.path.is_prefix_of(hop.from.path)
+    and (every written in rules { written.kind == hop.rule.kind and written.is_in(given) })
+    and every i in 1..rules.size {
+      rules[i - 1].rule.to.site is none and rules[i].from.path == rules[i - 1].rule.to.path
+    }
+}
+
+// Whether just this rule was given, with the same destination and the same list of credits.
+spec fn WrittenRule.is_in(self, given: RuleSet) -> Bool {
+  match @kind {
+    :exact => given.exact.get(@from.path) == @rule
+    :folder => given.folders.get(@from.path) == @rule
   }
 }

@@ -2,6 +2,7 @@
 import ./address { Address }
 import ./chains
 import ./contents
+import ./layout
 import ./map_file { MapFile, Match }
 import ./map_writer
 import ./rule_set { RuleSet }
@@ -19,6 +20,10 @@ pub fn follow(map: MapFile, start: Address, limit: HopLimit) -> Route {
   claim if succeeds { result.start == start and is_trail(map, start, result.hops) }
   claim if succeeds {
     every hop in result.hops { obeys(map, hop) }
+  }
+
+  claim if succeeds and layout.is_tree(map.bytes) {
+    every hop in result.hops { hop.is_from(map) }
   }
 
   claim if succeeds { result.hops.size <= limit }
@@ -71,6 +76,7 @@ pub proof fn lookups_follow_the_rules(rules: RuleSet, start: Address, limit: Hop
 fn next_hop(map: MapFile, from: Address) -> Hop? {
   claim if succeeds and from.site is none { map.is_winner(from.path, result?.rule) }
   claim if succeeds and result is some(hop) { hop.from == from and obeys(map, hop) }
+  claim if succeeds and result is some(hop) and layout.is_tree(map.bytes) { hop.is_from(map) }
   claim if succeeds and result is some(hop) and from.is_tidy() { hop.to.is_tidy() }
 
   // Another site's pages are never moved by this site's rules.
@@ -134,6 +140,8 @@ spec fn Hop.follows(self, rules: RuleSet) -> Bool {
 spec fn is_moved(rules: RuleSet, at: Address) -> Bool {
   at.site is none and (rules.exact.has(at.path) or rules.has_folder(at.path, 0))
 }
+
+pub spec fn Hop.is_from(self, map: MapFile) -> Bool { map.is_stored_winner(@from.path, @rule) }
 
 // Whether a hop takes the winning rule, and goes to that rule's destination.
 spec fn obeys(map: MapFile, hop: Hop) -> Bool {
