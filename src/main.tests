@@ -1,8 +1,10 @@
 // These tests run the real main on a simulated machine.
+import crc
 import server/scenarios {
   CommandResult, check_all_or_nothing, check_concurrent, read_file, read_file_bytes, run_command,
   write_file,
 }
+import ./layout
 import ./model { Campus, Draft, Drafts, Journey, Limit, Spelling }
 
 const header = "kind,from,to,department,note\n"
@@ -62,11 +64,35 @@ test "a bad row stops the build, and no map is written" with scenarios {
   })
 }
 
+test "one build reports every file's bad rows, and its loops too" with scenarios {
+  with_map(() => {
+    write_file("a.csv", "{header}exact,/a,/a,Law,\nexact,/b,/c,,\nexact,/c\nexact,d,/e,Law,")
+    write_file("b.csv", "{header}page,/f,/g,Art,")
+    expect run_command("build a.csv b.csv -o new.map") == CommandResult {
+      exit_code: 1,
+      stderr: """
+        redirects: a.csv:3: 'department' is empty
+        redirects: a.csv:4: a row has a different number of cells than the header
+        redirects: b.csv:2: 'kind' has to be exact or folder
+        redirects: a loop of 1 exact rule:
+          exact /a -> /a
+            Law (a.csv:2)
+
+        """,
+    }
+
+    expect read_file_bytes("new.map") is none
+  })
+}
+
 test "a build needs its rules, and won't overwrite them" with scenarios {
   with_map(() => {
     expect run_command("build -o new.map").exit_code == 2
     expect run_command("build x.csv -o new.map") == trouble("\"x.csv\": no such file or folder")
     expect run_command("build old.csv -o ./old.csv")
+      == trouble("the map would overwrite the rules in old.csv")
+    write_file("law.csv", header)
+    expect run_command("build law.csv old.csv -o old.csv")
       == trouble("the map would overwrite the rules in old.csv")
     expect read_file("old.csv") == old_rules
   })
@@ -135,6 +161,47 @@ test "a file that isn't a whole map gives no answers" with scenarios {
     write_file("cut.map", bytes[..bytes.size - 1])
     expect run_command("lookup cut.map /a") == trouble("cut.map: the map is damaged")
     expect run_command("lookup old.csv /a") == trouble("old.csv: it isn't a compiled redirect map")
+  })
+}
+
+// Saves a copy of old.map as forged.map, with a text spoiled and the checksum made good again.
+fn forge(text: Str) {
+  var bytes = read_file_bytes("old.map") else panic("it was built")
+  bytes[bytes.find_bytes(text) else panic("the map has this text")] = 0xff
+  bytes.store_le32(layout.checksum_at, crc.crc32(0, bytes[layout.root_at..]))
+  write_file("forged.map", bytes)
+}
+
+test "damage that's only met along a route is blamed on its own map" with scenarios {
+  with_map(() => {
+    damaged = trouble("forged.map: the map is damaged")
+    forge("/phys/tuition")
+    expect run_command("lookup forged.map /fees.html") == damaged
+    expect run_command("compare forged.map old.map -", input: "/fees.html") == damaged
+    expect run_command("compare old.map forged.map -", input: "/fees.html") == damaged
+
+    forge("Bursar")
+    expect run_command("explain forged.map /fees.html") == damaged
+  })
+}
+
+test "the worst result sets the exit code, wherever it comes" with scenarios {
+  with_map(() => {
+    expect run_command("lookup old.map {each("bad /news /a", "/a /news bad")}").exit_code == 2
+    list = each("bad\n/news\n/a", "/a\n/news\nbad")
+    expect run_command("lookup old.map", input: list).exit_code == 2
+    expect run_command("compare old.map old.map -", input: list).exit_code == 2
+  })
+}
+
+test "a route may take 10 hops by default, and no more" with scenarios {
+  with_map(() => {
+    var rows: Text = header
+    for step in 0..11 { rows.add("folder,/{step}/,/{step + 1}/,Law,\n") }
+    write_file("new.csv", rows)
+    expect run_command("build new.csv -o new.map").exit_code == 0
+    expect run_command("lookup new.map /1/a") == CommandResult { stdout: "/1/a -> /11/a\n" }
+    expect run_command("lookup new.map /0/a").exit_code == 1
   })
 }
 

@@ -43,6 +43,14 @@ test "every bad row is reported" {
     """
 }
 
+test "a row that could be read in two ways is refused" {
+  expect problems_below_header("exact,/a,/b,c,Law")
+    == "a.csv:2: a row has a different number of cells than the header"
+  expect problems_in("kind,from,to,department,To\nexact,/a,/b,Law,/c")
+    == "a.csv:1: two columns have the same name"
+  expect problems_below_header("exact,/a#top,/b,Law").contains("can't have a ? or a #")
+}
+
 test "a file that isn't a sheet of rules is refused" {
   expect problems_in("") == "a.csv:1: the header has no 'kind' column"
   expect problems_in("kind,from,to\n") == "a.csv:1: the header has no 'department' column"
