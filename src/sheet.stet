@@ -1,5 +1,6 @@
 // Reads the CSV files in which departments supply their rules.
 import csv
+import unicode
 import ./address
 import ./rule_set { Conflict, Kind, Rule, RuleSet, Source }
 
@@ -75,7 +76,9 @@ fn add_row(edit rules: RuleSet, file: Str, row: csv.Reader) {
   if from.site is not none { fail Mistake.bad_from }
   if from.query is not none or from.fragment is not none { fail Mistake.from_has_query }
   to = address.parse(cell(row, "to")) else fail Mistake.bad_to
-  department = cell(row, "department")
+
+  // A spreadsheet's cell can look empty and still hold a no-break space.
+  department = unicode.trim(cell(row, "department"))
   if department.is_empty() { fail Mistake.no_department }
 
   source = Source { department, note: cell(row, "note"), file, line: row.line }

@@ -32,6 +32,7 @@ test problems_below_header {
   "exact,//a,/b,Law"                 => "a.csv:2: 'from' has to be a path that starts with one /"
   "exact,http://a/,/b,Law"           => "a.csv:2: 'from' has to be a path that starts with one /"
   "exact,/a,/b, "                    => "a.csv:2: 'department' is empty"
+  "exact,/a,/b,\u{a0}"               => "a.csv:2: 'department' is empty"
   "exact,/a,/b,Law\nexact,/a,/c,Art" => "a.csv:3: Law already sends this to /b (a.csv:2)"
   "exact,/a,\"/b,Law"                => "a.csv:2: a quote isn't closed"
 }
