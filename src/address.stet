@@ -86,7 +86,7 @@ pub fn parse(written: [u8]) -> Address? {
   host_start = (try written.find_bytes("://")) + 3
   host_end = host_start + written[host_start..].find_in_or_end(ascii_set("/?#"))
 
-  // This step and the next keep the proof quick.
+  // The host of a spelled address ends just where its site does.
   prove every address: Address {
     if address.is_spelled_by(written) {
       address.site?.bytes == written[..host_end]
@@ -95,10 +95,6 @@ pub fn parse(written: [u8]) -> Address? {
   }
 
   site = (try written[..host_end].utf8()).lower_ascii()
-  prove every address: Address {
-    if address.is_spelled_by(written) { address.site == site }
-  }
-
   if not is_web_site(site) { return none }
   proof lowercase_site(written, site, host_start - 3, host_end)
   rest = written[host_end..]
@@ -207,7 +203,6 @@ fn without_detours(path: [Text]) -> Segments {
 
   var kept = Segments()
   for done, segment in path {
-    invariant every name in kept { is_name(name) and path.has(name) }
     invariant if is_direct(path) {
       kept == path[..done] or (done == path.size and kept + [""] == path)
     }
@@ -262,11 +257,7 @@ pub fn Address.as_folder(take self) -> Address {
   claim if (old self).is_tidy() { result.is_tidy() }
 
   var folder = self
-  while folder.path.last() is some("") {
-    invariant folder.is_folder_of(old self)
-
-    _ = folder.path.pop()
-  }
+  while folder.path.last() is some("") { _ = folder.path.pop() }
 
   folder
 }
@@ -291,9 +282,5 @@ pub proof fn names_no_other_site(address: Address) {
   claim if address.site is some(site) { text.starts_with(site.bytes + ['/']) }
   claim if address.site is none {
     text[0] == '/' and (text.size == 1 or (text[1] > ' ' and text[1] is not '/' | '\\'))
-  }
-
-  if address.path.size > 1 {
-    prove address.path.join("/") == address.path[0].bytes + ['/'] + address.path[1..].join("/")
   }
 }

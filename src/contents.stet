@@ -51,7 +51,10 @@ pub proof fn stored_winner_wins(map: MapFile, rules: RuleSet, path: Segments, fo
   require holds(map.bytes, rules), map.is_stored_winner(path, found)
   claim is_winner(map.bytes, rules, path, found)
 
+  // No record starts at offset 0, so a rule that was given is never taken for nothing.
   prove rules.exact.has(path) == (layout.rule_at(map.bytes, path, :exact) != layout.nothing)
+
+  // The same goes for each folder on the path.
   prove every depth in 0..=path.size {
     is_folder_rule(
       map.bytes,

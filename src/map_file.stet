@@ -145,7 +145,6 @@ fn MapFile.child(self, node: Offset, segment: Str) -> Offset? {
     middle = (low + high) / 2
     branch = Int(node) + layout.node_head_size + middle * layout.branch_size
     label = @bytes_at(@word(branch, 0))
-    prove if layout.is_node(@bytes, node) { layout.label(@bytes, node, middle) == label }
     proof layout.child_is_target(@bytes, node, middle)
     if label == segment.bytes { return @word(branch, 1) }
     if label.less(segment) { low = middle + 1 } else { high = middle }

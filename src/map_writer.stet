@@ -104,12 +104,6 @@ fn Writer.add_words(edit self, words: [Int]) -> Int {
   offset = @bytes.size
   for done, word in words {
     invariant @bytes.size == offset + done * layout.word_size
-    invariant every file: List<u8> {
-      if leads_to(@bytes, file) {
-        leads_to(old @bytes, file)
-          and every field in 0..done { layout.word(file, offset, field) == words[field] }
-      }
-    }
 
     @bytes.put_le32(to_word(word))
   }
@@ -181,7 +175,6 @@ fn Writer.add_tree(edit self, tree: Tree) -> Int {
 
   var offsets = List.filled(tree.nodes.size, layout.nothing)
   for position, node in reverse tree.nodes {
-    invariant offsets.size == tree.nodes.size
     invariant every file: List<u8> {
       if leads_to(@bytes, file) {
         leads_to(old @bytes, file) and every done in position..tree.nodes.size {
@@ -213,15 +206,15 @@ fn Writer.add_node(edit self, node: Node, offsets: [Int]) -> Int {
   }
 
   segments = node.children.keys().sorted()
+
+  // No two segments are the same, so their order is strict, as the reader's search needs.
   prove every j in 0..segments.size {
     every i in 0..j { segments[i].bytes.less(segments[j].bytes) }
   }
 
-  prove every segment: Text { segments.has(segment) == node.children.has(segment) }
   var words: List<Int> = [node.exact, node.folder, node.children.size]
   for done, segment in segments {
     invariant words.size == 3 + 2 * done
-    invariant words[0] == node.exact and words[1] == node.folder and words[2] == segments.size
     invariant every branch in 0..done {
       words[4 + 2 * branch] == offsets[node.children[segments[branch]]]
     }
@@ -246,7 +239,6 @@ fn Writer.add_node(edit self, node: Node, offsets: [Int]) -> Int {
         and layout.target(file, offset, branch) == offsets[node.children[segment]]
     } by {
       prove layout.word(file, offset, 3 + 2 * branch) == words[3 + 2 * branch]
-      prove layout.word(file, offset, 4 + 2 * branch) == words[4 + 2 * branch]
     }
 
     branches_make_node(file, offset, node, offsets, segments)

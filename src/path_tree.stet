@@ -64,9 +64,6 @@ fn Tree.grow_to(edit self, path: Segments) -> Int {
   var node = 0
   for depth, segment in path {
     invariant node_at(@nodes, path[..depth]) == node
-    invariant every other: Segments {
-      every kind: Kind { @rule_at(other, kind) == (old self).rule_at(other, kind) }
-    }
 
     node = @grow_branch(node, segment)
   }

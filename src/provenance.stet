@@ -72,8 +72,6 @@ fn rules_behind(map: MapFile, hop: Hop) -> List<WrittenRule> {
     found = map.find(at.path) else fail Unreadable.damaged
     prove every given: RuleSet {
       if contents.holds(map.bytes, given) { contents.is_winner(map.bytes, given, at.path, found) }
-    } by {
-      contents.stored_winner_wins(map, given, at.path, found)
     }
 
     rules.push(written_rule(map, at, found))

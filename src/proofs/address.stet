@@ -101,11 +101,6 @@ proof fn lays_out(written: [u8], address: Address) {
   claim is_laid_out(written, address)
 
   names_no_other_site(address)
-  if address.site is some(site) and site.bytes.find_bytes("://") is some(scheme_end) {
-    prove every at in 0..=scheme_end {
-      appears_at(site.bytes, "://", at) == appears_at(written, "://", at)
-    }
-  }
 }
 
 proof fn cuts_apart(address: Address) {
@@ -118,7 +113,6 @@ proof fn cuts_apart(address: Address) {
   claim before_fragment.cut('?').0 == path and before_fragment.cut('?').1 == address.query?.bytes
 
   splits_apart(address.path)
-  prove not before_fragment.has('#')
 }
 
 proof fn splits_apart(path: [Text]) {

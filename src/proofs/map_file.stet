@@ -18,6 +18,7 @@ proof fn reads_tree(map: MapFile, path: [Text]) {
   }
 
   if layout.is_tree(map.bytes) {
+    // By induction on the depth, since `child` agrees with the layout at each whole node.
     prove every depth in 0..=path.size { map.reads_node(path, depth) } by {
       reads_down(map, path, depth)
     }

@@ -52,13 +52,6 @@ proof fn branches_make_node(file: [u8], offset: Int, node: Node, offsets: [Int],
   }
 
   claim has_node(file, offset, node, offsets)
-
-  prove layout.is_node(file, offset)
-  prove every branch, segment in segments {
-    layout.child(file, offset, segment.bytes) == layout.target(file, offset, branch)
-  } by {
-    layout.child_is_target(file, offset, branch)
-  }
 }
 
 proof fn same_way_down(file: [u8], tree: Tree, offsets: [Int], path: Segments) {
