@@ -154,8 +154,8 @@ fn compare(old_map: NamedMap, new_map: NamedMap, list: Path?, limit: HopLimit) -
   status = each_listed(io.reader_or_stdin(list), start => {
     // What's judged is this address's route in the old map, and its route in the new one.
     claim if succeeds {
-      old_map.follow(start, limit) returns old_route
-        and new_map.follow(start, limit) returns new_route
+      routes.follow(old_map.contents, start, limit) returns old_route
+        and routes.follow(new_map.contents, start, limit) returns new_route
         and (result is :fine) == (comparison.judge(old_route.ending, new_route.ending) is :same)
     }
 
