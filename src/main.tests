@@ -52,6 +52,13 @@ test "a loop across two departments' files stops the build, and the old map stay
   })
 }
 
+test "a no-break space after an address doesn't hide a loop" with scenarios {
+  with_map(() => {
+    write_file("law.csv", "{header}exact,/a,/b\u{a0},Law,\nexact,/b,/a,Law,")
+    expect run_command("build law.csv -o new.map").stderr.contains("a loop of 2 exact rules")
+  })
+}
+
 test "a bad row stops the build, and no map is written" with scenarios {
   with_map(() => {
     write_file("law.csv", "{header}folder,/phys,/law,Law,")
