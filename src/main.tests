@@ -6,6 +6,7 @@ import server/scenarios {
 }
 import ./layout
 import ./model { Campus, Draft, Drafts, Journey, Limit, Spelling }
+import ./samples { Padding }
 
 const header = "kind,from,to,department,note\n"
 
@@ -130,6 +131,15 @@ test "lookup answers each address on its own line" with scenarios {
 
     expect run_command("lookup old.map /fees.html?y=1 /%7Ejo") == expected
     expect run_command("lookup old.map", input: "/fees.html?y=1\r\n\n /~jo ") == expected
+  })
+}
+
+test "what can't be seen around an address changes no answer" (padding: Padding) with scenarios {
+  with_map(() => {
+    expected = CommandResult { stdout: "/phys/voil%C3%A0 -> /science/physics/voil%C3%A0\n" }
+    padded = padding.around("/phys/voilà")
+    expect run_command("lookup old.map", input: "{padding.around("")}\n{padded}\n") == expected
+    expect run_command("lookup old.map '{padded}'") == expected
   })
 }
 

@@ -13,3 +13,24 @@ pub fn compile_rows(rows: [Str]) -> List<u8> {
   expect problems.is_empty()
   map_writer.compile(rules).bytes
 }
+
+// What comes along unseen when text is pasted from a web page or a document.
+pub table Blank  | text: Str {
+  space          | " "
+  tab            | "\t"
+  no_break       | "\u{a0}"
+  narrow         | "\u{202f}"
+  ideographic    | "\u{3000}"
+  zero_width     | "\u{200b}"
+  word_joiner    | "\u{2060}"
+  order_mark     | "\u{feff}"
+  left_to_right  | "\u{200e}"
+  embedding      | "\u{202a}"
+  end_of_isolate | "\u{2069}"
+}
+
+pub data Padding { before: List<Blank>, after: List<Blank> }
+
+pub fn Padding.around(self, text: Str) -> Text {
+  @before.map(blank => blank.text).join("") + text + @after.map(blank => blank.text).join("")
+}

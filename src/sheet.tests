@@ -1,3 +1,5 @@
+import ./samples { Padding }
+
 const header = "kind,from,to,department\n"
 
 fn problems_in(contents: [u8]) -> Text {
@@ -16,6 +18,28 @@ test "a spreadsheet's export is read, whatever its columns' order and case" {
   expect rules.exact[["a"]].to.text() == "/b" and rules.folders[["a"]].to.text() == "/c"
   expect rules.exact[["a"]].sources
     == [Source { department: "Physics", note: "Moved, twice", file: "a.csv", line: 2 }]
+}
+
+fn read_padded(rows: [Str], padding: Padding) -> (RuleSet, List<Problem>) {
+  lines = rows.map(row => row.split(',').map(text => padding.around(text)).join(","))
+  var rules = RuleSet()
+  problems = read_into(edit rules, "a.csv", lines.join("\n"))
+  (rules, problems)
+}
+
+test "what can't be seen around a cell or a heading changes nothing" (padding: Padding) {
+  rows = [
+    "kind,from,to,department,note",
+    "exact,/voilà,/a b?c#d,Law,Moved twice",
+    "folder,/old/,https://example.org,Modern Art,",
+    ",,,,",
+    "exact,/c,/d,,Nobody's",
+  ]
+  (rules, problems) = read_padded(rows, padding)
+  (plain, _) = read_padded(rows, Padding { before: [], after: [] })
+  expect problems == [Problem { file: "a.csv", line: 5, mistake: :no_department }]
+  expect rules.exact == plain.exact and rules.folders == plain.folders
+  expect rules.exact[["voil%C3%A0"]].to.text() == "/a%20b?c#d"
 }
 
 test "departments that agree are both credited" {
