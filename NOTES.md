@@ -25,7 +25,8 @@ SPEC.md is a brief, so these were decided without the owner.
 - An address is matched and printed in one spelling. Repeated slashes are merged, `.` and `..` are resolved, needless escapes such as `%7E` are undone, and spaces, stray `%` signs and bytes beyond ASCII are escaped. Another site's path keeps its slashes and dots.
 - A visitor's query and fragment go with them, unless the rule's destination has its own.
 - A rule's address can't start with `//`, and a destination URL can't have a user name.
-- A department has to have a name. Spaces of any kind around it are dropped, even no-break ones.
+- A department has to have a name.
+- Spaces of any kind around a cell, a heading or an address are dropped, even no-break and zero-width ones, and so are marks of text direction. A path that really ends in one is written with an escape, such as `%20`.
 - An exact rule and a folder rule may name the same path.
 - A loop that includes a folder rule doesn't stop the build. It shows as a lookup over the hop limit.
 - A build reports every bad row and every loop, but stops reading a file where its CSV is broken, as by a row with too few cells.

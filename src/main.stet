@@ -8,6 +8,7 @@ import ./chains
 import ./comparison { Tally }
 import ./map_file { MapFile, Unreadable }
 import ./map_writer
+import ./padding
 import ./provenance { TracedHop }
 import ./report
 import ./routes { HopLimit, Route }
@@ -205,7 +206,7 @@ fn each_given<E>(addresses: [Text], handle: fn(Address) -> Status fails E) -> St
   if addresses.is_empty() { return each_listed(io.stdin(), handle) }
   var worst = Status.fine
   for written in addresses {
-    start = address.parse_local(system.raw_name_bytes(written))
+    start = address.parse_local(padding.trim_bytes(system.raw_name_bytes(written)))
     status = if start is some(valid) { handle(valid) } else { refuse_address("'{written}'") }
     worst = worst.or_worse(status)
   }
@@ -218,8 +219,9 @@ fn each_listed<E>(take list: io.Reader, handle: fn(Address) -> Status fails E) -
   var worst = Status.fine, line_number = 0
   list.each_line(line => {
     line_number += 1
-    if line.trim().is_empty() { return }
-    start = address.parse_local(line.trim())
+    written = padding.trim_bytes(line)
+    if written.is_empty() { return }
+    start = address.parse_local(written)
     status = if start is some(valid) { handle(valid) } else { refuse_address("line {line_number}") }
     worst = worst.or_worse(status)
   })

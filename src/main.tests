@@ -134,11 +134,11 @@ test "lookup answers each address on its own line" with scenarios {
   })
 }
 
-test "what can't be seen around an address changes no answer" (padding: Padding) with scenarios {
+test "what can't be seen around an address changes no answer" (blanks: Padding) with scenarios {
   with_map(() => {
     expected = CommandResult { stdout: "/phys/voil%C3%A0 -> /science/physics/voil%C3%A0\n" }
-    padded = padding.around("/phys/voilà")
-    expect run_command("lookup old.map", input: "{padding.around("")}\n{padded}\n") == expected
+    padded = blanks.around("/phys/voilà")
+    expect run_command("lookup old.map", input: "{blanks.around("")}\n{padded}\n") == expected
     expect run_command("lookup old.map '{padded}'") == expected
   })
 }

@@ -1,7 +1,7 @@
 // Reads the CSV files in which departments supply their rules.
 import csv
-import unicode
 import ./address
+import ./padding
 import ./rule_set { Conflict, Kind, Rule, RuleSet, Source }
 
 const required_columns = ["kind", "from", "to", "department"]
@@ -51,14 +51,14 @@ pub fn read_into(edit rules: RuleSet, file: Str, contents: [u8]) -> List<Problem
   var problems = List<Problem>()
   {
     var rows = csv.named_reader(text, ',')
-    rows.rename_columns(name => name.trim().lower_ascii())
+    rows.rename_columns(name => padding.trim(name).lower_ascii())
     if required_columns.first_where(name => not rows.names.has(name)) is some(missing) {
       return [Problem { file, line: rows.line, mistake: :missing_column(missing) }]
     }
 
     while rows.next() {
       // A spreadsheet writes an empty row as a line of commas.
-      if rows.row.all(cell => cell.is_blank()) { continue }
+      if rows.row.all(cell => padding.trim(cell).is_empty()) { continue }
       add_row(edit rules, file, rows) catch mistake {
         problems.push(Problem { file, line: rows.line, mistake })
       }
@@ -76,9 +76,7 @@ fn add_row(edit rules: RuleSet, file: Str, row: csv.Reader) {
   if from.site is not none { fail Mistake.bad_from }
   if from.query is not none or from.fragment is not none { fail Mistake.from_has_query }
   to = address.parse(cell(row, "to")) else fail Mistake.bad_to
-
-  // A spreadsheet's cell can look empty and still hold a no-break space.
-  department = unicode.trim(cell(row, "department"))
+  department = cell(row, "department")
   if department.is_empty() { fail Mistake.no_department }
 
   source = Source { department, note: cell(row, "note"), file, line: row.line }
@@ -86,4 +84,4 @@ fn add_row(edit rules: RuleSet, file: Str, row: csv.Reader) {
 }
 
 // A column that the file leaves out reads as empty.
-fn cell(row: csv.Reader, column: Str) -> Str { (row.get(column) else "").trim() }
+fn cell(row: csv.Reader, column: Str) -> Str { padding.trim(row.get(column) else "") }

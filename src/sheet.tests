@@ -20,14 +20,14 @@ test "a spreadsheet's export is read, whatever its columns' order and case" {
     == [Source { department: "Physics", note: "Moved, twice", file: "a.csv", line: 2 }]
 }
 
-fn read_padded(rows: [Str], padding: Padding) -> (RuleSet, List<Problem>) {
-  lines = rows.map(row => row.split(',').map(text => padding.around(text)).join(","))
+fn read_padded(rows: [Str], blanks: Padding) -> (RuleSet, List<Problem>) {
+  lines = rows.map(row => row.split(',').map(text => blanks.around(text)).join(","))
   var rules = RuleSet()
   problems = read_into(edit rules, "a.csv", lines.join("\n"))
   (rules, problems)
 }
 
-test "what can't be seen around a cell or a heading changes nothing" (padding: Padding) {
+test "what can't be seen around a cell or a heading changes nothing" (blanks: Padding) {
   rows = [
     "kind,from,to,department,note",
     "exact,/voilà,/a b?c#d,Law,Moved twice",
@@ -35,7 +35,7 @@ test "what can't be seen around a cell or a heading changes nothing" (padding: P
     ",,,,",
     "exact,/c,/d,,Nobody's",
   ]
-  (rules, problems) = read_padded(rows, padding)
+  (rules, problems) = read_padded(rows, blanks)
   (plain, _) = read_padded(rows, Padding { before: [], after: [] })
   expect problems == [Problem { file: "a.csv", line: 5, mistake: :no_department }]
   expect rules.exact == plain.exact and rules.folders == plain.folders
