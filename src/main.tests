@@ -318,6 +318,14 @@ test "compare names the file or the line that it can't read" with scenarios {
   })
 }
 
+test "compare doesn't pass a list whose lines end in CR alone" with scenarios {
+  with_map(() => {
+    write_file("new.csv", header)
+    expect run_command("build new.csv -o new.map").exit_code == 0
+    expect run_command("compare old.map new.map -", input: "/a\r/fees.html\r").exit_code == 2
+  })
+}
+
 fn build_campus(campus: Campus, map: Str) -> CommandResult {
   for (file, text) in campus.sheets { write_file(file, text) }
   run_command("build a.csv b.csv -o {map}")
