@@ -6,7 +6,7 @@ import server/scenarios {
 }
 import ./layout
 import ./model { Campus, Draft, Drafts, Journey, Limit, Spelling }
-import ./samples { Padding }
+import ./samples { Padding, control_chars }
 
 const header = "kind,from,to,department,note\n"
 
@@ -323,6 +323,25 @@ test "compare doesn't pass a list whose lines end in CR alone" with scenarios {
     write_file("new.csv", header)
     expect run_command("build new.csv -o new.map").exit_code == 0
     expect run_command("compare old.map new.map -", input: "/a\r/fees.html\r").exit_code == 2
+  })
+}
+
+test "two addresses are never answered as one" with scenarios {
+  with_map(() => {
+    complaint = "has a line break, a tab or another control character in it"
+    for between in control_chars() {
+      joined = "/a{between}/fees.html"
+      if between != '\n' {
+        expect run_command("lookup old.map", input: "{joined}\n/b")
+          == CommandResult { ..trouble("line 1 {complaint}"), stdout: "/b has no rule\n" }
+      }
+
+      // No argument can hold a NUL.
+      if between != '\0' {
+        expect run_command("lookup old.map '{joined}'")
+          == trouble("'/a\u{fffd}/fees.html' {complaint}")
+      }
+    }
   })
 }
 

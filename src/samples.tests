@@ -34,3 +34,6 @@ pub data Padding { before: List<Blank>, after: List<Blank> }
 pub fn Padding.around(self, text: Str) -> Text {
   @before.map(blank => blank.text).join("") + text + @after.map(blank => blank.text).join("")
 }
+
+// Any of these may be what stands between two addresses, or an address and its next column.
+pub fn control_chars() -> List<Char> { List.filled_by(32, code => Char(u8(code))) + ['\u{7f}'] }

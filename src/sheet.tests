@@ -1,4 +1,4 @@
-import ./samples { Padding }
+import ./samples { Padding, control_chars }
 
 const header = "kind,from,to,department\n"
 
@@ -74,6 +74,14 @@ test "a row that could be read in two ways is refused" {
   expect problems_in("kind,from,to,department,To\nexact,/a,/b,Law,/c")
     == "a.csv:1: two columns have the same name"
   expect problems_below_header("exact,/a#top,/b,Law").contains("can't have a ? or a #")
+}
+
+test "two addresses in one cell are never taken for one" {
+  between = each(control_chars())
+  complaint = "has a line break, a tab or another control character in it"
+  expect problems_below_header("exact,\"/a{between}/b\",/c,Law") == "a.csv:2: 'from' {complaint}"
+  expect problems_below_header("folder,/a,\"{each("/b", "http://b/")}{between}/c\",Law")
+    == "a.csv:2: 'to' {complaint}"
 }
 
 test "a file that isn't a sheet of rules is refused" {
