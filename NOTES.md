@@ -32,5 +32,6 @@ SPEC.md is a brief, so these were decided without the owner.
 - A build reports every bad row and every loop, but stops reading a file where its CSV is broken, as by a row with too few cells.
 - A build won't write its map over one of its own rule files.
 - In a list of addresses, blank lines are skipped. A line that isn't a path, even a full URL, is reported, and the rest are still answered.
+- An address with a line break, a tab or another control character in it is refused, in a rule, a list or an argument. So is a list whose lines end in CR alone. Escapes such as `%09` are accepted.
 - A map records each rule file's name as it was given on the command line.
 - A map can't pass 4 GiB, since its offsets have 32 bits.

@@ -101,6 +101,12 @@ pub fn parse(written: [u8]) -> Address? {
   Address { ..split(rest.strip_prefix("/") else rest), site }
 }
 
+// `parse` would escape a line break or a tab, but in what a person supplies, one means that a
+// second address or another column has been run together with the first.
+pub fn has_control_char(written: [u8]) -> Bool { written.any(byte => byte < ' ' or byte == 0x7f) }
+
+pub const control_char_complaint = "has a line break, a tab or another control character in it"
+
 fn is_web_site(site: Str) -> Bool {
   parts = url.parse(site) else return false
   is_web = parts.normalized_scheme() is some("http" | "https")

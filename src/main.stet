@@ -206,8 +206,8 @@ fn each_given<E>(addresses: [Text], handle: fn(Address) -> Status fails E) -> St
   if addresses.is_empty() { return each_listed(io.stdin(), handle) }
   var worst = Status.fine
   for written in addresses {
-    start = address.parse_local(padding.trim_bytes(system.raw_name_bytes(written)))
-    status = if start is some(valid) { handle(valid) } else { refuse_address("'{written}'") }
+    trimmed = padding.trim_bytes(system.raw_name_bytes(written))
+    status = handle_written(trimmed, "'{written}'", handle)
     worst = worst.or_worse(status)
   }
 
@@ -221,16 +221,21 @@ fn each_listed<E>(take list: io.Reader, handle: fn(Address) -> Status fails E) -
     line_number += 1
     written = padding.trim_bytes(line)
     if written.is_empty() { return }
-    start = address.parse_local(written)
-    status = if start is some(valid) { handle(valid) } else { refuse_address("line {line_number}") }
-    worst = worst.or_worse(status)
+    worst = worst.or_worse(handle_written(written, "line {line_number}", handle))
   })
 
   worst
 }
 
-fn refuse_address(place: Str) -> Status {
-  complain("{place} isn't a path that starts with /")
+// Handles one address, or else says what's wrong with the argument or the line that `place` names.
+fn handle_written<E>(written: [u8], place: Str, handle: fn(Address) -> Status fails E) -> Status {
+  start = address.parse_local(written) else return refuse(place, "isn't a path that starts with /")
+  if address.has_control_char(written) { return refuse(place, address.control_char_complaint) }
+  handle(start)
+}
+
+fn refuse(place: Str, complaint: Str) -> Status {
+  complain("{place} {complaint}")
   :trouble
 }
 

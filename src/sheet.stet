@@ -13,6 +13,7 @@ pub type Mistake =
   | not_csv(csv.ErrorKind)
   | missing_column(Text)
   | bad_kind
+  | control_char(column: Text)
   | bad_from
   | from_has_query
   | bad_to
@@ -29,6 +30,7 @@ fn Mistake.message(self) -> Text {
     :not_csv(kind) => "{kind.message()}"
     :missing_column(name) => "the header has no '{name}' column"
     :bad_kind => "'kind' has to be exact or folder"
+    :control_char(column) => "'{column}' {address.control_char_complaint}"
     :bad_from => "'from' has to be a path that starts with one /"
     :from_has_query => "'from' can't have a ? or a #, since rules match only the path"
     :bad_to => "'to' has to be a path that starts with one /, or an http or https URL"
@@ -72,15 +74,21 @@ pub fn read_into(edit rules: RuleSet, file: Str, contents: [u8]) -> List<Problem
 
 fn add_row(edit rules: RuleSet, file: Str, row: csv.Reader) {
   kind = Kind.from_name(cell(row, "kind").lower_ascii()) else fail Mistake.bad_kind
-  from = address.parse(cell(row, "from")) else fail Mistake.bad_from
+  from = address.parse(address_cell(row, "from")) else fail Mistake.bad_from
   if from.site is not none { fail Mistake.bad_from }
   if from.query is not none or from.fragment is not none { fail Mistake.from_has_query }
-  to = address.parse(cell(row, "to")) else fail Mistake.bad_to
+  to = address.parse(address_cell(row, "to")) else fail Mistake.bad_to
   department = cell(row, "department")
   if department.is_empty() { fail Mistake.no_department }
 
   source = Source { department, note: cell(row, "note"), file, line: row.line }
   rules.add(kind, from, to, source) catch Conflict { earlier } { fail Mistake.conflict(earlier) }
+}
+
+fn address_cell(row: csv.Reader, column: Str) -> Str {
+  written = cell(row, column)
+  if address.has_control_char(written) { fail Mistake.control_char(column) }
+  written
 }
 
 // A column that the file leaves out reads as empty.
