@@ -30,5 +30,15 @@ expect_text err 'a loop of 3 exact rules'
 expect_exit 0 "$PROGRAM" lookup site.map /a "$(printf '/caf\351')"
 printf '/a -> /c\n/caf%%E9 has no rule\n' | diff - out
 
+# A map that's piped onward has nothing else mixed into it.
+"$PROGRAM" build rules.csv -o /dev/stdout 2> err | cat > piped.map
+cmp site.map piped.map
+
+# A build that has saved its map doesn't then fail, even if it can't say so.
+if [ -e /dev/full ]; then
+  "$PROGRAM" build rules.csv -o quiet.map > /dev/full 2>&1
+  cmp site.map quiet.map
+fi
+
 expect_exit 0 "$PROGRAM" --help
 expect_text out usage
