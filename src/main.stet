@@ -93,6 +93,13 @@ fn build(sheets: [cli.File], out: Path) -> Status {
     every sheet.read_into returned problems { problems.is_empty() }
   }
 
+  // A build succeeds just when it has saved its map.
+  claim (succeeds and result is :fine) == (io.save returned _)
+
+  // Standard output may be the map itself, and failing to print there would fail a saved build.
+  claim never uses Console
+  claim never uses Stdout
+
   var rules = RuleSet(), is_refused = false
   for file in sheets {
     invariant is_refused or every sheet.read_into returned problems { problems.is_empty() }
