@@ -128,7 +128,7 @@ fn build(sheets: [cli.File], out: Path) -> Status {
 
   if is_refused { return :findings }
   io.save(out, compiled.bytes)
-  Console.print(report.build_summary(rules, compiled))
+  io.print_error(report.build_summary(rules, compiled))
   :fine
 }
 

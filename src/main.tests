@@ -22,7 +22,7 @@ const old_rules = """
 fn with_map(scene: fn()) {
   scenarios.run(main, autostart: false, files: [("old.csv", old_rules)], () => {
     expect run_command("build old.csv -o old.map")
-      == CommandResult { stdout: "2 exact rules (1 shortened) and 2 folder rules in 458 bytes\n" }
+      == CommandResult { stderr: "2 exact rules (1 shortened) and 2 folder rules in 458 bytes\n" }
     scene()
   })
 }

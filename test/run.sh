@@ -20,7 +20,7 @@ expect_text() {
 
 printf 'kind,from,to,department\nexact,/a,/b,Law\nexact,/b,/c,Art\n' > rules.csv
 expect_exit 0 "$PROGRAM" build rules.csv -o site.map
-expect_text out '2 exact rules (1 shortened)'
+expect_text err '2 exact rules (1 shortened)'
 
 printf 'kind,from,to,department\nexact,/c,/a,Law\n' > loop.csv
 expect_exit 1 "$PROGRAM" build rules.csv loop.csv -o site.map
