@@ -1,3 +1,4 @@
+import sim
 import ./samples { Padding, control_chars }
 
 const header = "kind,from,to,department\n"
@@ -66,6 +67,12 @@ test "every bad row is reported" {
     a.csv:2: 'from' can't have a ? or a #, since rules match only the path
     a.csv:4: 'to' has to be a path that starts with one /, or an http or https URL
     """
+}
+
+test "many rows that clash with a rule that many supplied take little memory" {
+  rows = "exact,/index.php,/home,Law\n".repeat(500) + "exact,/index.php,/art,Art\n".repeat(500)
+  used = sim.bytes_allocated(() => { expect problems_below_header(rows).lines().size == 500 })
+  expect used < 4_000_000
 }
 
 test "a row that could be read in two ways is refused" {
