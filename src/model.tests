@@ -1,5 +1,6 @@
 // Checks the whole way from CSV to an explained route against a slow reading of SPEC.md, which
 // keeps the rules in a list, compares plain strings and shortens nothing.
+import sim
 import ./address
 import ./chains
 import ./map_file
@@ -264,4 +265,24 @@ test "a compiled map agrees with following the rules one by one" (
   for visit in visits() {
     expect compiled_journey(map, visit.written(spelling), limit) == campus.journey(visit, limit)
   }
+}
+
+// The memory that it takes to read and compile a campus's sheets, if each is given many times.
+fn memory_to_build(campus: Campus, copies: Int) -> Int {
+  sim.bytes_allocated(() => {
+    var rules = RuleSet()
+    for _ in 0..copies {
+      for (file, text) in campus.sheets { _ = sheet.read_into(edit rules, file, text) }
+    }
+
+    _ = map_writer.compile(rules) catch chains.Loops(_) {}
+  })
+}
+
+// Lists grow in steps, so eight times the rows may take somewhat more than eight times the memory.
+test "a build's memory grows in step with its rows, however they agree, clash or loop" (
+  drafts: Drafts,
+) {
+  campus = Campus(drafts)
+  expect memory_to_build(campus, 256) <= 10 * memory_to_build(campus, 32)
 }
