@@ -226,7 +226,7 @@ fn credit_of(source: rule_set.Source) -> Credit {
 
 fn clash_of(problem: Problem) -> Clash {
   :conflict(earlier) = problem.mistake else panic("every row is well formed")
-  Clash { file: problem.file, line: problem.line, earlier: credit_of(earlier.sources[0]) }
+  Clash { file: problem.file, line: problem.line, earlier: credit_of(earlier.source) }
 }
 
 fn described(written: WrittenRule) -> (Text, List<Credit>) {

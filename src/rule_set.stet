@@ -26,7 +26,9 @@ pub fn RuleSet.new() -> RuleSet {
   RuleSet { exact: Map(), folders: Map() }
 }
 
-pub data Conflict { earlier: Rule }
+// Where the earlier rule leads, and who supplied it first. A build keeps one of these for every row
+// that clashes, so it doesn't hold the rule's whole list of sources.
+pub data Conflict { to: Address, source: Source }
 
 // Fails if an earlier rule of this kind sends the same path somewhere else.
 pub fn RuleSet.add(edit self, kind: Kind, from: Address, to: Address, source: Source) {
@@ -64,7 +66,7 @@ fn add_rule(edit rules: Map<Segments, Rule>, from: Segments, to: Address, source
   }
 
   edit rule = rules.get_or_insert(from, Rule { to, sources: [] })
-  if rule.to != to { fail Conflict { earlier: rule } }
+  if rule.to != to { fail Conflict { to: rule.to, source: rule.sources[0] } }
   rule.sources.push(source)
 }
 

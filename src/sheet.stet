@@ -2,7 +2,7 @@
 import csv
 import ./address
 import ./padding
-import ./rule_set { Conflict, Kind, Rule, RuleSet, Source }
+import ./rule_set { Conflict, Kind, RuleSet, Source }
 
 const required_columns = ["kind", "from", "to", "department"]
 
@@ -18,7 +18,7 @@ pub type Mistake =
   | from_has_query
   | bad_to
   | no_department
-  | conflict(earlier: Rule)
+  | conflict(Conflict)
 
 Problem is Shown {
   fn text(self) -> Text { "{@file}:{@line}: {@mistake.message()}" }
@@ -35,10 +35,8 @@ fn Mistake.message(self) -> Text {
     :from_has_query => "'from' can't have a ? or a #, since rules match only the path"
     :bad_to => "'to' has to be a path that starts with one /, or an http or https URL"
     :no_department => "'department' is empty"
-    :conflict(earlier) => {
-      first = earlier.sources[0]
-      "{first.department} already sends this to {earlier.to} ({first.file}:{first.line})"
-    }
+    :conflict(Conflict { to, source }) =>
+      "{source.department} already sends this to {to} ({source.file}:{source.line})"
   }
 }
 
@@ -82,7 +80,7 @@ fn add_row(edit rules: RuleSet, file: Str, row: csv.Reader) {
   if department.is_empty() { fail Mistake.no_department }
 
   source = Source { department, note: cell(row, "note"), file, line: row.line }
-  rules.add(kind, from, to, source) catch Conflict { earlier } { fail Mistake.conflict(earlier) }
+  rules.add(kind, from, to, source) catch conflict { fail Mistake.conflict(conflict) }
 }
 
 fn address_cell(row: csv.Reader, column: Str) -> Str {
