@@ -43,6 +43,10 @@ test "what can't be seen around a cell or a heading changes nothing" (blanks: Pa
   expect rules.exact[["voil%C3%A0"]].to.text() == "/a%20b?c#d"
 }
 
+test "two columns that are ignored may have the same name" {
+  expect problems_in("kind,from,checked,to,checked,department\nexact,/a,yes,/b,no,Law") == ""
+}
+
 test "departments that agree are both credited" {
   var rules = RuleSet()
   expect read_into(edit rules, "a.csv", "{header}folder,/~a,/b,Law").is_empty()
