@@ -47,6 +47,38 @@ test "two columns that are ignored may have the same name" {
   expect problems_in("kind,from,checked,to,checked,department\nexact,/a,yes,/b,no,Law") == ""
 }
 
+data OtherColumn { position: u8, heading: OtherHeading }
+
+table OtherHeading | text: Str {
+  empty            | ""
+  space            | " "
+  year             | "year"
+  capital_year     | "Year"
+  to_do            | "to do"
+}
+
+test "other columns change nothing, whatever their names and places" (others: List<OtherColumn>) {
+  var headings: List<Text> = ["kind", "from", "to", "department", "note"]
+  var cells: List<Text> = ["exact", "/a", "/b", "Law", "Moved"]
+  for other in others {
+    position = Int(other.position) % (headings.size + 1)
+    headings.insert(position, other.heading.text)
+    cells.insert(position, "/other")
+  }
+
+  var rules = RuleSet()
+  expect read_into(edit rules, "a.csv", "{headings.join(",")}\n{cells.join(",")}").is_empty()
+  expect rules.exact.size == 1 and rules.exact[["a"]].to.text() == "/b"
+  expect rules.exact[["a"]].sources
+    == [Source { department: "Law", note: "Moved", file: "a.csv", line: 2 }]
+}
+
+test "a column that's read can't be there twice" {
+  column = each("kind", "from", "to", "department", "note")
+  expect problems_in("kind,from,to,department,note,{column}")
+    == "a.csv:1: two columns have the same name"
+}
+
 test "departments that agree are both credited" {
   var rules = RuleSet()
   expect read_into(edit rules, "a.csv", "{header}folder,/~a,/b,Law").is_empty()
