@@ -5,6 +5,7 @@ import ./padding
 import ./rule_set { Conflict, Kind, RuleSet, Source }
 
 const required_columns = ["kind", "from", "to", "department"]
+const optional_columns = ["note"]
 
 pub data Problem { file: Text, line: Size, mistake: Mistake }
 
@@ -50,16 +51,20 @@ pub fn read_into(edit rules: RuleSet, file: Str, contents: [u8]) -> List<Problem
 
   var problems = List<Problem>()
   {
-    var rows = csv.named_reader(text, ',')
-    rows.rename_columns(name => padding.trim(name).lower_ascii())
-    if required_columns.first_where(name => not rows.names.has(name)) is some(missing) {
-      return [Problem { file, line: rows.line, mistake: :missing_column(missing) }]
-    }
+    // `named_reader` would refuse a repeated heading, even over columns that are ignored.
+    var rows = csv.reader(text, ',')
+    _ = rows.next()
+    headings = rows.row.map(name => padding.trim(name).lower_ascii())
+    if mistake_in(headings) is some(mistake) { return [Problem { file, line: rows.line, mistake }] }
 
     while rows.next() {
+      if rows.row.size != headings.size {
+        fail csv.ParseError { line: rows.line, kind: :wrong_cell_count }
+      }
+
       // A spreadsheet writes an empty row as a line of commas.
       if rows.row.all(cell => padding.trim(cell).is_empty()) { continue }
-      add_row(edit rules, file, rows) catch mistake {
+      add_row(edit rules, file, Row { headings, cells: rows.row, line: rows.line }) catch mistake {
         problems.push(Problem { file, line: rows.line, mistake })
       }
     }
@@ -70,7 +75,17 @@ pub fn read_into(edit rules: RuleSet, file: Str, contents: [u8]) -> List<Problem
   problems
 }
 
-fn add_row(edit rules: RuleSet, file: Str, row: csv.Reader) {
+fn mistake_in(headings: [Text]) -> Mistake? {
+  for name in required_columns[..] + optional_columns {
+    if headings.count(heading => heading == name) > 1 { return :not_csv(:duplicate_column) }
+  }
+
+  :missing_column(try required_columns.first_where(name => not headings.has(name)))
+}
+
+type Row { headings: [Text], cells: [Text], line: Size } where cells.size == headings.size
+
+fn add_row(edit rules: RuleSet, file: Str, row: Row) {
   kind = Kind.from_name(cell(row, "kind").lower_ascii()) else fail Mistake.bad_kind
   from = address.parse(address_cell(row, "from")) else fail Mistake.bad_from
   if from.site is not none { fail Mistake.bad_from }
@@ -83,11 +98,14 @@ fn add_row(edit rules: RuleSet, file: Str, row: csv.Reader) {
   rules.add(kind, from, to, source) catch conflict { fail Mistake.conflict(conflict) }
 }
 
-fn address_cell(row: csv.Reader, column: Str) -> Str {
+fn address_cell(row: Row, column: Str) -> Str {
   written = cell(row, column)
   if address.has_control_char(written) { fail Mistake.control_char(column) }
   written
 }
 
 // A column that the file leaves out reads as empty.
-fn cell(row: csv.Reader, column: Str) -> Str { padding.trim(row.get(column) else "") }
+fn cell(row: Row, column: Str) -> Str {
+  position = row.headings.find(column) else return ""
+  padding.trim(row.cells[position])
+}
