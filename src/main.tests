@@ -158,6 +158,23 @@ test "a lookup over the hop limit is reported with its trail, and the rest go on
   })
 }
 
+test "a folder can move to a URL that ends in two slashes" with scenarios {
+  with_map(() => {
+    archive = "https://archive.example/2005/http://"
+    write_file("new.csv", "{header}folder,/mirror/,{archive},Library,")
+    expect run_command("build new.csv -o new.map").exit_code == 0
+    expect run_command("explain new.map /mirror/a.example/b") == CommandResult {
+      stdout: """
+        /mirror/a.example/b -> {archive}a.example/b
+          hop 1 to {archive}a.example/b
+            folder /mirror/ -> {archive}
+              Library (new.csv:2)
+
+        """,
+    }
+  })
+}
+
 test "a bad address is named, and the rest go on" with scenarios {
   with_map(() => {
     expect run_command("lookup old.map fees /a") == CommandResult {
