@@ -279,6 +279,15 @@ pub spec fn Address.is_folder_of(self, other: Address) -> Bool {
     and every depth in @path.size..other.path.size { other.path[depth] == "" }
 }
 
+// When a folder's destination is written with a final slash, the rest of the visitor's path follows
+// all that was written.
+pub proof fn keeps_written_folder(to: Address, visitor: Address, depth: Size) {
+  require to.path.last() is some(""), depth < visitor.path.size
+
+  claim visitor.moved_to(to.as_folder(), depth).path
+    == to.path[..to.path.size - 1] + visitor.path[depth..]
+}
+
 // Nothing in a path, a query or a fragment can be taken for a host. A browser would do that after
 // two slashes, and it reads a backslash as a slash, and drops tabs and line breaks.
 pub proof fn names_no_other_site(address: Address) {
