@@ -239,14 +239,14 @@ pub fn Address.moved_to(self, folder: Address, depth: Size) -> Address {
   require depth <= @path.size
 
   // The rest of the path is kept, and the visitor has no say in the site.
-  spec joined = folder.path + @path[depth..]
+  spec joined = folder.stem() + @path[depth..]
   claim result.path == if joined.size == 0 { [""] } else { joined }
   claim result.site == folder.site and @keeps_extras(folder, result)
   claim if @site is none and @is_tidy() and folder.is_tidy() and folder.is_folder() {
     result.is_tidy()
   }
 
-  var path = folder.path + @path[depth..]
+  var path = folder.stem() + @path[depth..]
   if path.is_empty() { path.push("") }
   @sent_to(Address { ..folder, path })
 }
@@ -257,35 +257,43 @@ pub spec fn Address.keeps_extras(self, target: Address, landing: Address) -> Boo
     and landing.fragment == (if target.fragment is none { @fragment } else { target.fragment })
 }
 
-// Returns this address as a folder, without the empty segments of its final slashes.
+// The segments that come before the rest of a visitor's path: all but that of a final slash.
+pub fn Address.stem(self) -> [Text] {
+  if @path.last() is some("") { @path[..@path.size - 1] } else { @path }
+}
+
+// Returns this address as a folder, so that /a and /a/ are the same. Another site's path may end in
+// several slashes, and then it keeps them all, since it has to read back from its own spelling.
 pub fn Address.as_folder(take self) -> Address {
   claim result.is_folder() and result.is_folder_of(old self)
   claim if (old self).is_tidy() { result.is_tidy() }
 
   var folder = self
-  while folder.path.last() is some("") { _ = folder.path.pop() }
+  if not folder.is_folder() { _ = folder.path.pop() }
 
   folder
 }
 
-pub spec fn Address.is_folder(self) -> Bool { @path.last() is not some("") }
+// Whether the path ends in no slash, or else in several.
+pub fn Address.is_folder(self) -> Bool {
+  @path.last() is not some("") or @stem().last() is some("")
+}
 
-// Whether this is the other address, less nothing but final slashes.
+// Whether this is the other address, less nothing but a final slash.
 pub spec fn Address.is_folder_of(self, other: Address) -> Bool {
   @site == other.site
     and @query == other.query
     and @fragment == other.fragment
-    and @path.is_prefix_of(other.path)
-    and every depth in @path.size..other.path.size { other.path[depth] == "" }
+    and (@path == other.path or @path + [""] == other.path)
 }
 
-// When a folder's destination is written with a final slash, the rest of the visitor's path follows
-// all that was written.
+// The rest of the visitor's path follows all of the folder's destination, as it was written. This
+// doesn't use `stem`, so that a slip there can't change the claim too.
 pub proof fn keeps_written_folder(to: Address, visitor: Address, depth: Size) {
-  require to.path.last() is some(""), depth < visitor.path.size
+  require depth <= visitor.path.size
 
-  claim visitor.moved_to(to.as_folder(), depth).path
-    == to.path[..to.path.size - 1] + visitor.path[depth..]
+  spec written = if to.path.last() is some("") { to.path[..to.path.size - 1] } else { to.path }
+  claim visitor.moved_to(to.as_folder(), depth).path == or_top(written + visitor.path[depth..])
 }
 
 // Nothing in a path, a query or a fragment can be taken for a host. A browser would do that after

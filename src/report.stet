@@ -75,7 +75,7 @@ fn add_rule(edit text: Text, indent: Str, written: WrittenRule) {
   for source in written.rule.sources { text.add("\n{indent}  {credit(source)}") }
 }
 
-fn folder_text(folder: Address) -> Text { Address { ..folder, path: folder.path + [""] }.text() }
+fn folder_text(folder: Address) -> Text { Address { ..folder, path: folder.stem() + [""] }.text() }
 
 // A department's own words can't add a line, or send codes to the terminal.
 fn credit(source: Source) -> Text {

@@ -156,7 +156,7 @@ spec fn Hop.lands_at(self, destination: Address) -> Bool {
   path = match @rule.kind {
     :exact => destination.path
     :folder => {
-      joined = destination.path + @from.path[min(@rule.depth, @from.path.size)..]
+      joined = destination.stem() + @from.path[min(@rule.depth, @from.path.size)..]
       if joined.size == 0 { [""] } else { joined }
     }
   }
