@@ -44,6 +44,14 @@ pub fn RuleSet.add(edit self, kind: Kind, from: Address, to: Address, source: So
         == succeeds
   }
 
+  // No other rule is refused, and one that's refused changes nothing.
+  claim fails == match kind {
+    :exact => is_sent_elsewhere(old @exact, from.path, to)
+    :folder => is_sent_elsewhere(old @folders, from.as_folder().path, to.as_folder())
+  }
+
+  claim if fails { @exact == old @exact and @folders == old @folders }
+
   match kind {
     :exact => add_rule(edit @exact, from.path, to, source)
     :folder => add_rule(edit @folders, from.as_folder().path, to.as_folder(), source)
@@ -51,7 +59,8 @@ pub fn RuleSet.add(edit self, kind: Kind, from: Address, to: Address, source: So
 }
 
 fn add_rule(edit rules: Map<Segments, Rule>, from: Segments, to: Address, source: Source) {
-  claim fails == ((old rules).get(from) is some(earlier) and earlier.to != to)
+  proved require every _, rule in rules { rule.sources.size > 0 }
+  claim fails == is_sent_elsewhere(old rules, from, to)
   claim if succeeds {
     rules.get(from) is some(rule) and rule.to == to and rule.sources.has(source)
   }
@@ -68,6 +77,10 @@ fn add_rule(edit rules: Map<Segments, Rule>, from: Segments, to: Address, source
   edit rule = rules.get_or_insert(from, Rule { to, sources: [] })
   if rule.to != to { fail Conflict { to: rule.to, source: rule.sources[0] } }
   rule.sources.push(source)
+}
+
+spec fn is_sent_elsewhere(rules: Map<Segments, Rule>, from: Segments, to: Address) -> Bool {
+  rules.get(from) is some(earlier) and earlier.to != to
 }
 
 // Whether the only change is that this source is now credited with this rule, after any others.
