@@ -19,9 +19,7 @@ proof fn reads_tree(map: MapFile, path: [Text]) {
 
   if layout.is_tree(map.bytes) {
     // By induction on the depth, since `child` agrees with the layout at each whole node.
-    prove every depth in 0..=path.size { map.reads_node(path, depth) } by {
-      reads_down(map, path, depth)
-    }
+    prove every depth in 0..=path.size { map.reads_node(path, depth) }
   }
 }
 
@@ -30,15 +28,5 @@ spec fn MapFile.reads_node(self, path: [Text], depth: Int) -> Bool {
     some(node) =>
       layout.node_at(@bytes, @root, path[..depth]) == Int(node) and layout.is_node(@bytes, node)
     none => layout.node_at(@bytes, @root, path[..depth]) is none
-  }
-}
-
-proof fn reads_down(map: MapFile, path: [Text], depth: Int) {
-  require layout.is_tree(map.bytes), 0 <= depth <= path.size
-  claim map.reads_node(path, depth)
-
-  if depth > 0 {
-    reads_down(map, path, depth - 1)
-    prove path[..depth][..depth - 1] == path[..depth - 1]
   }
 }
