@@ -31,6 +31,8 @@ fn trouble(message: Str) -> CommandResult {
   CommandResult { exit_code: 2, stderr: "redirects: {message}\n" }
 }
 
+fn not_a_map(file: Str) -> CommandResult { trouble("{file} isn't a map, so it won't be replaced") }
+
 test "a loop across two departments' files stops the build, and the old map stays" with scenarios {
   with_map(() => {
     before = read_file_bytes("old.map")
@@ -102,6 +104,14 @@ test "a build needs its rules, and won't overwrite them" with scenarios {
     write_file("law.csv", header)
     expect run_command("build law.csv old.csv -o old.csv")
       == trouble("the map would overwrite the rules in old.csv")
+    expect read_file("old.csv") == old_rules
+  })
+}
+
+test "a build whose map's name was forgotten leaves the first sheet alone" with scenarios {
+  with_map(() => {
+    write_file("law.csv", "{header}folder,/c%2B%2B/,/law/c++/,Law,")
+    expect run_command("build -o old.csv law.csv") == not_a_map("old.csv")
     expect read_file("old.csv") == old_rules
   })
 }
