@@ -6,6 +6,7 @@ import system
 import ./address { Address }
 import ./chains
 import ./comparison { Tally }
+import ./layout
 import ./map_file { MapFile, Unreadable }
 import ./map_writer
 import ./padding
@@ -18,6 +19,17 @@ import ./sheet
 // The only thing that's ever written is a whole map that compiled.
 claim before io.save(_, bytes, _) {
   last map_writer.compile returned compiled and bytes == compiled.bytes
+}
+
+// It never takes the place of a file that was seen to hold anything but a map.
+claim before io.save(path, _, _) {
+  last io.stat(path) returned found
+    and if found is some(file) and file.kind is :file {
+      file.size == 0
+        or (last io.open(path) returned _
+          and last io.File.read_exact(_, 0, layout.magic.size) returned some(start)
+          and start == layout.magic.bytes)
+    }
 }
 
 claim never uses files except [files.read, io.save]

@@ -116,6 +116,40 @@ test "a build whose map's name was forgotten leaves the first sheet alone" with 
   })
 }
 
+table Inputs  | names: Str        | exit_code: Int {
+  good        | "old.csv"         | 0
+  bad_row     | "old.csv bad.csv" | 1
+  looping     | "loop.csv"        | 1
+  missing     | "x.csv"           | 2
+  the_map_too | "old.csv out"     | 2
+}
+
+type MapStart = Int where 0 <= it <= 20
+
+// The file is the first few bytes of a map, if any, and then anything at all.
+test "a build replaces only a file that's empty or begins as a map does" (
+  kept: MapStart,
+  rest: List<u8>,
+  sheets: Inputs,
+) with scenarios {
+  with_map(() => {
+    write_file("bad.csv", "{header}page,/a,/b,Law,")
+    write_file("loop.csv", "{header}exact,/a,/a,Law,")
+    map = read_file_bytes("old.map") else panic("it was built")
+    before = concat([map[..kept], rest])
+    write_file("out", before)
+
+    outcome = run_command("build {sheets.names} -o out")
+    if before.is_empty() or before.starts_with("RMAP") {
+      expect outcome.exit_code == sheets.exit_code
+    } else {
+      expect outcome == not_a_map("out")
+    }
+
+    expect read_file_bytes("out") == if outcome.exit_code == 0 { map } else { before }
+  })
+}
+
 test "whatever fails during a build, the map is the old one or the new one" with scenarios {
   with_map(() => {
     write_file("new.csv", "{header}exact,/a,/b,Law,")
