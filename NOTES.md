@@ -9,7 +9,6 @@ SPEC.md is a brief, so these were decided without the owner.
 - **Does one map cover several hosts?** Taken as no. Rules move paths of one site. A destination that's a full URL ends the route, even if it names the university's own host.
 - **Can a rule match a query, as in `/page.php?id=7`?** Taken as no, since the tree holds path segments. Such a rule stops the build, so that it can't catch every `/page.php` by accident.
 - **What if two departments claim one address?** If they disagree the build stops, and if they agree both are recorded.
-- **May a build replace a file that isn't a map?** Taken as yes, unless it's one of that build's own rule files. So `build -o *.csv`, with the map's name forgotten, destroys the first sheet. The alternative is to replace only a map or an empty file.
 - **Are `/o'brien(1).pdf` and `/o%27brien%281%29.pdf` one page?** Taken as no, following RFC 3986, so a rule for one misses the other. Most web servers would serve the same file for both. The alternative is to undo such escapes in paths, and then every map has to be built again.
 - **Does `*` in a rule match anything?** Taken as no. `/old/*` builds, and moves only a page that's called `*`. The alternative is to refuse it.
 - **Should `compare` pass a list that no rule touches?** Taken as yes. So it passes an empty list, and one with a second column after a space or a comma, since `/fees.html,120` is a path too. The alternative is to count the addresses that neither map moves, and fail if that's all of them.
@@ -24,6 +23,7 @@ SPEC.md is a brief, so these were decided without the owner.
 5. A lookup that needs more hops than the limit is reported with its trail, and is never passed off as an answer.
 6. Every rule is credited to the departments that supplied it.
 7. A build that fails leaves the old map as it was, and a damaged map is refused.
+8. A build never replaces a file of mine that isn't empty or a map.
 
 ## Other rules
 - Paths are case-sensitive, and `/a` and `/a/` are different pages for an exact rule.
@@ -36,7 +36,8 @@ SPEC.md is a brief, so these were decided without the owner.
 - An exact rule and a folder rule may name the same path.
 - A loop that includes a folder rule doesn't stop the build. It shows as a lookup over the hop limit.
 - A build reports every bad row and every loop, but stops reading a file where its CSV is broken, as by a row with too few cells.
-- A build won't write its map over one of its own rule files.
+- A file begins as a map does if its first four bytes are `RMAP`. A link, or a name such as `/dev/stdout`, is judged by the file that it leads to, and a file that can't be read isn't replaced.
+- A build won't write its map over one of its own rule files, even one that's empty or begins as a map does.
 - In a list of addresses, blank lines are skipped. A line that isn't a path, even a full URL, is reported, and the rest are still answered.
 - An address with a line break, a tab or another control character in it is refused, in a rule, a list or an argument. So is a list whose lines end in CR alone. Escapes such as `%09` are accepted.
 - A map records each rule file's name as it was given on the command line.

@@ -79,6 +79,12 @@ BadMap is Shown {
   fn text(self) -> Text { "{@name}: {@reason.message}" }
 }
 
+data NotAMap { name: Text }
+
+NotAMap is Shown {
+  fn text(self) -> Text { "{@name} isn't a map, so it won't be replaced" }
+}
+
 fn main() -> u8 {
   command = cli.read<Command>("redirects") catch e { return cli.report(e) }
   status = run(command) catch e {
@@ -91,7 +97,7 @@ fn main() -> u8 {
 
 fn run(command: Command) -> Status {
   match command {
-    :build(sheets, options) => build(sheets, options.out.path())
+    :build(sheets, options) => build(sheets, options.out)
     :lookup(map, addresses, options) => lookup(NamedMap.open(map), addresses, options.max_hops)
     :explain(map, addresses, options) => explain(NamedMap.open(map), addresses, options.max_hops)
     :compare(old_map, new_map, list, options) =>
@@ -99,7 +105,7 @@ fn run(command: Command) -> Status {
   }
 }
 
-fn build(sheets: [cli.File], out: Path) -> Status {
+fn build(sheets: [cli.File], out: cli.File) -> Status {
   // No map is saved if any rule was refused.
   claim before io.save(_, _, _) {
     every sheet.read_into returned problems { problems.is_empty() }
@@ -112,11 +118,12 @@ fn build(sheets: [cli.File], out: Path) -> Status {
   claim never uses Console
   claim never uses Stdout
 
+  check_replaceable(out)
   var rules = RuleSet(), is_refused = false
   for file in sheets {
     invariant is_refused or every sheet.read_into returned problems { problems.is_empty() }
 
-    if io.is_same_file(file.path(), out) {
+    if io.is_same_file(file.path(), out.path()) {
       complain("the map would overwrite the rules in {file.text()}")
       return :trouble
     }
@@ -139,9 +146,21 @@ fn build(sheets: [cli.File], out: Path) -> Status {
   }
 
   if is_refused { return :findings }
-  io.save(out, compiled.bytes)
+
+  // Another file may have taken the map's place while the rules were read and compiled.
+  check_replaceable(out)
+  io.save(out.path(), compiled.bytes)
   io.print_error(report.build_summary(rules, compiled))
   :fine
+}
+
+// Fails for a regular file, unless it's empty or begins as a map of any version does. A device or a
+// pipe is never read.
+fn check_replaceable(out: cli.File) {
+  found = io.stat(out.path()) else return
+  if found.kind is not :file or found.size == 0 { return }
+  start = io.open(out.path()).read_exact(0, layout.magic.size)
+  if start != layout.magic.bytes { fail NotAMap { name: out.text() } }
 }
 
 fn lookup(map: NamedMap, addresses: [Text], limit: HopLimit) -> Status {

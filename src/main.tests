@@ -99,12 +99,16 @@ test "a build needs its rules, and won't overwrite them" with scenarios {
   with_map(() => {
     expect run_command("build -o new.map").exit_code == 2
     expect run_command("build x.csv -o new.map") == trouble("\"x.csv\": no such file or folder")
-    expect run_command("build old.csv -o ./old.csv")
-      == trouble("the map would overwrite the rules in old.csv")
+    expect run_command("build old.csv -o ./old.csv") == not_a_map("./old.csv")
     write_file("law.csv", header)
-    expect run_command("build law.csv old.csv -o old.csv")
-      == trouble("the map would overwrite the rules in old.csv")
+    expect run_command("build law.csv old.csv -o old.csv") == not_a_map("old.csv")
     expect read_file("old.csv") == old_rules
+
+    // This sheet begins as a map does.
+    write_file("law.csv", "RMAP id,{header}")
+    expect run_command("build old.csv law.csv -o ./law.csv")
+      == trouble("the map would overwrite the rules in law.csv")
+    expect read_file("law.csv") == "RMAP id,{header}"
   })
 }
 

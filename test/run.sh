@@ -34,6 +34,27 @@ printf '/a -> /c\n/caf%%E9 has no rule\n' | diff - out
 "$PROGRAM" build rules.csv -o /dev/stdout 2> err | cat > piped.map
 cmp site.map piped.map
 
+# A device is written to, and so is standard output if it's an empty file.
+expect_exit 0 "$PROGRAM" build rules.csv -o /dev/null
+expect_exit 0 "$PROGRAM" build rules.csv -o /dev/stdout
+cmp site.map out
+
+# A sheet isn't replaced by way of a link or an open descriptor.
+cp loop.csv kept.csv
+ln -s kept.csv link.map
+expect_exit 2 "$PROGRAM" build rules.csv -o link.map
+expect_text err "link.map isn't a map"
+expect_exit 2 "$PROGRAM" build rules.csv -o /dev/fd/3 3>> kept.csv
+cmp loop.csv kept.csv
+
+# Nor is one that turns up while the build is waiting for its rules.
+mkfifo slow.csv
+{ cp loop.csv late.map; cat rules.csv; } > slow.csv &
+expect_exit 2 "$PROGRAM" build slow.csv -o late.map
+wait
+expect_text err "late.map isn't a map"
+cmp loop.csv late.map
+
 # A build that has saved its map doesn't then fail, even if it can't say so.
 if [ -e /dev/full ]; then
   "$PROGRAM" build rules.csv -o quiet.map > /dev/full 2>&1
