@@ -62,6 +62,14 @@ test "a no-break space after an address doesn't hide a loop" with scenarios {
   })
 }
 
+test "an escaped apostrophe doesn't hide a loop" with scenarios {
+  with_map(() => {
+    write_file("law.csv", "{header}exact,/o'brien,/staff,Arts,\nexact,/staff,/o%27brien,Law,")
+    outcome = run_command("build law.csv -o new.map")
+    expect outcome.exit_code == 1 and outcome.stderr.contains("a loop of 2 exact rules")
+  })
+}
+
 test "a bad row stops the build, and no map is written" with scenarios {
   with_map(() => {
     write_file("law.csv", "{header}folder,/phys,/law,Law,")
@@ -179,6 +187,35 @@ test "lookup answers each address on its own line" with scenarios {
 
     expect run_command("lookup old.map /fees.html?y=1 /%7Ejo") == expected
     expect run_command("lookup old.map", input: "/fees.html?y=1\r\n\n /~jo ") == expected
+  })
+}
+
+test "a page is found whether or not its punctuation is escaped" with scenarios {
+  with_map(() => {
+    write_file(
+      "arts.csv",
+      """
+        kind,from,to,department
+        exact,/o'brien(1).pdf,/people/o%27brien%2ccv.pdf,Arts
+        exact,/people/o%27brien%2Ccv.pdf,/cv?a=%26&b=*,Arts
+        exact,/five%2a,https://archive.example/web/*/o%27b,Arts
+        folder,/c%2B%2B/,/law/c++/,Law
+        """,
+    )
+    expect run_command("build arts.csv -o new.map").exit_code == 0
+    list = "/o%27brien%281%29.pdf\n/five*\n/c++/a%40b%3bc%2fd%2527?x=%2B#%28\n/o%2527brien(1).pdf\n"
+    expect run_command("lookup new.map --max-hops 100", input: list) == CommandResult {
+      stdout: """
+        /o'brien(1).pdf -> /cv?a=%26&b=*
+        /five* -> https://archive.example/web/*/o%27b
+        /c++/a@b%3Bc%2Fd%2527?x=%2B#%28 -> /law/c++/a@b%3Bc%2Fd%2527?x=%2B#%28
+        /o%2527brien(1).pdf has no rule
+
+        """,
+    }
+
+    expect run_command("lookup new.map /o%27brien%281%29.pdf")
+      == CommandResult { stdout: "/o'brien(1).pdf -> /cv?a=%26&b=*\n" }
   })
 }
 
