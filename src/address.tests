@@ -34,6 +34,38 @@ test "a visitor's address may start with two slashes, or have bytes that aren't 
   expect parse_local("https://example.org/a") is none
 }
 
+test "only a path on our own site has its punctuation unescaped, and only once" {
+  for code in 0..256 {
+    byte = u8(code)
+    escape = "%{code.hex(2).upper_ascii()}"
+    is_unreserved = byte.is_letter() or byte.is_digit() or "-._~".has(byte)
+    elsewhere: Text = if is_unreserved { "{Char(byte)}" } else { escape }
+    in_path: Text = if "!$&'()*+,=:@[]".has(byte) { "{Char(byte)}" } else { elsewhere }
+
+    for written in [escape, escape.lower_ascii()] {
+      expect spelling("/a{written}/{written}b?{written}#{written}")
+        == "/a{in_path}/{in_path}b?{elsewhere}#{elsewhere}"
+      expect spelling("http://a/{written}?{written}") == "http://a/{elsewhere}?{elsewhere}"
+      expect spelling("/%25{written[1..]}") == "/%25{written[1..]}"
+    }
+  }
+}
+
+// One byte of a page's name, and how it's written. A few have to be escaped to be part of a name.
+data PathByte { byte: u8, is_escaped: Bool, is_lowercase: Bool }
+
+fn PathByte.written(self) -> List<u8> {
+  if not @is_escaped and not "/;?#%".has(@byte) { return [@byte] }
+  escape = "%{Int(@byte).hex(2)}"
+  concat([if @is_lowercase { escape.lower_ascii() } else { escape.upper_ascii() }])
+}
+
+test "all the spellings of a page are one address" (name: List<PathByte>) {
+  written = concat(["/a", name.flat_map(part => part.written())])
+  escaped = "/a{name.map(part => "%{Int(part.byte).hex(2)}").join("")}"
+  expect parse_local(written) == at(escaped) and parse(written) == at(escaped)
+}
+
 table Piece | text: Str {
   slash     | "/"
   dot       | "."

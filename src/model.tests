@@ -21,6 +21,7 @@ table Place | path: Str {
   b         | "/b"
   b_a       | "/b/a"
   c         | "/c"
+  marked    | "/b/!$&'()*+,=:@[]"
 }
 
 // A note of two lines moves every later row down by one.
@@ -31,7 +32,7 @@ table Note  | text: Str {
   two_lines | "Moved\ntwice"
 }
 
-pub type Spelling = plain | escaped | dotted | detour | doubled | no_final_slash
+pub type Spelling = plain | escaped | lowercase_escapes | dotted | detour | doubled | no_final_slash
 type Extra = nothing | query | fragment | other_site
 type Earlier = Int where 0 <= it < 12
 
@@ -82,11 +83,15 @@ fn moves_of(drafts: [Draft]) -> List<Move> {
   moves
 }
 
+const marks = "!$&'()*+,=:@[]"
+const escaped_marks = "%21%24%26%27%28%29%2A%2B%2C%3D%3A%40%5B%5D"
+
 // Returns another way to write a path of the map's own site.
 fn respelled(path: Str, spelling: Spelling) -> Text {
   match spelling {
     :plain | :no_final_slash => path
-    :escaped => path.replace("a", "%61")
+    :escaped => path.replace("a", "%61").replace(marks, escaped_marks)
+    :lowercase_escapes => path.replace(marks, escaped_marks.lower_ascii())
     :dotted => "/.{path}"
     :detour => "/c/%2e.{path}"
     :doubled => "/{path[1..].replace("/", "//")}"
@@ -102,7 +107,7 @@ fn Move.cells(self, spelling: Spelling) -> Text {
 
   if spelling is :no_final_slash and @from != "" { from = @from }
   if spelling is :no_final_slash and @to != "" { to = "{@site}{@to}" }
-  "{if @is_exact { "exact" } else { "folder" }},{from},{to}{@query}{@fragment}"
+  "{if @is_exact { "exact" } else { "folder" }},\"{from}\",\"{to}{@query}{@fragment}\""
 }
 
 pub fn Campus.new(drafts: [Draft]) -> Campus {
