@@ -9,7 +9,6 @@ SPEC.md is a brief, so these were decided without the owner.
 - **Does one map cover several hosts?** Taken as no. Rules move paths of one site. A destination that's a full URL ends the route, even if it names the university's own host.
 - **Can a rule match a query, as in `/page.php?id=7`?** Taken as no, since the tree holds path segments. Such a rule stops the build, so that it can't catch every `/page.php` by accident.
 - **What if two departments claim one address?** If they disagree the build stops, and if they agree both are recorded.
-- **Are `/o'brien(1).pdf` and `/o%27brien%281%29.pdf` one page?** Taken as no, following RFC 3986, so a rule for one misses the other. Most web servers would serve the same file for both. The alternative is to undo such escapes in paths, and then every map has to be built again.
 - **Does `*` in a rule match anything?** Taken as no. `/old/*` builds, and moves only a page that's called `*`. The alternative is to refuse it.
 - **Should `compare` pass a list that no rule touches?** Taken as yes. So it passes an empty list, and one with a second column after a space or a comma, since `/fees.html,120` is a path too. The alternative is to count the addresses that neither map moves, and fail if that's all of them.
 - **Should `--max-hops` have an upper bound?** Taken as no. A folder that moves into itself makes a longer address at each hop, so its trail takes 50 MB at 1,000 hops and over 1 GB at 5,000. The alternative is a cap, such as 1,000.
@@ -24,11 +23,13 @@ SPEC.md is a brief, so these were decided without the owner.
 6. Every rule is credited to the departments that supplied it.
 7. A build that fails leaves the old map as it was, and a damaged map is refused.
 8. A build never replaces a file of mine that isn't empty or a map.
+9. A page gets the same answer, whichever of its spellings the rule or the visitor uses.
 
 ## Other rules
 - Paths are case-sensitive, and `/a` and `/a/` are different pages for an exact rule.
 - A folder rule matches whole segments, with or without a final slash. `/old/` to `/new/` sends `/old` to `/new` and `/old/` to `/new/`, and leaves `/older` alone.
 - An address is matched and printed in one spelling. Repeated slashes are merged, `.` and `..` are resolved, needless escapes such as `%7E` are undone, and spaces, stray `%` signs and bytes beyond ASCII are escaped. Another site's path keeps its slashes and dots.
+- When a folder moves to another site, the written URL keeps its escapes, but the rest of the visitor's path is spelled as on our own site, so `%27` in it becomes `'`.
 - A visitor's query and fragment go with them, unless the rule's destination has its own.
 - A rule's address can't start with `//`, and a destination URL can't have a user name.
 - A department has to have a name.

@@ -47,6 +47,15 @@ pub spec fn Address.is_page(self) -> Bool { @is_tidy() and @path.size > 0 }
 const unreserved = ascii_set_where(c => c.is_letter() or c.is_digit() or "-._~".has(c))
 const allowed = ascii_set_where(c => unreserved.has(c) or "!$&'()*+,;=:@/?[]".has(c))
 
+// Our own server takes each of these for its escape. It may not do that for a semicolon.
+const plain_in_own_path = ascii_set_where(c => unreserved.has(c) or "!$&'()*+,=:@[]".has(c))
+
+// The characters whose escapes are undone. In a query, a fragment or another site's path, an escape
+// of punctuation may mean something else than the character does.
+fn never_escaped(is_own_path: Bool) -> AsciiSet {
+  if is_own_path { plain_in_own_path } else { unreserved }
+}
+
 // Reads an address on the map's own site, which starts with a slash.
 pub fn parse_local(written: [u8]) -> Address? {
   claim (result is not none) == written.starts_with("/")
@@ -58,7 +67,7 @@ pub fn parse_local(written: [u8]) -> Address? {
     }
   }
 
-  var address = split(try written.strip_prefix("/"))
+  var address = split(none, try written.strip_prefix("/"))
   address.path = without_detours(address.path)
   address
 }
@@ -98,7 +107,7 @@ pub fn parse(written: [u8]) -> Address? {
   if not is_web_site(site) { return none }
   proof lowercase_site(written, site, host_start - 3, host_end)
   rest = written[host_end..]
-  Address { ..split(rest.strip_prefix("/") else rest), site }
+  split(site, rest.strip_prefix("/") else rest)
 }
 
 // `parse` would escape a line break or a tab, but in what a person supplies, one means that a
@@ -115,10 +124,10 @@ fn is_web_site(site: Str) -> Bool {
 }
 
 // Splits what follows a path's first slash.
-fn split(written: [u8]) -> Address {
-  claim result.site is none and result.has_tidy_parts() and result.path.size > 0
+fn split(site: Text?, written: [u8]) -> Address {
+  claim result.site == site and result.has_tidy_parts() and result.path.size > 0
   claim every address: Address {
-    if address.has_tidy_parts() and written == address.after_slash() {
+    if address.site == site and address.has_tidy_parts() and written == address.after_slash() {
       result.has_parts_of(address)
     }
   }
@@ -126,7 +135,7 @@ fn split(written: [u8]) -> Address {
   (before_fragment, fragment) = written.cut('#')
   (path, query) = before_fragment.cut('?')
   prove every address: Address {
-    if address.has_tidy_parts() and written == address.after_slash() {
+    if address.site == site and address.has_tidy_parts() and written == address.after_slash() {
       path.parts('/') == or_top(address.path).map(segment => segment.bytes)
         and query == address.query?.bytes
         and fragment == address.fragment?.bytes
@@ -136,14 +145,14 @@ fn split(written: [u8]) -> Address {
     splits_apart(address.path)
   }
 
-  segments = path.split('/').map(segment => respell(segment))
+  segments = path.split('/').map(segment => respell(segment, is_own_path: site is none))
   prove segments.size == path.parts('/').size
   prove every depth, part in path.parts('/') {
-    if is_spelled(part) { segments[depth].bytes == part }
+    if is_spelled(part, site is none) { segments[depth].bytes == part }
   }
 
   prove every address: Address {
-    if address.has_tidy_parts() and written == address.after_slash() {
+    if address.site == site and address.has_tidy_parts() and written == address.after_slash() {
       segments == or_top(address.path)
     }
   } by {
@@ -153,16 +162,17 @@ fn split(written: [u8]) -> Address {
   }
 
   Address {
+    site,
     path: segments,
-    query: query.map(part => respell(part)),
-    fragment: fragment.map(part => respell(part)),
+    query: query.map(part => respell(part, is_own_path: false)),
+    fragment: fragment.map(part => respell(part, is_own_path: false)),
   }
 }
 
-// Escapes what a URL can't hold, and undoes the escapes that are never needed (RFC 3986, 6.2.2).
-fn respell(written: [u8]) -> Text {
-  claim is_spelled(result.bytes)
-  claim if is_spelled(written) { result.bytes == written }
+// Escapes what a URL can't hold, and undoes the escapes that are never needed.
+fn respell(written: [u8], is_own_path: Bool) -> Text {
+  claim is_spelled(result.bytes, is_own_path)
+  claim if is_spelled(written, is_own_path) { result.bytes == written }
 
   // An escaped / or ? stays escaped, so it can't start another segment or a query.
   claim written.has('/') or not result.has('/')
@@ -170,13 +180,13 @@ fn respell(written: [u8]) -> Text {
 
   var text = "", at = 0
   while at < written.size {
-    invariant is_spelled(text.bytes)
-    invariant if is_spelled(written) { text.bytes == written[..at] }
+    invariant is_spelled(text.bytes, is_own_path)
+    invariant if is_spelled(written, is_own_path) { text.bytes == written[..at] }
     invariant written.has('/') or not text.has('/')
     invariant written.has('?') or not text.has('?')
 
     if escape_at(written, at) is some(byte) {
-      add_byte(edit text, byte, unreserved)
+      add_byte(edit text, byte, never_escaped(is_own_path))
       at += 3
     } else {
       add_byte(edit text, written[at], allowed)

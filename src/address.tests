@@ -109,6 +109,7 @@ test after_move {
   "/old", "/new/"                   => "/new"
   "/old", "/"                       => "/"
   "/old/a", "https://example.org"   => "https://example.org/a"
+  "/old/o%27b", "http://a/o%27b"    => "http://a/o%27b/o'b"
   "/old/a?x=1#top", "/new"          => "/new/a?x=1#top"
   "/old/a?x=1#top", "/new?from=old" => "/new/a?from=old#top"
   "/old/a?x=1#top", "/new#moved"    => "/new/a?x=1#moved"

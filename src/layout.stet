@@ -17,7 +17,7 @@ import ./address { Address, Segments }
 import ./rule_set { Kind, Rule, Source }
 
 pub const magic = "RMAP"
-pub const version = 1
+pub const version = 2  // It covers how paths are spelled too, since lookups compare their bytes.
 pub const nothing = 0
 pub const word_size = 4
 

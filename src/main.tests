@@ -283,6 +283,25 @@ test "a file that isn't a whole map gives no answers" with scenarios {
   })
 }
 
+test "a map of version 1, which could miss pages, is refused until it's built again"
+    with scenarios {
+  with_map(() => {
+    var bytes = read_file_bytes("old.map") else panic("it was built")
+    bytes.store_le32(layout.version_at, 1)
+    write_file("v1.map", bytes)
+    command = each(
+      "lookup v1.map",
+      "explain v1.map",
+      "compare v1.map old.map -",
+      "compare old.map v1.map -",
+    )
+    expect run_command(command, input: "/fees.html")
+      == trouble("v1.map: it has another version of the format, so build it again")
+    expect run_command("build old.csv -o v1.map").exit_code == 0
+    expect run_command(command, input: "/fees.html").exit_code == 0
+  })
+}
+
 // Saves a copy of old.map as forged.map, with a text spoiled and the checksum made good again.
 fn forge(text: Str) {
   var bytes = read_file_bytes("old.map") else panic("it was built")

@@ -57,7 +57,8 @@ test "a map that's cut short, or has any bit flipped, is refused" {
 
 test "a refusal says what's wrong" {
   expect open("kind,from,to") fails :not_a_map
-  expect open("RMAP\u{2}\0\0\0") fails :other_version
+  expect open("RMAP\u{1}\0\0\0") fails :other_version
+  expect open("RMAP\u{3}\0\0\0") fails :other_version
   expect open(sample() + [0]) fails :damaged
 }
 

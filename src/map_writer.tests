@@ -4,7 +4,7 @@ fn words(numbers: [u32]) -> List<u8> { numbers.flat_map(number => number.le_byte
 
 fn pooled(text: Str) -> List<u8> { concat([words([u32(text.size)]), text]) }
 
-// Maps that were built earlier have to stay readable, so a change here needs a new version.
+// A map that was built earlier must never be misread, so a change here needs a new version.
 test "the layout, worked by hand" {
   body = concat([
     words([93]),                           // 12: the root
@@ -18,7 +18,7 @@ test "the layout, worked by hand" {
     words([0, 0, 1, 86, 74]),              // 93: the root
   ])
   expect compile_rows(["exact,/old,/b,Law"])
-    == concat(["RMAP", words([1, crc.crc32(0, body)]), body])
+    == concat(["RMAP", words([2, crc.crc32(0, body)]), body])
 }
 
 test "a destination, a department or a segment is stored once" {

@@ -18,9 +18,9 @@ spec fn or_top(path: [Text]) -> [Text] {
 }
 
 spec fn Address.has_tidy_parts(self) -> Bool {
-  (every segment in @path { is_segment(segment.bytes) })
-    and (if @query is some(query) { is_spelled(query.bytes) })
-    and (if @fragment is some(fragment) { is_spelled(fragment.bytes) })
+  (every segment in @path { is_segment(segment.bytes, @site is none) })
+    and (if @query is some(query) { is_spelled(query.bytes, is_own_path: false) })
+    and (if @fragment is some(fragment) { is_spelled(fragment.bytes, is_own_path: false) })
 }
 
 // Whether it's a web URL's scheme and host, in lowercase, with nothing after them.
@@ -42,21 +42,23 @@ spec fn is_direct(path: [Text]) -> Bool {
 
 spec fn is_name(segment: Str) -> Bool { segment != "" and segment != "." and segment != ".." }
 
-spec fn is_segment(text: [u8]) -> Bool {
-  is_spelled(text) and not text.has('/') and not text.has('?')
+spec fn is_segment(text: [u8], is_own_path: Bool) -> Bool {
+  is_spelled(text, is_own_path) and not text.has('/') and not text.has('?')
 }
 
 // Whether each byte is allowed in a URL, or starts an escape that's needed and is in capitals.
-spec fn is_spelled(text: [u8]) -> Bool {
-  every at in 0..text.size { allowed.has(text[at]) or is_needed_escape(text, at) }
+spec fn is_spelled(text: [u8], is_own_path: Bool) -> Bool {
+  every at in 0..text.size {
+    allowed.has(text[at]) or is_needed_escape(text, at, is_own_path)
+  }
 }
 
-spec fn is_needed_escape(text: [u8], at: Int) -> Bool {
+spec fn is_needed_escape(text: [u8], at: Int, is_own_path: Bool) -> Bool {
   0 <= at < text.size - 2
     and text[at] == '%'
     and hex_value(text[at + 1]) is some(high)
     and hex_value(text[at + 2]) is some(low)
-    and not unreserved.has(u8(high * 16 + low))
+    and not never_escaped(is_own_path).has(u8(high * 16 + low))
 }
 
 spec fn hex_value(digit: u8) -> u8? {
@@ -116,7 +118,7 @@ proof fn cuts_apart(address: Address) {
 }
 
 proof fn splits_apart(path: [Text]) {
-  require every segment in path { is_segment(segment.bytes) }
+  require every segment in path { is_segment(segment.bytes, is_own_path: false) }
 
   spec joined = path.join("/")
   claim not joined.has('?') and not joined.has('#')
