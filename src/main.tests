@@ -82,6 +82,19 @@ test "a bad row stops the build, and no map is written" with scenarios {
   })
 }
 
+test "a star that's meant as a wildcard stops the build" with scenarios {
+  with_map(() => {
+    write_file("star.csv", "{header}folder,/old/*,/new/*,Arts,")
+    expect run_command("build star.csv -o star.map") == CommandResult {
+      exit_code: 1,
+      stderr: "redirects: star.csv:2: 'from' has a * in its path: a folder rule needs no star, "
+        + "and %2A names a page that really has one\n",
+    }
+
+    expect read_file_bytes("star.map") is none
+  })
+}
+
 test "one build reports every file's bad rows, and its loops too" with scenarios {
   with_map(() => {
     write_file("a.csv", "{header}exact,/a,/a,Law,\nexact,/b,/c,,\nexact,/c\nexact,d,/e,Law,")
