@@ -107,6 +107,10 @@ fn Move.cells(self, spelling: Spelling) -> Text {
 
   if spelling is :no_final_slash and @from != "" { from = @from }
   if spelling is :no_final_slash and @to != "" { to = "{@site}{@to}" }
+
+  // A rule has to escape a star in a path on the map's own site.
+  from = from.replace("*", "%2A")
+  if @site == "" { to = to.replace("*", "%2A") }
   "{if @is_exact { "exact" } else { "folder" }},\"{from}\",\"{to}{@query}{@fragment}\""
 }
 

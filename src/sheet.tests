@@ -127,6 +127,38 @@ test "two addresses in one cell are never taken for one" {
     == "a.csv:2: 'to' {complaint}"
 }
 
+table Piece      | text: Str {
+  name           | "a"
+  slash          | "/"
+  up             | "/.."
+  star           | "*"
+  escaped_star   | "%2A"
+  lowercase_star | "%2a"
+}
+
+fn joined(pieces: [Piece]) -> Text { pieces.map(piece => piece.text).join("") }
+
+test "a row is refused just when a path on our own site has a plain star" (
+  kind: Kind,
+  from: List<Piece>,
+  to: List<Piece>,
+) {
+  site = each("", "http://other")
+  extras = each("", "?*", "#*", "?a#*", "#*?*")
+  advice = "has a * in its path: a folder rule needs no star, "
+    + "and %2A names a page that really has one"
+  expected: Text = if from.has(:star) {
+    "a.csv:2: 'from' {advice}"
+  } else if to.has(:star) and site == "" {
+    "a.csv:2: 'to' {advice}"
+  } else {
+    ""
+  }
+
+  expect problems_below_header("{kind},/a{joined(from)},{site}/b{joined(to)}{extras},Law")
+    == expected
+}
+
 test "a file that isn't a sheet of rules is refused" {
   expect problems_in("") == "a.csv:1: the header has no 'kind' column"
   expect problems_in("kind,from,to\n") == "a.csv:1: the header has no 'department' column"
