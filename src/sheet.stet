@@ -18,6 +18,7 @@ pub type Mistake =
   | bad_from
   | from_has_query
   | bad_to
+  | star(column: Text)
   | no_department
   | conflict(Conflict)
 
@@ -35,6 +36,8 @@ fn Mistake.message(self) -> Text {
     :bad_from => "'from' has to be a path that starts with one /"
     :from_has_query => "'from' can't have a ? or a #, since rules match only the path"
     :bad_to => "'to' has to be a path that starts with one /, or an http or https URL"
+    :star(column) => "'{column}' has a * in its path: a folder rule needs no star, "
+      + "and %2A names a page that really has one"
     :no_department => "'department' is empty"
     :conflict(Conflict { to, source }) =>
       "{source.department} already sends this to {to} ({source.file}:{source.line})"
@@ -90,7 +93,9 @@ fn add_row(edit rules: RuleSet, file: Str, row: Row) {
   from = address.parse(address_cell(row, "from")) else fail Mistake.bad_from
   if from.site is not none { fail Mistake.bad_from }
   if from.query is not none or from.fragment is not none { fail Mistake.from_has_query }
+  if has_star_in_path(cell(row, "from")) { fail Mistake.star("from") }
   to = address.parse(address_cell(row, "to")) else fail Mistake.bad_to
+  if to.site is none and has_star_in_path(cell(row, "to")) { fail Mistake.star("to") }
   department = cell(row, "department")
   if department.is_empty() { fail Mistake.no_department }
 
@@ -102,6 +107,11 @@ fn address_cell(row: Row, column: Str) -> Str {
   written = cell(row, column)
   if address.has_control_char(written) { fail Mistake.control_char(column) }
   written
+}
+
+// This takes the address as it was written, since a parsed one has a star for %2A too.
+fn has_star_in_path(written: Str) -> Bool {
+  written.bytes[..written.bytes.find_in_or_end(ascii_set("?#"))].has('*')
 }
 
 // A column that the file leaves out reads as empty.
