@@ -31,6 +31,8 @@ fn trouble(message: Str) -> CommandResult {
   CommandResult { exit_code: 2, stderr: "redirects: {message}\n" }
 }
 
+const nothing_compared = "nothing was compared, since neither map has a rule for any address listed"
+
 fn not_a_map(file: Str) -> CommandResult { trouble("{file} isn't a map, so it won't be replaced") }
 
 test "a loop across two departments' files stops the build, and the old map stays" with scenarios {
@@ -449,6 +451,24 @@ test "compare names the file or the line that it can't read" with scenarios {
       ..trouble("line 1 isn't a path that starts with /"),
       stdout: "1 the same, 0 changed, 0 over the hop limit\n",
     }
+  })
+}
+
+test "compare doesn't pass maps that differ on a list that no rule touches" with scenarios {
+  with_map(() => {
+    write_file("new.csv", "{header}exact,/fees.html,/b,Law,")
+    expect run_command("build new.csv -o new.map").exit_code == 0
+    expect run_command("compare old.map new.map -") == CommandResult {
+      ..trouble(nothing_compared),
+      stdout: "0 the same, 0 changed, 0 over the hop limit\n",
+    }
+
+    summary = "2 the same, 0 changed, 0 over the hop limit\n"
+    other = each("new.map", "old.map")
+    expect run_command("compare old.map {other} -", input: "/fees.html,120\n/library\n")
+      == CommandResult { ..trouble(nothing_compared), stdout: summary }
+    expect run_command("compare old.map old.map -", input: "/fees.html\n/library\n")
+      == CommandResult { stdout: summary }
   })
 }
 
