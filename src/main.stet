@@ -189,6 +189,11 @@ fn compare(old_map: NamedMap, new_map: NamedMap, list: Path?, limit: HopLimit) -
     every comparison.judge returned verdict { verdict is :same }
   }
 
+  // And only if a rule moved at least one of them.
+  claim if succeeds and result is :fine {
+    any routes.follow returned route { not route.hops.is_empty() }
+  }
+
   var tally = Tally {}
   status = each_listed(io.reader_or_stdin(list), start => {
     // What's judged is this address's route in the old map, and its route in the new one.

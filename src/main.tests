@@ -5,7 +5,7 @@ import server/scenarios {
   write_file,
 }
 import ./layout
-import ./model { Campus, Draft, Drafts, Journey, Limit, Spelling }
+import ./model { Campus, Draft, Drafts, Journey, Limit, Spelling, Visit }
 import ./samples { Padding, control_chars }
 
 const header = "kind,from,to,department,note\n"
@@ -523,8 +523,8 @@ fn outcome_of(journey: Journey) -> Text {
   "exceeds the limit of {journey.hops.size.with_noun("hop")}: {trail.join(" -> ")}"
 }
 
-fn visit_list(spelling: Spelling) -> Text {
-  model.visits().map(visit => "{visit.written(spelling)}\n").join("")
+fn visit_list(visits: [Visit], spelling: Spelling) -> Text {
+  visits.map(visit => "{visit.written(spelling)}\n").join("")
 }
 
 test "a build replaces the map only if no rules clash or loop" (drafts: Drafts) with scenarios {
@@ -549,8 +549,37 @@ test "lookup prints the model's ends and trails" (drafts: Drafts, spelling: Spel
       if journey.end is none { expected.exit_code = 1 }
     }
 
-    expect run_command("lookup new.map --max-hops {limit}", input: visit_list(spelling)) == expected
+    list = visit_list(model.visits(), spelling)
+    expect run_command("lookup new.map --max-hops {limit}", input: list) == expected
   })
+}
+
+fn comparison_of(
+  old_campus: Campus,
+  new_campus: Campus,
+  visits: [Visit],
+  limit: Limit,
+) -> CommandResult {
+  var listed = "", same = 0, changed = 0, over = 0, hops = 0
+  for visit in visits {
+    (before, after) = (old_campus.journey(visit, limit), new_campus.journey(visit, limit))
+    hops += before.hops.size + after.hops.size
+    if before.end is none or after.end is none {
+      over += 1
+    } else if before.end != after.end {
+      changed += 1
+    } else {
+      same += 1
+      continue
+    }
+
+    listed.add("{before.start}\n  old: {outcome_of(before)}\n  new: {outcome_of(after)}\n")
+  }
+
+  stdout = "{listed}{same.with_commas()} the same, {changed.with_commas()} changed, "
+    + "{over.with_commas()} over the hop limit\n"
+  if hops == 0 { return CommandResult { ..trouble(nothing_compared), stdout } }
+  CommandResult { exit_code: if listed == "" { 0 } else { 1 }, stdout }
 }
 
 // The maps share most of their rules, so that they often differ at just a few addresses.
@@ -559,6 +588,7 @@ test "compare lists just the addresses whose ends differ in the model" (
   dropped: Draft?,
   added: Draft?,
   limit: Limit,
+  picks: List<u8>,
 ) with scenarios {
   with_map(() => {
     old_campus = buildable(if dropped is some(draft) { common + [draft] } else { common })
@@ -566,25 +596,13 @@ test "compare lists just the addresses whose ends differ in the model" (
     expect build_campus(old_campus, "old.map").exit_code == 0
     expect build_campus(new_campus, "new.map").exit_code == 0
 
-    var listed = "", same = 0, changed = 0, over = 0
-    for visit in model.visits() {
-      (before, after) = (old_campus.journey(visit, limit), new_campus.journey(visit, limit))
-      if before.end is none or after.end is none {
-        over += 1
-      } else if before.end != after.end {
-        changed += 1
-      } else {
-        same += 1
-        continue
-      }
-
-      listed.add("{before.start}\n  old: {outcome_of(before)}\n  new: {outcome_of(after)}\n")
+    // A short list often has no address with a rule, or has one with a rule in just one map.
+    all = model.visits()
+    for visits in [all, picks.map(pick => all[Int(pick) % all.size])] {
+      expect run_command(
+        "compare old.map new.map - --max-hops {limit}",
+        input: visit_list(visits, :plain),
+      ) == comparison_of(old_campus, new_campus, visits, limit)
     }
-
-    expect run_command("compare old.map new.map - --max-hops {limit}", input: visit_list(:plain))
-      == CommandResult {
-        exit_code: if listed == "" { 0 } else { 1 },
-        stdout: "{listed}{same} the same, {changed} changed, {over} over the hop limit\n",
-      }
   })
 }

@@ -73,6 +73,17 @@ pub proof fn lookups_follow_the_rules(rules: RuleSet, start: Address, limit: Hop
   }
 }
 
+// A route that takes a hop and arrives has really moved the visitor.
+pub proof fn a_hop_moves_the_visitor(map: MapFile, start: Address, limit: HopLimit) {
+  claim if follow(map, start, limit) returns route and route.hops.size > 0 {
+    if route.ending is :arrived(end) { end != start }
+  }
+
+  prove if follow(map, start, limit) returns route and route.hops.size > 0 {
+    next_hop(map, end_of(start, route.hops[..0])) returns some(_)
+  }
+}
+
 fn next_hop(map: MapFile, from: Address) -> Hop? {
   claim if succeeds and from.site is none { map.is_winner(from.path, result?.rule) }
   claim if succeeds and result is some(hop) { hop.from == from and obeys(map, hop) }
