@@ -194,7 +194,7 @@ fn compare(old_map: NamedMap, new_map: NamedMap, list: Path?, limit: HopLimit) -
     any routes.follow returned route { not route.hops.is_empty() }
   }
 
-  var tally = Tally {}
+  var tally = Tally {}, has_met_rule = false
   status = each_listed(io.reader_or_stdin(list), start => {
     // What's judged is this address's route in the old map, and its route in the new one.
     claim if succeeds {
@@ -205,6 +205,7 @@ fn compare(old_map: NamedMap, new_map: NamedMap, list: Path?, limit: HopLimit) -
 
     before = old_map.follow(start, limit)
     after = new_map.follow(start, limit)
+    if not before.hops.is_empty() or not after.hops.is_empty() { has_met_rule = true }
     verdict = comparison.judge(before.ending, after.ending)
     tally.add(verdict)
     if verdict is :same { return :fine }
@@ -213,7 +214,9 @@ fn compare(old_map: NamedMap, new_map: NamedMap, list: Path?, limit: HopLimit) -
   })
 
   Console.print(report.comparison_summary(tally))
-  status
+  if has_met_rule { return status }
+  complain("nothing was compared, since neither map has a rule for any address listed")
+  :trouble
 }
 
 // A run that met a route over the hop limit mustn't exit with 0.

@@ -447,8 +447,13 @@ test "compare names the file or the line that it can't read" with scenarios {
     expect run_command("compare old.map old.csv -")
       == trouble("old.csv: it isn't a compiled redirect map")
     expect run_command("compare old.map old.map x") == trouble("\"x\": no such file or folder")
-    expect run_command("compare old.map old.map -", input: "a\n/a") == CommandResult {
+    expect run_command("compare old.map old.map -", input: "a\n/fees.html") == CommandResult {
       ..trouble("line 1 isn't a path that starts with /"),
+      stdout: "1 the same, 0 changed, 0 over the hop limit\n",
+    }
+
+    expect run_command("compare old.map old.map -", input: "a\n/a") == CommandResult {
+      ..trouble("line 1 isn't a path that starts with /\nredirects: {nothing_compared}"),
       stdout: "1 the same, 0 changed, 0 over the hop limit\n",
     }
   })
