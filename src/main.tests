@@ -31,6 +31,7 @@ fn trouble(message: Str) -> CommandResult {
   CommandResult { exit_code: 2, stderr: "redirects: {message}\n" }
 }
 
+const bad_limit = "--max-hops: has to be from 1 to 100 (see --help)"
 const nothing_compared = "nothing was compared, since neither map has a rule for any address listed"
 
 fn not_a_map(file: Str) -> CommandResult { trouble("{file} isn't a map, so it won't be replaced") }
@@ -355,6 +356,13 @@ test "a route may take 10 hops by default, and no more" with scenarios {
     expect run_command("build new.csv -o new.map").exit_code == 0
     expect run_command("lookup new.map /1/a") == CommandResult { stdout: "/1/a -> /11/a\n" }
     expect run_command("lookup new.map /0/a").exit_code == 1
+  })
+}
+
+test "a folder that moves into itself can't be followed for thousands of hops" with scenarios {
+  with_map(() => {
+    expect run_command("lookup old.map /fees.html --max-hops 101") == trouble(bad_limit)
+    expect run_command("lookup old.map /news/a --max-hops 3000") == trouble(bad_limit)
   })
 }
 
