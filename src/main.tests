@@ -366,6 +366,20 @@ test "a folder that moves into itself can't be followed for thousands of hops" w
   })
 }
 
+test "every command takes a hop limit of 1 to 100, and no other" (drawn: Int) with scenarios {
+  with_map(() => {
+    command = each("lookup old.map", "explain old.map", "compare old.map old.map -")
+    for limit in [0, 1, 100, 101, drawn % 200, drawn] {
+      outcome = run_command("{command} --max-hops={limit}", input: "/news/a")
+      if 1 <= limit <= 100 {
+        expect outcome.exit_code == 1 and outcome.stdout.contains("the limit of {limit} hop")
+      } else {
+        expect outcome == trouble(bad_limit)
+      }
+    }
+  })
+}
+
 test "explain shows every rule of a shortened chain, and all who supplied it" with scenarios {
   with_map(() => {
     write_file("law.csv", "{header}exact,/bursar/fees,/phys/tuition,Law,Ours too")

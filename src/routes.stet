@@ -28,6 +28,9 @@ pub fn follow(map: MapFile, start: Address, limit: HopLimit) -> Route {
 
   claim if succeeds { result.hops.size <= limit }
 
+  // Each hop can make the address longer, so a trail that went on and on would fill the memory.
+  claim if succeeds { result.hops.size <= 100 }
+
   // So `address.names_no_other_site` covers each address on the trail, whatever the map holds.
   claim if succeeds and start.is_tidy() {
     every hop in result.hops { hop.to.is_tidy() }
