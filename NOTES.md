@@ -9,7 +9,6 @@ SPEC.md is a brief, so these were decided without the owner.
 - **Does one map cover several hosts?** Taken as no. Rules move paths of one site. A destination that's a full URL ends the route, even if it names the university's own host.
 - **Can a rule match a query, as in `/page.php?id=7`?** Taken as no, since the tree holds path segments. Such a rule stops the build, so that it can't catch every `/page.php` by accident.
 - **What if two departments claim one address?** If they disagree the build stops, and if they agree both are recorded.
-- **Should `--max-hops` have an upper bound?** Taken as no. A folder that moves into itself makes a longer address at each hop, so its trail takes 50 MB at 1,000 hops and over 1 GB at 5,000. The alternative is a cap, such as 1,000.
 - **Will maps come from anyone who isn't trusted?** Taken as no. A map that's forged along with its checksum can give any answer, and one of 32 KB made `explain` take 600 MB. The alternative is to check the whole tree on opening, which would slow every lookup.
 
 ## Rules that must always hold

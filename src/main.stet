@@ -50,7 +50,7 @@ data Build {
 }
 
 data Follow {
-  max_hops: HopLimit = 10,  // how many redirects one lookup may follow
+  max_hops: HopLimit = 10,  // how many redirects one lookup may follow, from 1 to 100
 }
 
 Command is cli.Cli

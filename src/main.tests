@@ -254,8 +254,7 @@ test "a lookup over the hop limit is reported with its trail, and the rest go on
     }
 
     expect run_command("lookup old.map /news").stdout.contains("the limit of 10 hops")
-    expect run_command("lookup old.map /news --max-hops 0")
-      == trouble("--max-hops: has to be at least 1 (see --help)")
+    expect run_command("lookup old.map /news --max-hops 0") == trouble(bad_limit)
   })
 }
 

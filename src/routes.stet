@@ -7,7 +7,7 @@ import ./map_file { MapFile, Match }
 import ./map_writer
 import ./rule_set { RuleSet }
 
-pub type HopLimit = Int where it >= 1, "has to be at least 1"
+pub type HopLimit = Int where 1 <= it <= 100, "has to be from 1 to 100"
 
 // One redirect. A shortened chain of exact rules is a single hop.
 pub data Hop { from: Address, rule: Match, to: Address }
