@@ -1,15 +1,7 @@
 # Notes
 
 ## Open questions
-SPEC.md is a brief, so these were decided without the owner.
-
-- **Does a shortened chain count as one hop?** Taken as yes, since a visitor is redirected once. So a chain of exact rules never exceeds the hop limit by itself, however long it is.
-- **What is the hop limit?** Taken as 10, which a lookup can change. A route of exactly that many hops is within it.
-- **Is a "binary tree" one with two branches?** Taken as a tree in a binary file, with a branch for each path segment.
-- **Does one map cover several hosts?** Taken as no. Rules move paths of one site. A destination that's a full URL ends the route, even if it names the university's own host.
-- **Can a rule match a query, as in `/page.php?id=7`?** Taken as no, since the tree holds path segments. Such a rule stops the build, so that it can't catch every `/page.php` by accident.
-- **What if two departments claim one address?** If they disagree the build stops, and if they agree both are recorded.
-- **Will maps come from anyone who isn't trusted?** Taken as no. A map that's forged along with its checksum can give any answer, and one of 32 KB made `explain` take 600 MB. The alternative is to check the whole tree on opening, which would slow every lookup.
+None.
 
 ## Rules that must always hold
 1. A rule for my exact page beats any folder rule, and otherwise the longest folder that holds my page wins.
@@ -24,6 +16,13 @@ SPEC.md is a brief, so these were decided without the owner.
 10. `compare` passes only if a rule moved at least one address in my list, and every address ends at the same place in both maps.
 
 ## Other rules
+- A shortened chain is one hop, so a chain of exact rules never exceeds the hop limit by itself, however long it is.
+- The hop limit is 10 unless a command gives another. A route of exactly that many hops is within it.
+- The spec's "binary" tree is a tree in a binary file, with a branch for each path segment.
+- A map covers one site. A destination that's a full URL ends the route, even if it names the university's own host.
+- A rule can't match a query, as in `/page.php?id=7`. One that tries stops the build, so that it can't catch every `/page.php` by accident.
+- If two departments claim one address and disagree, the build stops. If they agree, both are recorded.
+- Maps come only from our own builds. One that's forged along with its checksum can give any answer, or take a lot of memory.
 - Paths are case-sensitive, and `/a` and `/a/` are different pages for an exact rule.
 - A folder rule matches whole segments, with or without a final slash. `/old/` to `/new/` sends `/old` to `/new` and `/old/` to `/new/`, and leaves `/older` alone.
 - An address is matched and printed in one spelling. Repeated slashes are merged, `.` and `..` are resolved, needless escapes such as `%7E` are undone, and spaces, stray `%` signs and bytes beyond ASCII are escaped. Another site's path keeps its slashes and dots.
