@@ -1,0 +1,49 @@
+// The parameters of a query, in a form that doesn't depend on their order or their spelling.
+import codec
+
+// A name and a value, each decoded and then written in hex, with a space between them. So id=7 is
+// "6964 37". That's text even if their bytes aren't UTF-8, and since a space comes before every
+// digit, parameters sort as their bytes do, name before value.
+pub type Parameter = Text
+
+// These are sorted, and none is there twice.
+pub type Parameters = List<Parameter>
+
+// Reads one of the pieces between a query's ampersands. An empty piece isn't a parameter.
+pub fn parameter(piece: [u8]) -> Parameter? {
+  if piece.is_empty() { return none }
+  (name, value) = piece.cut('=')
+  "{decoded_in_hex(name)} {decoded_in_hex(value else [])}"
+}
+
+fn decoded_in_hex(written: [u8]) -> Text {
+  codec.hex(written.percent_decode_lenient(plus_is_space: true))
+}
+
+pub fn parameters(query: Str) -> Parameters {
+  claim is_ascending(result)
+  claim every wanted: Parameter { result.has(wanted) == has(query, wanted) }
+
+  var found = query.bytes.split('&').filter_map(piece => parameter(piece))
+  found.sort()
+  found.dedup()
+  found
+}
+
+// Drops every copy of these parameters, and keeps the others in their order and spelling. Returns
+// none if there are no others.
+pub fn without(query: Str, dropped: Parameters) -> Text? {
+  unwanted = Set.of(dropped)
+  kept = query.split('&').filter(piece => parameter(piece) is some(own) and not unwanted.has(own))
+  if kept.is_empty() { none } else { kept.join("&") }
+}
+
+pub spec fn has(query: [u8], wanted: Parameter) -> Bool {
+  any piece in query.parts('&') { parameter(piece) == wanted }
+}
+
+pub spec fn is_ascending(list: [Parameter]) -> Bool {
+  every j in 0..list.size {
+    every i in 0..j { list[i] < list[j] }
+  }
+}
