@@ -44,6 +44,7 @@ pub spec fn is_winner(file: [u8], rules: RuleSet, path: Segments, found: Match?)
       and rules.folders.has(path[..winner.depth])
       and not rules.has_folder(path, winner.depth + 1)
       and is_folder_rule(file, winner.rule, rules, path[..winner.depth])
+    :query => false
   }
 }
 

@@ -128,7 +128,7 @@ pub spec fn is_tree(file: [u8]) -> Bool {
 // The offset of the rule of this kind that's stored for just this path, or nothing.
 pub spec fn rule_at(file: [u8], path: [Text], kind: Kind) -> u32 {
   node = node_at(file, root(file), path) else return nothing
-  word(file, node, if kind is :exact { 0 } else { 1 }) else nothing
+  word(file, node, if kind is :folder { 1 } else { 0 }) else nothing
 }
 
 // No two branches of a node have the same label, so the first match is the only one.

@@ -107,7 +107,7 @@ test "one build reports every file's bad rows, and its loops too" with scenarios
       stderr: """
         redirects: a.csv:3: 'department' is empty
         redirects: a.csv:4: a row has a different number of cells than the header
-        redirects: b.csv:2: 'kind' has to be exact or folder
+        redirects: b.csv:2: 'kind' has to be query, exact or folder
         redirects: a loop of 1 exact rule:
           exact /a -> /a
             Law (a.csv:2)

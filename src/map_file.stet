@@ -78,6 +78,7 @@ pub spec fn MapFile.is_stored_winner(self, path: [Text], found: Match?) -> Bool 
       and winner.rule != layout.nothing
       and winner.rule == layout.rule_at(@bytes, path[..winner.depth], :folder)
       and @has_no_folder(path, winner.depth + 1)
+    :query => false
   }
 }
 
@@ -120,7 +121,7 @@ fn MapFile.match_at(self, node: Offset, kind: Kind, depth: Size) -> Match? {
 
 fn MapFile.rule_of(self, node: Offset, kind: Kind) -> Offset? {
   rule = @word(node, match kind {
-    :exact => 0
+    :exact | :query => 0
     :folder => 1
   })
 
@@ -216,14 +217,17 @@ pub fn MapFile.sources(self, found: Match) -> List<Source> {
 }
 
 fn MapFile.destination_at(self, text: Offset, kind: Kind) -> Address {
-  claim if succeeds { result.is_tidy() and (kind is :exact or result.is_folder()) }
+  claim if succeeds {
+    result.is_tidy() and (kind is not :folder or result.is_folder())
+  }
+
   claim every stored: Address {
     if is_stored(layout.text_at(@bytes, text), stored, kind) { succeeds and result == stored }
   }
 
   destination = address.parse(@bytes_at(text)) else fail Unreadable.damaged
   match kind {
-    :exact => destination
+    :exact | :query => destination
     :folder => destination.as_folder()
   }
 }
@@ -231,7 +235,7 @@ fn MapFile.destination_at(self, text: Offset, kind: Kind) -> Address {
 // Whether the text is the spelling of a destination that a rule of this kind could have.
 spec fn is_stored(text: [u8]?, destination: Address, kind: Kind) -> Bool {
   text == destination.spelling() and match kind {
-    :exact => destination.is_page()
+    :exact | :query => destination.is_page()
     :folder => destination.is_tidy() and destination.is_folder()
   }
 }

@@ -32,7 +32,7 @@ pub fn Tree.put(edit self, kind: Kind, path: Segments, rule: Int) {
   claim @rule_at(path, kind) == rule
   claim every other: Segments {
     every other_kind: Kind {
-      (other == path and other_kind == kind)
+      (other == path and (other_kind is :folder) == (kind is :folder))
         or @rule_at(other, other_kind) == (old self).rule_at(other, other_kind)
     }
   }
@@ -40,7 +40,7 @@ pub fn Tree.put(edit self, kind: Kind, path: Segments, rule: Int) {
   node = @grow_to(path)
   spec grown = @nodes
   match kind {
-    :exact => @nodes[node].exact = rule
+    :exact | :query => @nodes[node].exact = rule
     :folder => @nodes[node].folder = rule
   }
 
@@ -98,7 +98,7 @@ fn Tree.grow_branch(edit self, node: Int, segment: Text) -> Int {
 pub spec fn Tree.rule_at(self, path: [Text], kind: Kind) -> Int {
   position = node_at(@nodes, path) else return layout.nothing
   match kind {
-    :exact => @nodes[position].exact
+    :exact | :query => @nodes[position].exact
     :folder => @nodes[position].folder
   }
 }

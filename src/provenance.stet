@@ -108,7 +108,7 @@ spec fn TracedHop.explains(self, given: RuleSet, hop: Hop) -> Bool {
 spec fn is_chain(given: RuleSet, hop: Hop, rules: [WrittenRule]) -> Bool {
   starts_chain(given, hop, rules) and match hop.rule.kind {
     :folder => rules.size == 1
-    :exact => not chains.has_rule(given.exact, rules[rules.size - 1].rule.to)
+    :exact | :query => not chains.has_rule(given.exact, rules[rules.size - 1].rule.to)
   }
 }
 
@@ -128,5 +128,6 @@ spec fn WrittenRule.is_in(self, given: RuleSet) -> Bool {
   match @kind {
     :exact => given.exact.get(@from.path) == @rule
     :folder => given.folders.get(@from.path) == @rule
+    :query => false
   }
 }

@@ -13,21 +13,24 @@ pub type Parameters = List<Parameter>
 pub fn parameter(piece: [u8]) -> Parameter? {
   if piece.is_empty() { return none }
   (name, value) = piece.cut('=')
-  "{decoded_in_hex(name)} {decoded_in_hex(value else [])}"
+  "{codec.hex(decoded(name))} {codec.hex(decoded(value else []))}"
 }
 
-fn decoded_in_hex(written: [u8]) -> Text {
-  codec.hex(written.percent_decode_lenient(plus_is_space: true))
-}
+fn decoded(written: [u8]) -> List<u8> { written.percent_decode_lenient(plus_is_space: true) }
 
 pub fn parameters(query: Str) -> Parameters {
-  claim is_ascending(result)
-  claim every wanted: Parameter { result.has(wanted) == has(query, wanted) }
+  claim lists(query, result)
 
   var found = query.bytes.split('&').filter_map(piece => parameter(piece))
   found.sort()
   found.dedup()
   found
+}
+
+// Returns the decoded name of each piece that isn't empty.
+pub fn names(query: Str) -> List<List<u8>> {
+  pieces = query.split('&').filter(piece => not piece.is_empty())
+  pieces.map(piece => decoded(piece.bytes.cut('=').0))
 }
 
 // Drops every copy of these parameters, and keeps the others in their order and spelling. Returns
@@ -40,6 +43,11 @@ pub fn without(query: Str, dropped: Parameters) -> Text? {
 
 pub spec fn has(query: [u8], wanted: Parameter) -> Bool {
   any piece in query.parts('&') { parameter(piece) == wanted }
+}
+
+// Whether these are all of the query's parameters, and no others.
+pub spec fn lists(query: [u8], found: [Parameter]) -> Bool {
+  is_ascending(found) and every wanted: Parameter { found.has(wanted) == has(query, wanted) }
 }
 
 pub spec fn is_ascending(list: [Parameter]) -> Bool {

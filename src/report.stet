@@ -67,7 +67,7 @@ pub fn explanation(route: Route, hops: [TracedHop]) -> Text {
 // Adds a line for the rule, and one below it for each of its sources.
 fn add_rule(edit text: Text, indent: Str, written: WrittenRule) {
   (from, to) = match written.kind {
-    :exact => (written.from.text(), written.rule.to.text())
+    :exact | :query => (written.from.text(), written.rule.to.text())
     :folder => (folder_text(written.from), folder_text(written.rule.to))
   }
 

@@ -115,7 +115,7 @@ fn next_hop(map: MapFile, from: Address) -> Hop? {
   rule = try found
   destination = map.destination(rule)
   to = match rule.kind {
-    :exact => from.sent_to(destination)
+    :exact | :query => from.sent_to(destination)
     :folder => from.moved_to(destination, rule.depth)
   }
 
@@ -168,7 +168,7 @@ spec fn obeys(map: MapFile, hop: Hop) -> Bool {
 // The site is the destination's alone. A folder keeps the rest of the visitor's path.
 spec fn Hop.lands_at(self, destination: Address) -> Bool {
   path = match @rule.kind {
-    :exact => destination.path
+    :exact | :query => destination.path
     :folder => {
       joined = destination.stem() + @from.path[min(@rule.depth, @from.path.size)..]
       if joined.size == 0 { [""] } else { joined }

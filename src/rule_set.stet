@@ -1,7 +1,8 @@
 // The rules of one build, gathered from every department.
 import ./address { Address, Segments }
+import ./query_string { Parameters }
 
-pub type Kind = exact | folder
+pub type Kind = exact | folder | query
 
 // Who supplied a rule, and where they wrote it.
 pub data Source { department: Text, note: Text, file: Text, line: Size }
@@ -9,30 +10,41 @@ pub data Source { department: Text, note: Text, file: Text, line: Size }
 // A rule has several sources if it was supplied more than once.
 pub data Rule { to: Address, sources: List<Source> }
 
+// The query is the one that the rule's first source wrote.
+pub data QueryRule { query: Text, rule: Rule }
+
+// The query rules of one page, each under the parameters that it matches.
+pub type Page = Map<Parameters, QueryRule>
+
 // Each rule is kept under the path that it moves.
 pub type RuleSet {
   pub readonly exact: Map<Segments, Rule>,
   pub readonly folders: Map<Segments, Rule>,
+  pub readonly queries: Map<Segments, Page>,
 }
   // Every rule is credited to someone, and has a destination that a map can store.
   claim every _, rule in @exact { rule.sources.size > 0 and rule.to.is_page() }
   claim every _, rule in @folders {
     rule.sources.size > 0 and rule.to.is_tidy() and rule.to.is_folder()
   }
+  claim every _, page in @queries { is_sound(page) }
 
 pub fn RuleSet.new() -> RuleSet {
-  claim result.exact.is_empty() and result.folders.is_empty()
+  claim result.exact.is_empty() and result.folders.is_empty() and result.queries.is_empty()
 
-  RuleSet { exact: Map(), folders: Map() }
+  RuleSet { exact: Map(), folders: Map(), queries: Map() }
 }
 
 // Where the earlier rule leads, and who supplied it first. A build keeps one of these for every row
 // that clashes, so it doesn't hold the rule's whole list of sources.
 pub data Conflict { to: Address, source: Source }
 
-// Fails if an earlier rule of this kind sends the same path somewhere else.
+// Fails if an earlier rule of this kind sends the same path somewhere else. Query rules also have
+// to have the same parameters.
 pub fn RuleSet.add(edit self, kind: Kind, from: Address, to: Address, source: Source) {
   proved require to.is_page()
+  spec parameters = query_string.parameters(from.query else "")
+  claim kind is :query or identical(@queries, old @queries)
   claim if kind is :exact {
     identical(@folders, old @folders)
       and is_added(old @exact, @exact, from.path, to, source) == succeeds
@@ -44,17 +56,28 @@ pub fn RuleSet.add(edit self, kind: Kind, from: Address, to: Address, source: So
         == succeeds
   }
 
+  claim if kind is :query {
+    identical(@exact, old @exact)
+      and identical(@folders, old @folders)
+      and is_query_added(old @queries, @queries, from, parameters, to, source) == succeeds
+  }
+
   // No other rule is refused, and one that's refused changes nothing.
   claim fails == match kind {
     :exact => is_sent_elsewhere(old @exact, from.path, to)
     :folder => is_sent_elsewhere(old @folders, from.as_folder().path, to.as_folder())
+    :query =>
+      query_rule(old @queries, from.path, parameters) is some(earlier) and earlier.rule.to != to
   }
 
-  claim if fails { @exact == old @exact and @folders == old @folders }
+  claim if fails {
+    @exact == old @exact and @folders == old @folders and @queries == old @queries
+  }
 
   match kind {
     :exact => add_rule(edit @exact, from.path, to, source)
     :folder => add_rule(edit @folders, from.as_folder().path, to.as_folder(), source)
+    :query => add_query_rule(edit @queries, from, to, source)
   }
 }
 
@@ -74,9 +97,41 @@ fn add_rule(edit rules: Map<Segments, Rule>, from: Segments, to: Address, source
       and rule.sources.starts_with(earlier.sources)
   }
 
-  edit rule = rules.get_or_insert(from, Rule { to, sources: [] })
-  if rule.to != to { fail Conflict { to: rule.to, source: rule.sources[0] } }
-  rule.sources.push(source)
+  rules.get_or_insert(from, Rule { to, sources: [] }).credit(to, source)
+}
+
+fn add_query_rule(edit pages: Map<Segments, Page>, from: Address, to: Address, source: Source) {
+  query = from.query else ""
+  parameters = query_string.parameters(query)
+  if parameters.is_empty() { panic("a query rule has a parameter") }
+  edit page = pages.get_or_insert(from.path, Map())
+  edit supplied =
+    page.get_or_insert(parameters, QueryRule { query, rule: Rule { to, sources: [] } })
+  supplied.rule.credit(to, source)
+}
+
+// Credits a source that agrees with the rule, and refuses one that doesn't.
+fn Rule.credit(edit self, to: Address, source: Source) {
+  if @to != to { fail Conflict { to: @to, source: @sources[0] } }
+  @sources.push(source)
+}
+
+// Whether the page has rules, and each is credited, can be stored and is under its own parameters.
+spec fn is_sound(page: Page) -> Bool {
+  page.size > 0 and every parameters, supplied in page {
+    supplied.rule.sources.size > 0
+      and supplied.rule.to.is_page()
+      and parameters.size > 0
+      and query_string.lists(supplied.query, parameters)
+  }
+}
+
+pub spec fn query_rule(
+  pages: Map<Segments, Page>,
+  path: Segments,
+  parameters: Parameters,
+) -> QueryRule? {
+  (try pages.get(path)).get(parameters)
 }
 
 spec fn is_sent_elsewhere(rules: Map<Segments, Rule>, from: Segments, to: Address) -> Bool {
@@ -96,6 +151,28 @@ spec fn is_added(
     and rule.to == to
     and rule.sources == credited + [source]
     and every other: Segments { other == from or after.get(other) == before.get(other) }
+}
+
+// The same for a query rule, which keeps the query that was written first.
+spec fn is_query_added(
+  before: Map<Segments, Page>,
+  after: Map<Segments, Page>,
+  from: Address,
+  parameters: Parameters,
+  to: Address,
+  source: Source,
+) -> Bool {
+  earlier = query_rule(before, from.path, parameters)
+  query_rule(after, from.path, parameters) is some(added)
+    and added.query == (earlier?.query else from.query else "")
+    and added.rule.to == to
+    and added.rule.sources == (if earlier is some(had) { had.rule.sources } else { [] }) + [source]
+    and every path: Segments {
+      every other: Parameters {
+        (path == from.path and other == parameters)
+          or query_rule(after, path, other) == query_rule(before, path, other)
+      }
+    }
 }
 
 // Whether a folder that has at least this many segments holds the path.

@@ -1,7 +1,8 @@
 // Reads the CSV files in which departments supply their rules.
 import csv
-import ./address
+import ./address { Address }
 import ./padding
+import ./query_string
 import ./rule_set { Conflict, Kind, RuleSet, Source }
 
 const required_columns = ["kind", "from", "to", "department"]
@@ -17,6 +18,11 @@ pub type Mistake =
   | control_char(column: Text)
   | bad_from
   | from_has_query
+  | from_has_fragment
+  | from_has_star
+  | no_parameter
+  | empty_name
+  | repeated_name
   | bad_to
   | star(column: Text)
   | no_department
@@ -31,10 +37,16 @@ fn Mistake.message(self) -> Text {
     :not_utf8 => "the text isn't UTF-8"
     :not_csv(kind) => "{kind.message()}"
     :missing_column(name) => "the header has no '{name}' column"
-    :bad_kind => "'kind' has to be exact or folder"
+    :bad_kind => "'kind' has to be query, exact or folder"
     :control_char(column) => "'{column}' {address.control_char_complaint}"
     :bad_from => "'from' has to be a path that starts with one /"
-    :from_has_query => "'from' can't have a ? or a #, since rules match only the path"
+    :from_has_query => "'from' can't have a ? or a #, since this kind matches only the path: "
+      + "use the query kind to match a query"
+    :from_has_fragment => "'from' can't have a #, since no rule matches a fragment"
+    :from_has_star => "'from' has a *: a query rule has no wildcards, and %2A names a real star"
+    :no_parameter => "'from' needs a parameter in a query rule, as in /page.php?id=7"
+    :empty_name => "'from' has a parameter with an empty name"
+    :repeated_name => "'from' has a repeated parameter name"
     :bad_to => "'to' has to be a path that starts with one /, or an http or https URL"
     :star(column) => "'{column}' has a * in its path: a folder rule needs no star, "
       + "and %2A names a page that really has one"
@@ -92,8 +104,11 @@ fn add_row(edit rules: RuleSet, file: Str, row: Row) {
   kind = Kind.from_name(cell(row, "kind").lower_ascii()) else fail Mistake.bad_kind
   from = address.parse(address_cell(row, "from")) else fail Mistake.bad_from
   if from.site is not none { fail Mistake.bad_from }
-  if from.query is not none or from.fragment is not none { fail Mistake.from_has_query }
-  if has_star_in_path(cell(row, "from")) { fail Mistake.star("from") }
+  match kind {
+    :exact | :folder => check_path_from(from, cell(row, "from"))
+    :query => check_query_from(from, cell(row, "from"))
+  }
+
   to = address.parse(address_cell(row, "to")) else fail Mistake.bad_to
   if to.site is none and has_star_in_path(cell(row, "to")) { fail Mistake.star("to") }
   department = cell(row, "department")
@@ -101,6 +116,20 @@ fn add_row(edit rules: RuleSet, file: Str, row: Row) {
 
   source = Source { department, note: cell(row, "note"), file, line: row.line }
   rules.add(kind, from, to, source) catch conflict { fail Mistake.conflict(conflict) }
+}
+
+fn check_path_from(from: Address, written: Str) {
+  if from.query is not none or from.fragment is not none { fail Mistake.from_has_query }
+  if has_star_in_path(written) { fail Mistake.star("from") }
+}
+
+fn check_query_from(from: Address, written: Str) {
+  if written.has('*') { fail Mistake.from_has_star }
+  if from.fragment is not none { fail Mistake.from_has_fragment }
+  names = query_string.names(from.query else "")
+  if names.is_empty() { fail Mistake.no_parameter }
+  if names.any(name => name.is_empty()) { fail Mistake.empty_name }
+  if Set.of(names).size < names.size { fail Mistake.repeated_name }
 }
 
 fn address_cell(row: Row, column: Str) -> Str {

@@ -88,7 +88,7 @@ test "departments that agree are both credited" {
 
 test problems_below_header {
   ""                                 => ""
-  "page,/a,/b,Law"                   => "a.csv:2: 'kind' has to be exact or folder"
+  "page,/a,/b,Law"                   => "a.csv:2: 'kind' has to be query, exact or folder"
   "exact,a,/b,Law"                   => "a.csv:2: 'from' has to be a path that starts with one /"
   "exact,//a,/b,Law"                 => "a.csv:2: 'from' has to be a path that starts with one /"
   "exact,http://a/,/b,Law"           => "a.csv:2: 'from' has to be a path that starts with one /"
@@ -100,7 +100,7 @@ test problems_below_header {
 
 test "every bad row is reported" {
   expect problems_below_header("exact,/a?id=7,/b,Law\nexact,/c,/d,Law\nexact,/e,f,Law") == """
-    a.csv:2: 'from' can't have a ? or a #, since rules match only the path
+    a.csv:2: 'from' can't have a ? or a #, since this kind matches only the path: use the query kind to match a query
     a.csv:4: 'to' has to be a path that starts with one /, or an http or https URL
     """
 }
@@ -139,15 +139,18 @@ table Piece      | text: Str {
 fn joined(pieces: [Piece]) -> Text { pieces.map(piece => piece.text).join("") }
 
 test "a row is refused just when a path on our own site has a plain star" (
-  kind: Kind,
   from: List<Piece>,
   to: List<Piece>,
 ) {
+  kind = each(Kind.all)
+  query = if kind is :query { "?id=7" } else { "" }
   site = each("", "http://other")
   extras = each("", "?*", "#*", "?a#*", "#*?*")
   advice = "has a * in its path: a folder rule needs no star, "
     + "and %2A names a page that really has one"
-  expected: Text = if from.has(:star) {
+  expected: Text = if from.has(:star) and kind is :query {
+    "a.csv:2: 'from' has a *: a query rule has no wildcards, and %2A names a real star"
+  } else if from.has(:star) {
     "a.csv:2: 'from' {advice}"
   } else if to.has(:star) and site == "" {
     "a.csv:2: 'to' {advice}"
@@ -155,7 +158,7 @@ test "a row is refused just when a path on our own site has a plain star" (
     ""
   }
 
-  expect problems_below_header("{kind},/a{joined(from)},{site}/b{joined(to)}{extras},Law")
+  expect problems_below_header("{kind},/a{joined(from)}{query},{site}/b{joined(to)}{extras},Law")
     == expected
 }
 
@@ -163,4 +166,50 @@ test "a file that isn't a sheet of rules is refused" {
   expect problems_in("") == "a.csv:1: the header has no 'kind' column"
   expect problems_in("kind,from,to\n") == "a.csv:1: the header has no 'department' column"
   expect problems_in(concat([header, "exact,/caf", [0xe9]])) == "a.csv:2: the text isn't UTF-8"
+}
+
+fn mistake_in_query_rule(from: Str) -> Mistake? {
+  var rules = RuleSet()
+  read_into(edit rules, "a.csv", "{header}query,{from},/b,Law").first()?.mistake
+}
+
+test mistake_in_query_rule {
+  "/p?id"            => none
+  "/p?&id=7&&ID=7&"  => none
+  "/%2A?%2a=%2A"     => none
+  "/p?a+b=1&a%2Bb=1" => none
+  "/p"               => :no_parameter
+  "/p?"              => :no_parameter
+  "/p?&&"            => :no_parameter
+  "/p?id=7&=8"       => :empty_name
+  "/p?="             => :empty_name
+  "/p?id=7&t&id=7"   => :repeated_name
+  "/p?id=7&%69d=8"   => :repeated_name
+  "/p?a+b=1&a%20b"   => :repeated_name
+  "/p?id=7#top"      => :from_has_fragment
+  "/p?id=7#"         => :from_has_fragment
+  "/p?id=*"          => :from_has_star
+  "/p?*"             => :from_has_star
+  "/*/../p?id=7"     => :from_has_star
+  "?id=7"            => :bad_from
+  "//p?id=7"         => :bad_from
+  "http://a/p?id=7"  => :bad_from
+  "/p?id=7\t8"       => :control_char("from")
+}
+
+test "query rules with the same path and parameters are one rule, as it was first written" {
+  var rules = RuleSet()
+  rows = """
+    query,/p?t=a+b&id=7,/fees,Law
+    query,/./p?%69d=7&&t=a%20b,/fees,Art
+    query,/p?id=7&t=a%20b,/grants,Press
+    query,/p?id=7,/grants,Press
+    query,/p/?id=7&t=a+b,/grants,Press
+    """
+  expect read_into(edit rules, "a.csv", "{header}{rows}").map(problem => problem.text())
+    == ["a.csv:4: Law already sends this to /fees (a.csv:2)"]
+  expect rules.queries.values().map(page => page.size) == [2, 1]
+  first = rules.queries[["p"]].value_at(0)
+  expect first.query == "t=a+b&id=7"
+  expect first.rule.sources.map(source => source.department) == ["Law", "Art"]
 }
