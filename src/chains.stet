@@ -1,7 +1,10 @@
 // Shortens chains of exact rules, and finds the loops among them. A rule is known here by its
 // position in the Map of exact rules.
-import ./address { Address, Segments }
-import ./rule_set { Rule }
+//
+// A chain stops on reaching a page that has any query rule, since where that leads depends on the
+// visitor. loops.stet finds the loops that pass such a page.
+import ./address { Address }
+import ./rule_set { RuleSet }
 
 // Where the chain that starts at a rule ends, and how many rules it has, counting that one.
 pub data Shortcut { end: Address, length: Int }
@@ -9,25 +12,18 @@ pub data Shortcut { end: Address, length: Int }
 // Each loop lists its rules in the order that a visitor would meet them.
 pub data Loops { all: List<List<Int>> }
 
-// Returns the shortcut for each rule, or fails with every loop.
-pub fn shorten(rules: Map<Segments, Rule>) -> List<Shortcut> {
-  // A shortcut takes every visitor where the rules would, and no exact rule leads on from there.
-  // So there's no loop if this succeeds.
-  claim if succeeds {
-    result.size == rules.size and every rule, shortcut in result { is_right(rules, rule, shortcut) }
-  }
-
-  claim if succeeds {
-    every shortcut in result { shortcut.length <= rules.size }
-  }
-
+// Returns the shortcut for each exact rule, or fails with every loop.
+pub fn shorten(rules: RuleSet) -> List<Shortcut> {
+  // A shortcut takes every visitor where the rules would, and its chain goes no further. So no
+  // chain is a loop if this succeeds.
+  claim if succeeds { are_shortcuts(rules, result) }
   claim if fails loops {
     loops.all.size > 0 and every found in loops.all { is_loop(rules, found) }
   }
 
-  var shortcuts = List<Shortcut?>.filled(rules.size, none), loops = List<List<Int>>()
-  var is_seen = List.filled(rules.size, false)
-  for start in 0..rules.size {
+  var shortcuts = List<Shortcut?>.filled(rules.exact.size, none), loops = List<List<Int>>()
+  var is_seen = List.filled(rules.exact.size, false)
+  for start in 0..rules.exact.size {
     // Each shortcut is made from the next rule's, so it's right because that one is.
     invariant are_right(rules, shortcuts)
     invariant are_within(shortcuts, is_seen.count(seen => seen))
@@ -51,11 +47,7 @@ pub fn shorten(rules: Map<Segments, Rule>) -> List<Shortcut> {
 
 // Marks the rules from `start` on as seen, and returns them. If the chain reaches a rule that was
 // already seen, it stops there and returns that rule too.
-fn follow_unseen(
-  rules: Map<Segments, Rule>,
-  start: Int,
-  edit is_seen: [Bool],
-) -> (List<Int>, Int?) {
+fn follow_unseen(rules: RuleSet, start: Int, edit is_seen: [Bool]) -> (List<Int>, Int?) {
   claim is_chain(rules, result.0)
   claim is_seen.count(seen => seen) == (old is_seen).count(seen => seen) + result.0.size
   claim if result.1 is some(stop) and result.0.last() is some(last) { leads_to(rules, last, stop) }
@@ -64,62 +56,83 @@ fn follow_unseen(
   while next is some(rule) and not is_seen[rule] {
     is_seen[rule] = true
     chain.push(rule)
-    next = next_rule(rules, rule)
+    next = next_rule(rules, rules.exact.value_at(rule).to)
   }
 
   (chain, next)
 }
 
-fn shortcut_for(rules: Map<Segments, Rule>, rule: Int, shortcuts: [Shortcut?]) -> Shortcut {
+fn shortcut_for(rules: RuleSet, rule: Int, shortcuts: [Shortcut?]) -> Shortcut {
   proved require are_right(rules, shortcuts)
-  claim is_right(rules, rule, result)
+  claim is_right(rules, rules.exact.value_at(rule).to, result)
   claim result.length == 1
     or any known in shortcuts { known is some(rest) and result.length == rest.length + 1 }
 
-  to = rules.value_at(rule).to
-  next = next_rule(rules, rule) else return Shortcut { end: to, length: 1 }
-  rest = shortcuts[next] else panic("a chain is shortened from its end")
-  Shortcut { end: to.sent_to(rest.end), length: rest.length + 1 }
+  to = rules.exact.value_at(rule).to
+  next = next_rule(rules, to) else return Shortcut { end: to, length: 1 }
+  (shortcuts[next] else panic("a chain is shortened from its end")).after(to)
 }
 
-fn next_rule(rules: Map<Segments, Rule>, rule: Int) -> Int? {
-  to = rules.value_at(rule).to
-  if to.site is none { rules.position(to.path) } else { none }
+// Returns the shortcut for a query rule with this destination, given those of the exact rules.
+pub fn shortcut_from(rules: RuleSet, to: Address, shortcuts: [Shortcut]) -> Shortcut {
+  proved require to.is_page() and are_shortcuts(rules, shortcuts)
+  claim is_right(rules, to, result) and result.length <= rules.exact.size + 1
+
+  next = next_rule(rules, to) else return Shortcut { end: to, length: 1 }
+  shortcuts[next].after(to)
 }
 
-pub spec fn has_rule(rules: Map<Segments, Rule>, at: Address) -> Bool {
-  at.site is none and rules.has(at.path)
+// Returns the shortcut for a rule that leads to the start of this one.
+fn Shortcut.after(self, to: Address) -> Shortcut {
+  Shortcut { end: to.sent_to(@end), length: @length + 1 }
+}
+
+fn next_rule(rules: RuleSet, to: Address) -> Int? {
+  if to.site is none and not rules.queries.has(to.path) {
+    rules.exact.position(to.path)
+  } else {
+    none
+  }
+}
+
+// Whether a chain goes on from this address. If so, its exact rule wins for every visitor.
+pub spec fn goes_on(rules: RuleSet, at: Address) -> Bool {
+  at.site is none and rules.exact.has(at.path) and not rules.queries.has(at.path)
 }
 
 // Where a visitor is after following `count` rules as they were written, one at a time.
-pub spec fn walk(rules: Map<Segments, Rule>, at: Address, count: Int) -> Address {
-  if count <= 0 or not has_rule(rules, at) { return at }
-  walk(rules, at.sent_to(rules[at.path].to), count - 1)
+pub spec fn walk(rules: RuleSet, at: Address, count: Int) -> Address {
+  if count <= 0 or not goes_on(rules, at) { return at }
+  walk(rules, at.sent_to(rules.exact[at.path].to), count - 1)
 }
 
 // Whether the chain from this address has exactly `count` rules.
-pub spec fn has_rules_left(rules: Map<Segments, Rule>, at: Address, count: Int) -> Bool {
-  if count <= 0 { return not has_rule(rules, at) }
-  has_rule(rules, at) and has_rules_left(rules, rules[at.path].to, count - 1)
+pub spec fn has_rules_left(rules: RuleSet, at: Address, count: Int) -> Bool {
+  if count <= 0 { return not goes_on(rules, at) }
+  goes_on(rules, at) and has_rules_left(rules, rules.exact[at.path].to, count - 1)
 }
 
-// Whether the shortcut takes every visitor where this rule's chain would, and no rule leads on.
-pub spec fn is_right(rules: Map<Segments, Rule>, rule: Int, shortcut: Shortcut) -> Bool {
-  0 <= rule < rules.size
-    and shortcut.length >= 1
-    and has_rules_left(rules, rules.value_at(rule).to, shortcut.length - 1)
-    and not has_rule(rules, shortcut.end)
-    and (if every _, written in rules { written.to.is_page() } { shortcut.end.is_page() })
+// Whether the shortcut takes every visitor where a rule with this destination and the rest of its
+// chain would, and the chain goes no further.
+pub spec fn is_right(rules: RuleSet, to: Address, shortcut: Shortcut) -> Bool {
+  shortcut.length >= 1
+    and has_rules_left(rules, to, shortcut.length - 1)
+    and not goes_on(rules, shortcut.end)
+    and shortcut.end.is_page()
     and every visitor: Address {
-      if visitor.site is none and visitor.path == rules.key_at(rule) {
-        walk(rules, visitor, shortcut.length) == visitor.sent_to(shortcut.end)
-      }
+      walk(rules, visitor.sent_to(to), shortcut.length - 1) == visitor.sent_to(shortcut.end)
     }
 }
 
-spec fn are_right(rules: Map<Segments, Rule>, shortcuts: [Shortcut?]) -> Bool {
-  every rule, known in shortcuts {
-    if known is some(shortcut) { is_right(rules, rule, shortcut) }
+pub spec fn are_shortcuts(rules: RuleSet, shortcuts: [Shortcut]) -> Bool {
+  shortcuts.size == rules.exact.size and every rule, shortcut in shortcuts {
+    is_right(rules, rules.exact.value_at(rule).to, shortcut) and shortcut.length <= rules.exact.size
+  }
+}
+
+spec fn are_right(rules: RuleSet, shortcuts: [Shortcut?]) -> Bool {
+  shortcuts.size == rules.exact.size and every rule, known in shortcuts {
+    if known is some(shortcut) { is_right(rules, rules.exact.value_at(rule).to, shortcut) }
   }
 }
 
@@ -129,17 +142,17 @@ spec fn are_within(shortcuts: [Shortcut?], longest: Int) -> Bool {
   }
 }
 
-spec fn leads_to(rules: Map<Segments, Rule>, rule: Int, next: Int) -> Bool {
-  0 <= rule < rules.size
-    and 0 <= next < rules.size
-    and rules.value_at(rule).to.site is none
-    and rules.value_at(rule).to.path == rules.key_at(next)
+spec fn leads_to(rules: RuleSet, rule: Int, next: Int) -> Bool {
+  0 <= rule < rules.exact.size
+    and 0 <= next < rules.exact.size
+    and goes_on(rules, rules.exact.value_at(rule).to)
+    and rules.exact.value_at(rule).to.path == rules.exact.key_at(next)
 }
 
-spec fn is_chain(rules: Map<Segments, Rule>, chain: [Int]) -> Bool {
+spec fn is_chain(rules: RuleSet, chain: [Int]) -> Bool {
   every i in 1..chain.size { leads_to(rules, chain[i - 1], chain[i]) }
 }
 
-spec fn is_loop(rules: Map<Segments, Rule>, chain: [Int]) -> Bool {
+spec fn is_loop(rules: RuleSet, chain: [Int]) -> Bool {
   chain.size > 0 and is_chain(rules, chain) and leads_to(rules, chain[chain.size - 1], chain[0])
 }

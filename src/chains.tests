@@ -1,9 +1,15 @@
-// Reads rules that are written as "/a>/b /b>/c".
-fn rules_of(written: Str) -> Map<Segments, Rule> {
-  Map.of(written.words().list(), rule => {
+import ./rule_set { Source }
+
+// Reads rules that are written as "/a>/b /b?id=7>/c".
+fn rules_of(written: Str) -> RuleSet {
+  var rules = RuleSet()
+  for rule in written.words() {
     [from, to] = rule.split('>').filter_map(side => address.parse(side)) else panic("not a rule")
-    (from.path, Rule { to, sources: [] })
-  })
+    source = Source { department: "Law", note: "", file: "a.csv", line: 2 }
+    rules.add(if from.query is none { :exact } else { :query }, from, to, source)
+  }
+
+  rules
 }
 
 fn shortened(written: Str) -> Text {
@@ -17,6 +23,8 @@ test shortened {
   "/a>/a/"                          => "/a/ in 1"
   "/a>https://example.org/a"        => "https://example.org/a in 1"
   "/a>/b?x=1#one /b>/c#two /c>/d?y" => "/d?y#two in 3, /d?y#two in 2, /d?y in 1"
+  "/a>/b /b>/c /c>/d /d>/e /c?x>/f" => "/c in 2, /c in 1, /e in 2, /e in 1"
+  "/a>/b /b>/a?x /a?x>/c"           => "/a?x in 2, /a?x in 1"
 }
 
 test "each loop is reported once, without the rules that only lead into it" {
@@ -25,4 +33,10 @@ test "each loop is reported once, without the rules that only lead into it" {
   expect shortened("/in>/a /a>/b /b>/a /late>/b /fine>/end /x>/y /y>/x") fails Loops {
     all: [[1, 2], [5, 6]],
   }
+}
+
+test "a query rule starts a chain as an exact rule does" {
+  rules = rules_of("/a>/b#top /b>/c /c>/d /c?x>/a?y")
+  shortcut = shortcut_from(rules, rules.queries[["c"]].value_at(0).rule.to, shorten(rules))
+  expect shortcut.end.text() == "/c?y#top" and shortcut.length == 3
 }

@@ -19,11 +19,11 @@ pub spec fn holds(file: [u8], rules: RuleSet) -> Bool {
 
 // Whether the offset is that of the path's exact rule, or is nothing for a path that has none.
 pub spec fn is_exact_rule(file: [u8], offset: Int, rules: RuleSet, path: Segments) -> Bool {
-  position = rules.exact.position(path) else return offset == layout.nothing
+  rule = rules.exact.get(path) else return offset == layout.nothing
   any shortcut: Shortcut {
-    chains.is_right(rules.exact, position, shortcut)
+    chains.is_right(rules, rule.to, shortcut)
       and shortcut.length <= rules.exact.size
-      and layout.is_rule(file, offset, rules.exact[path], shortcut.end, shortcut.length)
+      and layout.is_rule(file, offset, rule, shortcut.end, shortcut.length)
   }
 }
 

@@ -17,7 +17,7 @@ pub data Compiled { bytes: List<u8>, shortened_count: Int }
 pub fn compile(rules: RuleSet) -> Compiled {
   claim if succeeds { contents.holds(result.bytes, rules) }
 
-  shortcuts = chains.shorten(rules.exact)
+  shortcuts = chains.shorten(rules)
   var writer = Writer {}, tree = Tree()
   for position, shortcut in shortcuts {
     invariant writer.bytes.size >= position * layout.rule_head_size

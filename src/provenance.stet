@@ -63,7 +63,7 @@ fn rules_behind(map: MapFile, hop: Hop) -> List<WrittenRule> {
           and if hop.rule.kind is :folder {
             length == 1
           } else {
-            chains.has_rules_left(given.exact, rules[previous].rule.to, length - 1 - previous)
+            chains.has_rules_left(given, rules[previous].rule.to, length - 1 - previous)
           }
       }
     }
@@ -108,7 +108,7 @@ spec fn TracedHop.explains(self, given: RuleSet, hop: Hop) -> Bool {
 spec fn is_chain(given: RuleSet, hop: Hop, rules: [WrittenRule]) -> Bool {
   starts_chain(given, hop, rules) and match hop.rule.kind {
     :folder => rules.size == 1
-    :exact | :query => not chains.has_rule(given.exact, rules[rules.size - 1].rule.to)
+    :exact | :query => not chains.goes_on(given, rules[rules.size - 1].rule.to)
   }
 }
 

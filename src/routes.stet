@@ -138,9 +138,10 @@ pub spec fn Route.follows(self, rules: RuleSet) -> Bool {
 // An exact rule beats a folder rule, and leads to where its chain would have, one rule at a time.
 // Otherwise the longest matching folder wins.
 spec fn Hop.follows(self, rules: RuleSet) -> Bool {
-  if chains.has_rule(rules.exact, @from) {
-    return not chains.has_rule(rules.exact, @to)
-      and any count: Int { @to == chains.walk(rules.exact, @from, count) }
+  if @from.site is none and rules.exact.has(@from.path) {
+    return not chains.goes_on(rules, @to) and any count: Int {
+      @to == chains.walk(rules, @from.sent_to(rules.exact[@from.path].to), count)
+    }
   }
 
   @from.site is none
