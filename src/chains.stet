@@ -87,7 +87,8 @@ fn Shortcut.after(self, to: Address) -> Shortcut {
   Shortcut { end: to.sent_to(@end), length: @length + 1 }
 }
 
-fn next_rule(rules: RuleSet, to: Address) -> Int? {
+// Returns the exact rule with which a chain goes on from this address.
+pub fn next_rule(rules: RuleSet, to: Address) -> Int? {
   if to.site is none and not rules.queries.has(to.path) {
     rules.exact.position(to.path)
   } else {

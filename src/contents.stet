@@ -4,17 +4,56 @@ import ./address { Segments }
 import ./chains { Shortcut }
 import ./layout
 import ./map_file { MapFile, Match }
-import ./rule_set { RuleSet }
+import ./query_string { Parameters }
+import ./rule_set { Page, QueryRule, RuleSet }
 
 // The file is a sound map that has each of these rules under its own path, and no other rule.
 pub spec fn holds(file: [u8], rules: RuleSet) -> Bool {
   layout.is_sealed(file)
     and layout.is_tree(file)
-    and file.size >= rules.exact.size * layout.rule_head_size
+    and file.size >= (rules.exact.size + 1) * layout.rule_head_size
     and every path: Segments {
       is_exact_rule(file, layout.rule_at(file, path, :exact), rules, path)
         and is_folder_rule(file, layout.rule_at(file, path, :folder), rules, path)
     }
+    and has_pages(file, layout.pages_root(file), rules)
+}
+
+// Whether the tree at this offset has each page that has query rules, and no other.
+pub spec fn has_pages(file: [u8], top: Int, rules: RuleSet) -> Bool {
+  if rules.queries.is_empty() { return top == layout.nothing }
+  layout.is_tree_below(file, top) and every path: Segments {
+    is_page(file, layout.entry_at(file, top, path), rules, rules.queries.get(path))
+  }
+}
+
+// Whether the tree at this offset has each of the page's rules under its parameters, and no other.
+pub spec fn is_page(file: [u8], top: Int, rules: RuleSet, found: Page?) -> Bool {
+  page = found else return top == layout.nothing
+  layout.is_tree_below(file, top) and every parameters: Parameters {
+    is_query_record(file, layout.entry_at(file, top, parameters), rules, page.get(parameters))
+  }
+}
+
+pub spec fn is_query_record(file: [u8], offset: Int, rules: RuleSet, found: QueryRule?) -> Bool {
+  supplied = found else return offset == layout.nothing
+  layout.word(file, offset, 0) is some(query)
+    and layout.word(file, offset, 1) is some(rule)
+    and is_query_rule(file, query, rule, rules, supplied)
+}
+
+pub spec fn is_query_rule(
+  file: [u8],
+  query: Int,
+  offset: Int,
+  rules: RuleSet,
+  supplied: QueryRule,
+) -> Bool {
+  layout.text_at(file, query) == supplied.query.bytes and any shortcut: Shortcut {
+    chains.is_right(rules, supplied.rule.to, shortcut)
+      and shortcut.length <= rules.exact.size + 1
+      and layout.is_rule(file, offset, supplied.rule, shortcut.end, shortcut.length)
+  }
 }
 
 // Whether the offset is that of the path's exact rule, or is nothing for a path that has none.

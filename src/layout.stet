@@ -9,15 +9,23 @@
 //   rule    its destination as written (text), the end of its chain (text), the number of rules
 //           in that chain, a count, and that many sources
 //   source  a department (text), a note (text), a file's name (text), and a line number
+//   query   a query as it was written (text), and its rule
 //   text    a count, and that many bytes of UTF-8
 //
 // Texts are pooled, so each is stored once however many records use it.
+//
+// A map that has query rules ends with one more word, which is the root of a second tree of paths.
+// In place of an exact rule, a page's node there has the top of a tree of its own, whose branches
+// are parameters. A rule's sorted parameters lead down that to the node that has its query record.
 import crc
 import ./address { Address, Segments }
 import ./rule_set { Kind, Rule, Source }
 
 pub const magic = "RMAP"
 pub const version = 2  // It covers how paths are spelled too, since lookups compare their bytes.
+
+// It's only for maps with query rules, which an older program would miss.
+pub const query_version = 3
 pub const nothing = 0
 pub const word_size = 4
 
@@ -31,17 +39,29 @@ pub const branch_size = 2 * word_size
 pub const rule_head_size = 4 * word_size
 pub const source_size = 4 * word_size
 
+// What a map's CRC-32 starts from, so that damage can't pass one version off as the other.
+pub fn checksum_start(map_version: u32) -> u32 {
+  if map_version == query_version { 1 } else { 0 }
+}
+
 // The rest of this file says the same for proofs. Neither the writer nor the reader runs any of it.
 
 // Whether the header is whole, and has the checksum of the bytes that are there.
 pub spec fn is_sealed(file: [u8]) -> Bool {
   file.size >= header_size
     and file.starts_with(magic)
-    and file.le32(version_at) == version
-    and file.le32(checksum_at) == crc.crc32_of(0, file[root_at..])
+    and file.le32(version_at) is some(found)
+    and (found == version or found == query_version)
+    and file.le32(checksum_at) == crc.crc32_of(checksum_start(found), file[root_at..])
 }
 
 pub spec fn root(file: [u8]) -> u32 { file.le32(root_at) else nothing }
+
+// The root of the tree of pages that have query rules, or nothing.
+pub spec fn pages_root(file: [u8]) -> u32 {
+  if file.le32(version_at) != query_version { return nothing }
+  file.le32(file.size - word_size) else nothing
+}
 
 // One field of a record, or none if it isn't in the file. No record starts in the header.
 pub spec fn word(file: [u8], record: Int, field: Int) -> u32? {
@@ -119,10 +139,18 @@ pub spec fn node_at(file: [u8], top: Int, path: [Text]) -> Int? {
 }
 
 // Whether every path that leads anywhere leads to a whole node.
-pub spec fn is_tree(file: [u8]) -> Bool {
+pub spec fn is_tree(file: [u8]) -> Bool { is_tree_below(file, root(file)) }
+
+pub spec fn is_tree_below(file: [u8], top: Int) -> Bool {
   every path: Segments {
-    if node_at(file, root(file), path) is some(node) { is_node(file, node) }
+    if node_at(file, top, path) is some(node) { is_node(file, node) }
   }
+}
+
+// What's stored in place of an exact rule, in a tree of pages or of parameters, or nothing.
+pub spec fn entry_at(file: [u8], top: Int, path: [Text]) -> u32 {
+  node = node_at(file, top, path) else return nothing
+  word(file, node, 0) else nothing
 }
 
 // The offset of the rule of this kind that's stored for just this path, or nothing.

@@ -525,6 +525,65 @@ test "two addresses are never answered as one" with scenarios {
   })
 }
 
+const live_rules = """
+  kind,from,to,department
+  exact,/fees.html,/bursar/fees,Bursar
+  exact,/page.php,/search,Web
+  exact,/old.php,/older.php,Web
+  exact,/older.php,/page.php,Web
+  folder,/cms/,/,Web
+  """
+
+const cms_rules = """
+  kind,from,to,department
+  query,/page.php?id=7,/fees.html,Law
+  query,/page.php?lang=fr&id=7,/fr/frais?v=2,Languages
+  query,/page.php?cat=3,/news,Press
+  query,/page.php?id=7&lang=%66r,/fr/frais?v=2,Law
+  query,/?q=node/7&t=Main+Page,https://wiki.example/main,Library
+  query,/page.php?print,/page.php,Web
+  query,/p?id=1,/home,Web
+  exact,/p,/p?id=1,Web
+  """
+
+// Runs a test's commands on a machine where live.csv and cms.csv have been built into new.map.
+fn with_query_map(scene: fn()) {
+  scenarios.run(
+    main,
+    autostart: false,
+    files: [("live.csv", live_rules), ("cms.csv", cms_rules)],
+    () => {
+      expect run_command("build live.csv cms.csv -o new.map").exit_code == 0
+      scene()
+    },
+  )
+}
+
+test "a build's summary counts the query rules, and those that were shortened" with scenarios {
+  with_query_map(() => {
+    expect run_command("build live.csv cms.csv -o new.map") == CommandResult {
+      stderr: "5 exact rules (1 shortened), 6 query rules (1 shortened) and 1 folder rule in 1,326 bytes\n",
+    }
+  })
+}
+
+test "a query rule that clashes or has a star stops the build" with scenarios {
+  with_query_map(() => {
+    rows = "query,/page.php?id=7&t=a+b,/fees,Law,\nquery,/page.php?t=a%20b&id=7,/grants,Arts,\n"
+    write_file("bad.csv", "{header}{rows}query,/page.php?id=*,/fees,Law,")
+    expect run_command("build bad.csv -o bad.map") == CommandResult {
+      exit_code: 1,
+      stderr: """
+        redirects: bad.csv:3: Law already sends this to /fees (bad.csv:2)
+        redirects: bad.csv:4: 'from' has a *: a query rule has no wildcards, and %2A names a real star
+
+        """,
+    }
+
+    expect read_file_bytes("bad.map") is none
+  })
+}
+
 fn build_campus(campus: Campus, map: Str) -> CommandResult {
   for (file, text) in campus.sheets { write_file(file, text) }
   run_command("build a.csv b.csv -o {map}")

@@ -16,8 +16,8 @@ pub table Unreadable | message: Str {
   damaged            | "the map is damaged"
 }
 
-pub type MapFile { pub readonly bytes: List<u8>, root: Offset }
-  claim @root == layout.root(@bytes)
+pub type MapFile { pub readonly bytes: List<u8>, root: Offset, pages: Offset }
+  claim @root == layout.root(@bytes) and @pages == layout.pages_root(@bytes)
 
 type Offset = u32
 
@@ -30,11 +30,13 @@ pub fn open(take bytes: List<u8>) -> MapFile {
 
   if not bytes.starts_with(layout.magic) { fail Unreadable.not_a_map }
   version = bytes.le32(layout.version_at) else fail Unreadable.damaged
-  if version != layout.version { fail Unreadable.other_version }
+  if version != layout.version and version != layout.query_version { fail Unreadable.other_version }
   root = bytes.le32(layout.root_at) else fail Unreadable.damaged
-  checksum = crc.crc32(0, bytes[layout.root_at..])
+  checksum = crc.crc32(layout.checksum_start(version), bytes[layout.root_at..])
   if bytes.le32(layout.checksum_at) != checksum { fail Unreadable.damaged }
-  MapFile { bytes, root }
+  if version == layout.version { return MapFile { bytes, root, pages: layout.nothing } }
+  pages = bytes.le32(bytes.size - word_size) else fail Unreadable.damaged
+  MapFile { bytes, root, pages }
 }
 
 pub fn MapFile.find(self, path: [Text]) -> Match? {

@@ -44,7 +44,7 @@ test "a node's children are found however many there are" (names: List<u8>, want
 }
 
 test "a map that's cut short, or has any bit flipped, is refused" {
-  bytes = sample()
+  bytes = if each(false, true) { compile_rows(["query,/p?id=7,/fees,Law"]) } else { sample() }
   for position in 0..bytes.size {
     expect open(bytes[..position]) fails _
     for bit in 0..8 {
@@ -58,7 +58,7 @@ test "a map that's cut short, or has any bit flipped, is refused" {
 test "a refusal says what's wrong" {
   expect open("kind,from,to") fails :not_a_map
   expect open("RMAP\u{1}\0\0\0") fails :other_version
-  expect open("RMAP\u{3}\0\0\0") fails :other_version
+  expect open("RMAP\u{4}\0\0\0") fails :other_version
   expect open(sample() + [0]) fails :damaged
 }
 

@@ -7,12 +7,12 @@ import ./chains { Shortcut }
 import ./contents
 import ./layout
 import ./path_tree { Node, Tree }
-import ./rule_set { Rule, RuleSet, Source }
+import ./rule_set { Page, QueryRule, Rule, RuleSet, Source }
 
 // The map would pass 4 GiB, which is as far as its offsets reach.
 pub data TooLarge {}
 
-pub data Compiled { bytes: List<u8>, shortened_count: Int }
+pub data Compiled { bytes: List<u8>, shortened_count: Int, shortened_query_count: Int }
 
 pub fn compile(rules: RuleSet) -> Compiled {
   claim if succeeds { contents.holds(result.bytes, rules) }
@@ -63,10 +63,21 @@ pub fn compile(rules: RuleSet) -> Compiled {
   }
 
   root = writer.add_tree(tree)
+  pages = writer.add_pages(rules, shortcuts)
   Compiled {
-    bytes: writer.finish(root),
+    bytes: writer.finish(root, pages),
     shortened_count: shortcuts.count(shortcut => shortcut.length > 1),
+    shortened_query_count: count_shortened_queries(rules),
   }
+}
+
+fn count_shortened_queries(rules: RuleSet) -> Int {
+  var count = 0
+  for _, page in rules.queries {
+    count += page.count((_, supplied) => chains.next_rule(rules, supplied.rule.to) is not none)
+  }
+
+  count
 }
 
 // Each add_ method returns the offset of what it added. It claims that the record is there in any
@@ -164,6 +175,64 @@ fn Writer.add_rule(edit self, rule: Rule, shortcut: Shortcut) -> Int {
   @add_words(words)
 }
 
+// Adds the query rules, and returns nothing if there are none.
+fn Writer.add_pages(edit self, rules: RuleSet, shortcuts: [Shortcut]) -> Int {
+  proved require chains.are_shortcuts(rules, shortcuts)
+  claim if succeeds { @bytes.size >= old @bytes.size }
+  claim every file: List<u8> {
+    if succeeds and leads_to(@bytes, file) {
+      leads_to(old @bytes, file) and contents.has_pages(file, result, rules)
+    }
+  }
+
+  if rules.queries.is_empty() { return layout.nothing }
+  var tree = Tree()
+  for path, page in rules.queries {
+    top = @add_page(page, rules, shortcuts)
+    tree.put(:query, path, top)
+  }
+
+  @add_tree(tree)
+}
+
+fn Writer.add_page(edit self, page: Page, rules: RuleSet, shortcuts: [Shortcut]) -> Int {
+  proved require chains.are_shortcuts(rules, shortcuts)
+  proved require every _, supplied in page { supplied.rule.to.is_page() }
+  claim if succeeds { @bytes.size >= old @bytes.size }
+  claim every file: List<u8> {
+    if succeeds and leads_to(@bytes, file) {
+      leads_to(old @bytes, file) and contents.is_page(file, result, rules, page)
+    }
+  }
+
+  var tree = Tree()
+  for parameters, supplied in page {
+    record = @add_query_rule(supplied, rules, shortcuts)
+    tree.put(:query, parameters, record)
+  }
+
+  @add_tree(tree)
+}
+
+fn Writer.add_query_rule(
+  edit self,
+  supplied: QueryRule,
+  rules: RuleSet,
+  shortcuts: [Shortcut],
+) -> Int {
+  proved require chains.are_shortcuts(rules, shortcuts) and supplied.rule.to.is_page()
+  claim if succeeds { @bytes.size >= old @bytes.size }
+  claim every file: List<u8> {
+    if succeeds and leads_to(@bytes, file) {
+      leads_to(old @bytes, file) and contents.is_query_record(file, result, rules, supplied)
+    }
+  }
+
+  query = @add_text(supplied.query)
+  rule = @add_rule(supplied.rule, chains.shortcut_from(rules, supplied.rule.to, shortcuts))
+  @add_words([query, rule])
+}
+
 // Children are written first, so that their parent can hold their offsets.
 fn Writer.add_tree(edit self, tree: Tree) -> Int {
   claim if succeeds { @bytes.size >= old @bytes.size }
@@ -247,16 +316,21 @@ fn Writer.add_node(edit self, node: Node, offsets: [Int]) -> Int {
   offset
 }
 
-fn Writer.finish(take self, root: Int) -> List<u8> {
+fn Writer.finish(take self, root: Int, pages: Int) -> List<u8> {
   claim if succeeds {
     layout.is_sealed(result) and layout.root(result) == root and leads_to(old @bytes, result)
   }
 
+  claim if succeeds { layout.pages_root(result) == pages }
+
   var bytes = take @bytes
+  if pages != layout.nothing { bytes.put_le32(to_word(pages)) }
+  version: u32 = if pages == layout.nothing { layout.version } else { layout.query_version }
   bytes[..layout.version_at].copy_from(layout.magic)
-  bytes.store_le32(layout.version_at, layout.version)
+  bytes.store_le32(layout.version_at, version)
   bytes.store_le32(layout.root_at, to_word(root))
-  bytes.store_le32(layout.checksum_at, crc.crc32(0, bytes[layout.root_at..]))
+  checksum = crc.crc32(layout.checksum_start(version), bytes[layout.root_at..])
+  bytes.store_le32(layout.checksum_at, checksum)
   bytes
 }
 

@@ -21,6 +21,31 @@ test "the layout, worked by hand" {
     == concat(["RMAP", words([2, crc.crc32(0, body)]), body])
 }
 
+test "the layout with a query rule, worked by hand" {
+  body = concat([
+    words([16]),                           // 12: the root
+    words([0, 0, 0]),                      // 16: the root, with no other rules
+    pooled("b&a=1"),                       // 28
+    pooled("/b"),                          // 37
+    pooled("Law"),                         // 43
+    pooled(""),                            // 50
+    pooled("a.csv"),                       // 54
+    words([37, 37, 1, 1, 43, 50, 54, 2]),  // 63: the rule
+    words([28, 63]),                       // 95: the query record
+    words([95, 0, 0]),                     // 103: the node for a=1 and b
+    pooled("62 "),                         // 115
+    words([0, 0, 1, 115, 103]),            // 122: the node for a=1
+    pooled("61 31"),                       // 142
+    words([0, 0, 1, 142, 122]),            // 151: the top of the page's tree
+    words([151, 0, 0]),                    // 171: the node for /old
+    pooled("old"),                         // 183
+    words([0, 0, 1, 183, 171]),            // 190: the root of the tree of pages
+    words([190]),
+  ])
+  expect compile_rows(["query,/old?b&a=1,/b,Law"])
+    == concat(["RMAP", words([3, crc.crc32(1, body)]), body])
+}
+
 test "a destination, a department or a segment is stored once" {
   bytes = compile_rows(["exact,/a/page,/new,Law", "exact,/b/page,/new,Law", "folder,/c,/new/,Law"])
   for text in ["/new", "Law", "page"] { expect bytes.find_all_bytes(text).size == 1 }

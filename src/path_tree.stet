@@ -3,7 +3,8 @@ import ./address { Segments }
 import ./layout
 import ./rule_set { Kind }
 
-// The rules are offsets in the file, and the children are positions in the Tree.
+// The rules are offsets in the file, and the children are positions in the Tree. Query rules have
+// trees of their own, in which they take the place of exact rules.
 pub data Node {
   exact: Int = layout.nothing,
   folder: Int = layout.nothing,

@@ -11,7 +11,15 @@ pub fn build_summary(rules: RuleSet, compiled: Compiled) -> Text {
   exact = rules.exact.size.with_noun("exact rule")
   folders = rules.folders.size.with_noun("folder rule")
   shortened = compiled.shortened_count.with_commas()
-  "{exact} ({shortened} shortened) and {folders} in {compiled.bytes.size.with_noun("byte")}"
+  size = compiled.bytes.size.with_noun("byte")
+  "{exact} ({shortened} shortened){query_summary(rules, compiled)} and {folders} in {size}"
+}
+
+fn query_summary(rules: RuleSet, compiled: Compiled) -> Text {
+  var count = 0
+  for _, page in rules.queries { count += page.size }
+  if count == 0 { return "" }
+  ", {count.with_noun("query rule")} ({compiled.shortened_query_count.with_commas()} shortened)"
 }
 
 // Lists a loop's rules, each with those who supplied it.
