@@ -2,6 +2,7 @@
 part proofs/address
 
 import url
+import ./query_string { Parameter, Parameters }
 
 // The parts of a path between its slashes. /a/b is ["a", "b"], /a/ is ["a", ""] and / is [""].
 pub type Segments = List<Text>
@@ -232,6 +233,10 @@ fn without_detours(path: [Text]) -> Segments {
 
   if path.last() is some("" | "." | "..") { kept.push("") }
   kept
+}
+
+pub spec fn Address.has_parameter(self, parameter: Parameter) -> Bool {
+  @query is some(query) and query_string.has(query, parameter)
 }
 
 // Returns where a visitor of this address lands when sent to `target`. Their query and fragment go

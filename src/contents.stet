@@ -1,6 +1,6 @@
 // What it means for a file to hold a set of rules. This is only for proofs: the writer is proved to
 // make such a file, and the proofs about lookups start from one.
-import ./address { Segments }
+import ./address { Address, Segments }
 import ./chains { Shortcut }
 import ./layout
 import ./map_file { MapFile, Match }
@@ -85,6 +85,16 @@ pub spec fn is_winner(file: [u8], rules: RuleSet, path: Segments, found: Match?)
       and is_folder_rule(file, winner.rule, rules, path[..winner.depth])
     :query => false
   }
+}
+
+// Whether what was found is the query rule that wins for this visitor, or is none if none matches.
+pub spec fn is_query_winner(file: [u8], rules: RuleSet, at: Address, found: Match?) -> Bool {
+  winner = found else return not rules.has_match(at)
+  winner.kind == :query
+    and winner.depth == at.path.size
+    and rules.wins(at, winner.parameters)
+    and rule_set.query_rule(rules.queries, at.path, winner.parameters) is some(supplied)
+    and is_query_rule(file, winner.query, winner.rule, rules, supplied)
 }
 
 pub proof fn stored_winner_wins(map: MapFile, rules: RuleSet, path: Segments, found: Match?) {

@@ -1,11 +1,13 @@
 // Finds rules in a compiled map by following the offsets in its bytes, without rebuilding the tree.
 // layout.stet describes the records.
-part proofs/map_file
+part query_search, proofs/map_file
 
 import crc
 import ./address { Address }
+import ./contents
 import ./layout { word_size }
-import ./rule_set { Kind, Source }
+import ./query_string { Parameters }
+import ./rule_set { Kind, RuleSet, Source }
 
 // No file can crash the reader, even one that was forged along with its checksum.
 must not panic
@@ -22,7 +24,13 @@ pub type MapFile { pub readonly bytes: List<u8>, root: Offset, pages: Offset }
 type Offset = u32
 
 // The rule that applies to a path, and how many of the path's segments it names.
-pub data Match { kind: Kind, depth: Size, rule: Offset }
+pub data Match {
+  kind: Kind,
+  depth: Size,
+  rule: Offset,
+  query: Offset = layout.nothing,  // The text of a query rule's query.
+  parameters: Parameters = [],     // Those that a query rule matched.
+}
 
 pub fn open(take bytes: List<u8>) -> MapFile {
   claim succeeds == layout.is_sealed(old bytes)
@@ -39,6 +47,7 @@ pub fn open(take bytes: List<u8>) -> MapFile {
   MapFile { bytes, root, pages }
 }
 
+// Finds the exact or folder rule for a path. It only applies if `find_query` finds nothing.
 pub fn MapFile.find(self, path: [Text]) -> Match? {
   claim if succeeds { @is_winner(path, result) }
   claim if layout.is_tree(@bytes) { succeeds and @is_stored_winner(path, result) }
@@ -146,7 +155,7 @@ fn MapFile.child(self, node: Offset, segment: Str) -> Offset? {
     }
 
     middle = (low + high) / 2
-    branch = Int(node) + layout.node_head_size + middle * layout.branch_size
+    branch = branch_at(node, middle)
     label = @bytes_at(@word(branch, 0))
     proof layout.child_is_target(@bytes, node, middle)
     if label == segment.bytes { return @word(branch, 1) }
@@ -154,6 +163,10 @@ fn MapFile.child(self, node: Offset, segment: Str) -> Offset? {
   }
 
   none
+}
+
+inline fn branch_at(node: Offset, index: Int) -> Int {
+  Int(node) + layout.node_head_size + index * layout.branch_size
 }
 
 // Returns the destination that the rule's department wrote.

@@ -68,3 +68,49 @@ test "an offset that leads out of the file is damage, even under a good checksum
   bytes.store_le32(layout.checksum_at, crc.crc32(0, bytes[layout.root_at..]))
   expect open(bytes).find(["sci"]) fails :damaged
 }
+
+fn query_winner(written: Str) -> Text? {
+  map = open(compile_rows([
+    "query,/p?id=7,/seven,Law",
+    "query,/p?lang=fr&id=7,/sept,Law",
+    "query,/p?id=70,/seventy,Law",
+    "query,/p?id-=1,/dash,Law",
+    "query,/p?cat=3,/news,Law",
+    "query,/p?x&y&z,/xyz,Law",
+    "query,/p/q/?id=7,/below,Law",
+    "exact,/p,/search,Law",
+  ]))
+  map.destination(try map.find_query(at(written))).text()
+}
+
+test query_winner {
+  "/p"                        => none
+  "/p?"                       => none
+  "/p?ID=7&id=8&lang=fr&x&y"  => none
+  "/p/?id=7"                  => none
+  "/p/q?id=7"                 => none
+  "/p/q/?id=7"                => "/below"
+  "/p?a&id=8&%69d=7&z"        => "/seven"
+  "/p?id=7&x=1&lang=fr&cat=3" => "/sept"
+  "/p?id=7&cat=3"             => "/news"
+  "/p?id=70&id=7"             => "/seven"
+  "/p?id-=1&id=70"            => "/seventy"
+  "/p?z&lang=fr&y=&id=7&x"    => "/xyz"
+}
+
+// Each bit of a number is a parameter.
+fn flags_in(bits: u8) -> List<Text> {
+  List.filled_by(8, bit => bit).filter(bit => (bits >> bit) % 2 == 1).map(bit => "f{bit}")
+}
+
+test "the search finds the rule that looking at every rule does" (drawn: List<u8>) {
+  rules = drawn.filter(bits => bits != 0)
+  rows = rules.map(bits => "query,/p?{flags_in(bits).reversed().join("&")},/{bits},Law")
+  map = open(compile_rows(rows.map(row => row[..])))
+  for visitor in u8(0)..=255 {
+    matching = rules.filter(bits => (bits & visitor) == bits)
+    expect map.find_query(at("/p?{flags_in(visitor).join("&")}"))
+        .map(found => map.destination(found).text())
+      == matching.min_by(bits => (-flags_in(bits).size, flags_in(bits))).map(bits => "/{bits}")
+  }
+}

@@ -41,6 +41,12 @@ pub fn without(query: Str, dropped: Parameters) -> Text? {
   if kept.is_empty() { none } else { kept.join("&") }
 }
 
+// Of two rules that both match, the one with more parameters wins, or else the one that sorts
+// first.
+pub fn beats(one: [Parameter], other: [Parameter]) -> Bool {
+  one.size > other.size or (one.size == other.size and one < other)
+}
+
 pub spec fn has(query: [u8], wanted: Parameter) -> Bool {
   any piece in query.parts('&') { parameter(piece) == wanted }
 }

@@ -175,6 +175,23 @@ spec fn is_query_added(
     }
 }
 
+// Whether a query rule has these parameters, and the visitor has its path and all of them.
+pub spec fn RuleSet.matches(self, at: Address, parameters: Parameters) -> Bool {
+  query_rule(@queries, at.path, parameters) is not none
+    and every parameter in parameters { at.has_parameter(parameter) }
+}
+
+pub spec fn RuleSet.has_match(self, at: Address) -> Bool {
+  any parameters: Parameters { @matches(at, parameters) }
+}
+
+// Whether the query rule with these parameters matches, and beats every other that does.
+pub spec fn RuleSet.wins(self, at: Address, parameters: Parameters) -> Bool {
+  @matches(at, parameters) and every other: Parameters {
+    if @matches(at, other) { other == parameters or query_string.beats(parameters, other) }
+  }
+}
+
 // Whether a folder that has at least this many segments holds the path.
 pub spec fn RuleSet.has_folder(self, path: [Text], least_depth: Int) -> Bool {
   any depth in max(least_depth, 0)..=path.size { @folders.has(path[..depth]) }
