@@ -239,6 +239,13 @@ pub spec fn Address.has_parameter(self, parameter: Parameter) -> Bool {
   @query is some(query) and query_string.has(query, parameter)
 }
 
+// Returns this address without the parameters that a query rule matched.
+pub fn Address.without(self, matched: Parameters) -> Address {
+  claim if @is_tidy() { result.is_tidy() }
+
+  Address { ..self, query: query_string.without(@query else "", matched) }
+}
+
 // Returns where a visitor of this address lands when sent to `target`. Their query and fragment go
 // with them, unless the target has its own.
 pub fn Address.sent_to(self, target: Address) -> Address {

@@ -71,8 +71,14 @@ pub spec fn is_folder_rule(file: [u8], offset: Int, rules: RuleSet, path: Segmen
   layout.is_rule(file, offset, rule, rule.to, 1)
 }
 
+// A query rule that matches beats the other kinds.
+pub spec fn is_winner(file: [u8], rules: RuleSet, at: Address, found: Match?) -> Bool {
+  if rules.has_match(at) { return is_query_winner(file, rules, at, found) }
+  is_path_winner(file, rules, at.path, found)
+}
+
 // Whether what was found is the record of the path's exact rule, or else of its longest folder.
-pub spec fn is_winner(file: [u8], rules: RuleSet, path: Segments, found: Match?) -> Bool {
+pub spec fn is_path_winner(file: [u8], rules: RuleSet, path: Segments, found: Match?) -> Bool {
   winner = found else return not rules.exact.has(path) and not rules.has_folder(path, 0)
   match winner.kind {
     :exact => rules.exact.has(path)
@@ -99,7 +105,7 @@ pub spec fn is_query_winner(file: [u8], rules: RuleSet, at: Address, found: Matc
 
 pub proof fn stored_winner_wins(map: MapFile, rules: RuleSet, path: Segments, found: Match?) {
   require holds(map.bytes, rules), map.is_stored_winner(path, found)
-  claim is_winner(map.bytes, rules, path, found)
+  claim is_path_winner(map.bytes, rules, path, found)
 
   // No record starts at offset 0, so a rule that was given is never taken for nothing.
   prove rules.exact.has(path) == (layout.rule_at(map.bytes, path, :exact) != layout.nothing)

@@ -567,6 +567,83 @@ test "a build's summary counts the query rules, and those that were shortened" w
   })
 }
 
+test "lookup follows the best query rule at every step, and drops what it matched" with scenarios {
+  with_query_map(() => {
+    answers = """
+      /page.php?utm=x&id=7#top -> /bursar/fees?utm=x#top
+      /page.php?id=7&x=1&lang=fr -> /fr/frais?v=2
+      /page.php?id=7&cat=3 -> /news?id=7
+      /page.php?id=70 -> /search?id=70
+      /page.php?ID=7 -> /search?ID=7
+      /page.php?print=&id=9 -> /search?id=9
+      /?t=Main%20Page&q=node%2F7 -> https://wiki.example/main
+      /?t=Main%2BPage&q=node/7 has no rule
+      /cms/page.php?id=7 -> /bursar/fees
+      /old.php?id=7 -> /bursar/fees
+      /old.php -> /search
+      /p -> /home
+
+      """
+    list = answers.lines().map(line => line.cut(' ').0).join("\n")
+    expect run_command("lookup new.map", input: list) == CommandResult { stdout: answers }
+    expect run_command("lookup new.map", input: "/page.php?id=8&&%69d=7&b=%2f&id=7")
+      == CommandResult { stdout: "/page.php?id=8&&id=7&b=%2F&id=7 -> /bursar/fees?id=8&b=%2F\n" }
+  })
+}
+
+test "explain shows a query rule as it was first written, and where chains stop" with scenarios {
+  with_query_map(() => {
+    list = "/old.php?id=7&utm=x\n/page.php?id=7&lang=fr\n/old.php\n"
+    expect run_command("explain new.map", input: list) == CommandResult {
+      stdout: """
+        /old.php?id=7&utm=x -> /bursar/fees?utm=x
+          hop 1 to /page.php?id=7&utm=x, shortened from 2 rules
+            exact /old.php -> /older.php
+              Web (live.csv:4)
+            exact /older.php -> /page.php
+              Web (live.csv:5)
+          hop 2 to /bursar/fees?utm=x, shortened from 2 rules
+            query /page.php?id=7 -> /fees.html
+              Law (cms.csv:2)
+            exact /fees.html -> /bursar/fees
+              Bursar (live.csv:2)
+        /page.php?id=7&lang=fr -> /fr/frais?v=2
+          hop 1 to /fr/frais?v=2
+            query /page.php?lang=fr&id=7 -> /fr/frais?v=2
+              Languages (cms.csv:3)
+              Law (cms.csv:5)
+        /old.php -> /search
+          hop 1 to /page.php, shortened from 2 rules
+            exact /old.php -> /older.php
+              Web (live.csv:4)
+            exact /older.php -> /page.php
+              Web (live.csv:5)
+          hop 2 to /search
+            exact /page.php -> /search
+              Web (live.csv:3)
+
+        """,
+    }
+  })
+}
+
+test "a map with no query rules can be compared with one that has some" with scenarios {
+  with_query_map(() => {
+    expect run_command("build live.csv -o live.map").exit_code == 0
+    list = "/page.php?id=7\n/page.php?id=8\n/fees.html\n"
+    expect run_command("compare live.map new.map -", input: list) == CommandResult {
+      exit_code: 1,
+      stdout: """
+        /page.php?id=7
+          old: /search?id=7
+          new: /bursar/fees
+        2 the same, 1 changed, 0 over the hop limit
+
+        """,
+    }
+  })
+}
+
 test "a query rule that clashes or has a star stops the build" with scenarios {
   with_query_map(() => {
     rows = "query,/page.php?id=7&t=a+b,/fees,Law,\nquery,/page.php?t=a%20b&id=7,/grants,Arts,\n"

@@ -178,6 +178,18 @@ pub fn MapFile.written_destination(self, found: Match) -> Address {
   @destination_at(@word(found.rule, 0), found.kind)
 }
 
+// Returns a query rule's query, as its first source wrote it.
+pub fn MapFile.written_query(self, found: Match) -> Text? {
+  claim found.kind is :query or (succeeds and result is none)
+  claim every stored: Text {
+    if found.kind is :query and layout.text_at(@bytes, found.query) == stored.bytes {
+      succeeds and result == stored
+    }
+  }
+
+  if found.kind is :query { @text_at(found.query) } else { none }
+}
+
 // Returns the destination after shortening.
 pub fn MapFile.destination(self, found: Match) -> Address {
   claim every end: Address {

@@ -4,6 +4,7 @@ import ./chains
 import ./contents
 import ./map_file { MapFile, Match, Unreadable }
 import ./map_writer
+import ./query_string { Parameters }
 import ./routes { Hop, HopLimit, Route }
 import ./rule_set { Kind, Rule, RuleSet }
 
@@ -47,10 +48,12 @@ fn rules_behind(map: MapFile, hop: Hop) -> List<WrittenRule> {
 
   prove every given: RuleSet {
     if contents.holds(map.bytes, given) and hop.is_from(map) {
-      contents.is_winner(map.bytes, given, hop.from.path, hop.rule)
+      contents.is_winner(map.bytes, given, hop.from, hop.rule)
     }
   } by {
-    contents.stored_winner_wins(map, given, hop.from.path, hop.rule)
+    if hop.rule.kind is not :query {
+      contents.stored_winner_wins(map, given, hop.from.path, hop.rule)
+    }
   }
 
   var rules: List<WrittenRule> = [written_rule(map, hop.from, hop.rule)]
@@ -71,7 +74,9 @@ fn rules_behind(map: MapFile, hop: Hop) -> List<WrittenRule> {
     at = rules[previous].rule.to
     found = map.find(at.path) else fail Unreadable.damaged
     prove every given: RuleSet {
-      if contents.holds(map.bytes, given) { contents.is_winner(map.bytes, given, at.path, found) }
+      if contents.holds(map.bytes, given) {
+        contents.is_path_winner(map.bytes, given, at.path, found)
+      }
     }
 
     rules.push(written_rule(map, at, found))
@@ -82,16 +87,18 @@ fn rules_behind(map: MapFile, hop: Hop) -> List<WrittenRule> {
 
 fn written_rule(map: MapFile, at: Address, found: Match) -> WrittenRule {
   claim if succeeds {
-    result.kind == found.kind and result.from == Address { path: at.path[..found.depth] }
+    result.kind == found.kind and result.from.path == at.path[..found.depth]
   }
 
   claim every given: RuleSet {
-    if contents.is_winner(map.bytes, given, at.path, found) { succeeds and result.is_in(given) }
+    if contents.is_winner(map.bytes, given, at, found) {
+      succeeds and result.is_in(given, found.parameters)
+    }
   }
 
   WrittenRule {
     kind: found.kind,
-    from: Address { path: at.path[..found.depth] },
+    from: Address { path: at.path[..found.depth], query: map.written_query(found) },
     rule: Rule { to: map.written_destination(found), sources: map.sources(found) },
   }
 }
@@ -104,7 +111,7 @@ spec fn TracedHop.explains(self, given: RuleSet, hop: Hop) -> Bool {
   @to == hop.to and is_chain(given, hop, @rules)
 }
 
-// Whether it's the hop's one folder rule, or else the whole chain of exact rules from its address.
+// Whether it's the hop's one folder rule, or else the whole chain from its address.
 spec fn is_chain(given: RuleSet, hop: Hop, rules: [WrittenRule]) -> Bool {
   starts_chain(given, hop, rules) and match hop.rule.kind {
     :folder => rules.size == 1
@@ -117,17 +124,23 @@ spec fn starts_chain(given: RuleSet, hop: Hop, rules: [WrittenRule]) -> Bool {
   rules.size > 0
     and rules[0].from.path.size == hop.rule.depth
     and rules[0].from.path.is_prefix_of(hop.from.path)
-    and (every written in rules { written.kind == hop.rule.kind and written.is_in(given) })
+    and rules[0].kind == hop.rule.kind
+    and (every written in rules { written.is_in(given, hop.rule.parameters) })
     and every i in 1..rules.size {
-      rules[i - 1].rule.to.site is none and rules[i].from.path == rules[i - 1].rule.to.path
+      rules[i].kind == :exact
+        and chains.goes_on(given, rules[i - 1].rule.to)
+        and rules[i].from.path == rules[i - 1].rule.to.path
     }
 }
 
-// Whether just this rule was given, with the same destination and the same list of credits.
-spec fn WrittenRule.is_in(self, given: RuleSet) -> Bool {
-  match @kind {
-    :exact => given.exact.get(@from.path) == @rule
-    :folder => given.folders.get(@from.path) == @rule
-    :query => false
+// Whether just this rule was given, with the same destination and the same list of credits. A query
+// rule has to be the one for the parameters that were matched.
+spec fn WrittenRule.is_in(self, given: RuleSet, matched: Parameters) -> Bool {
+  @from.site is none and @from.fragment is none and match @kind {
+    :exact => @from.query is none and given.exact.get(@from.path) == @rule
+    :folder => @from.query is none and given.folders.get(@from.path) == @rule
+    :query => rule_set.query_rule(given.queries, @from.path, matched) is some(supplied)
+      and @from.query == supplied.query
+      and @rule == supplied.rule
   }
 }

@@ -9,7 +9,7 @@ import ./rule_set { RuleSet }
 
 pub type HopLimit = Int where 1 <= it <= 100, "has to be from 1 to 100"
 
-// One redirect. A shortened chain of exact rules is a single hop.
+// One redirect. A shortened chain is a single hop.
 pub data Hop { from: Address, rule: Match, to: Address }
 
 pub type Ending = arrived(Address) | over_limit
@@ -88,7 +88,7 @@ pub proof fn a_hop_moves_the_visitor(map: MapFile, start: Address, limit: HopLim
 }
 
 fn next_hop(map: MapFile, from: Address) -> Hop? {
-  claim if succeeds and from.site is none { map.is_winner(from.path, result?.rule) }
+  claim if succeeds and from.site is none { is_winner(map, from, result?.rule) }
   claim if succeeds and result is some(hop) { hop.from == from and obeys(map, hop) }
   claim if succeeds and result is some(hop) and layout.is_tree(map.bytes) { hop.is_from(map) }
   claim if succeeds and result is some(hop) and from.is_tidy() { hop.to.is_tidy() }
@@ -105,21 +105,27 @@ fn next_hop(map: MapFile, from: Address) -> Hop? {
   }
 
   if from.site is not none { return none }
-  found = map.find(from.path)
-  prove every rules: RuleSet {
-    if contents.holds(map.bytes, rules) { contents.is_winner(map.bytes, rules, from.path, found) }
-  } by {
-    contents.stored_winner_wins(map, rules, from.path, found)
-  }
-
-  rule = try found
+  rule = try winner(map, from)
   destination = map.destination(rule)
   to = match rule.kind {
-    :exact | :query => from.sent_to(destination)
+    :query => from.without(rule.parameters).sent_to(destination)
+    :exact => from.sent_to(destination)
     :folder => from.moved_to(destination, rule.depth)
   }
 
   Hop { from, rule, to }
+}
+
+fn winner(map: MapFile, at: Address) -> Match? {
+  claim if succeeds { is_winner(map, at, result) }
+  claim if succeeds and layout.is_tree(map.bytes) { is_stored_winner(map, at, result) }
+  claim every rules: RuleSet {
+    if contents.holds(map.bytes, rules) {
+      succeeds and contents.is_winner(map.bytes, rules, at, result)
+    }
+  }
+
+  map.find_query(at) else map.find(at.path)
 }
 
 // Whether the hops lead on from the start by these rules, and stop where no rule applies. A route
@@ -135,33 +141,56 @@ pub spec fn Route.follows(self, rules: RuleSet) -> Bool {
     }
 }
 
-// An exact rule beats a folder rule, and leads to where its chain would have, one rule at a time.
-// Otherwise the longest matching folder wins.
+// The best query rule that matches wins, or else an exact rule, or else the longest matching
+// folder.
 spec fn Hop.follows(self, rules: RuleSet) -> Bool {
-  if @from.site is none and rules.exact.has(@from.path) {
-    return not chains.goes_on(rules, @to) and any count: Int {
-      @to == chains.walk(rules, @from.sent_to(rules.exact[@from.path].to), count)
-    }
+  if @from.site is not none { return false }
+  if rules.has_match(@from) {
+    return @rule.kind == :query
+      and rules.wins(@from, @rule.parameters)
+      and rule_set.query_rule(rules.queries, @from.path, @rule.parameters) is some(supplied)
+      and @ends_chain(rules, @from.without(@rule.parameters), supplied.rule.to)
   }
 
-  @from.site is none
-    and @rule.kind == :folder
+  if rules.exact.get(@from.path) is some(exact) {
+    return @rule.kind == :exact and @ends_chain(rules, @from, exact.to)
+  }
+
+  @rule.kind == :folder
     and @rule.depth <= @from.path.size
     and rules.folders.get(@from.path[..@rule.depth]) is some(folder)
     and not rules.has_folder(@from.path, @rule.depth + 1)
     and @lands_at(folder.to)
 }
 
-spec fn is_moved(rules: RuleSet, at: Address) -> Bool {
-  at.site is none and (rules.exact.has(at.path) or rules.has_folder(at.path, 0))
+// Whether the hop ends where its first rule and the rest of the chain would, one rule at a time.
+spec fn Hop.ends_chain(self, rules: RuleSet, visitor: Address, first: Address) -> Bool {
+  not chains.goes_on(rules, @to)
+    and any count: Int { @to == chains.walk(rules, visitor.sent_to(first), count) }
 }
 
-pub spec fn Hop.is_from(self, map: MapFile) -> Bool { map.is_stored_winner(@from.path, @rule) }
+spec fn is_moved(rules: RuleSet, at: Address) -> Bool {
+  at.site is none
+    and (rules.has_match(at) or rules.exact.has(at.path) or rules.has_folder(at.path, 0))
+}
+
+pub spec fn Hop.is_from(self, map: MapFile) -> Bool { is_stored_winner(map, @from, @rule) }
+
+// A query rule that the map's search finds beats the other kinds.
+spec fn is_winner(map: MapFile, at: Address, found: Match?) -> Bool {
+  map.find_query(at) returns query
+    and if query is none { map.is_winner(at.path, found) } else { found == query }
+}
+
+spec fn is_stored_winner(map: MapFile, at: Address, found: Match?) -> Bool {
+  map.find_query(at) returns query
+    and if query is none { map.is_stored_winner(at.path, found) } else { found == query }
+}
 
 // Whether a hop takes the winning rule, and goes to that rule's destination.
 spec fn obeys(map: MapFile, hop: Hop) -> Bool {
   hop.from.site is none
-    and map.is_winner(hop.from.path, hop.rule)
+    and is_winner(map, hop.from, hop.rule)
     and map.destination(hop.rule) returns destination
     and hop.lands_at(destination)
 }
@@ -176,7 +205,8 @@ spec fn Hop.lands_at(self, destination: Address) -> Bool {
     }
   }
 
-  @to.site == destination.site and @to.path == path and @from.keeps_extras(destination, @to)
+  visitor = if @rule.kind is :query { @from.without(@rule.parameters) } else { @from }
+  @to.site == destination.site and @to.path == path and visitor.keeps_extras(destination, @to)
 }
 
 spec fn end_of(start: Address, hops: [Hop]) -> Address {
