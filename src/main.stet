@@ -7,10 +7,11 @@ import ./address { Address }
 import ./chains
 import ./comparison { Tally }
 import ./layout
+import ./loops
 import ./map_file { MapFile, Unreadable }
 import ./map_writer
 import ./padding
-import ./provenance { TracedHop }
+import ./provenance { TracedHop, WrittenRule }
 import ./report
 import ./routes { HopLimit, Route }
 import ./rule_set { RuleSet }
@@ -19,6 +20,11 @@ import ./sheet
 // The only thing that's ever written is a whole map that compiled.
 claim before io.save(_, bytes, _) {
   last map_writer.compile returned compiled and bytes == compiled.bytes
+}
+
+// No loop was found in that map.
+claim before io.save(_, bytes, _) {
+  last loops.report_each(_, searched, _) returned 0 and searched == bytes
 }
 
 // It never takes the place of a file that was seen to hold anything but a map.
@@ -136,16 +142,15 @@ fn build(sheets: [cli.File], out: cli.File) -> Status {
   // This goes on after a bad row, so that one run reports the loops too.
   compiled = map_writer.compile(rules) catch e {
     match e {
-      chains.Loops(loops) => for found in loops.all {
-        io.print_error("redirects: {report.loop_text(rules.exact, found)}")
-      }
+      chains.Loops(known) => loops.report_all(rules, known, print_loop)
       map_writer.TooLarge(_) => complain("the map would be larger than 4 GiB")
     }
 
     return :findings
   }
 
-  if is_refused { return :findings }
+  loop_count = loops.report_each(rules, compiled.bytes, print_loop)
+  if is_refused or loop_count > 0 { return :findings }
 
   // Another file may have taken the map's place while the rules were read and compiled.
   check_replaceable(out)
@@ -153,6 +158,8 @@ fn build(sheets: [cli.File], out: cli.File) -> Status {
   io.print_error(report.build_summary(rules, compiled))
   :fine
 }
+
+fn print_loop(rules: [WrittenRule]) { io.print_error("redirects: {report.loop_text(rules)}") }
 
 // Fails for a regular file, unless it's empty or begins as a map of any version does. A device or a
 // pipe is never read.

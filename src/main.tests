@@ -644,6 +644,34 @@ test "a map with no query rules can be compared with one that has some" with sce
   })
 }
 
+test "a loop through a query rule stops the build, and is listed beside any others" with scenarios {
+  with_query_map(() => {
+    before = read_file_bytes("new.map")
+    write_file(
+      "loop.csv",
+      "{header}query,/page.php?id=7,/fees?id=7,Law,\nexact,/fees,/page.php,Bursar,",
+    )
+    listed = """
+      redirects: a loop of 2 rules:
+        query /page.php?id=7 -> /fees?id=7
+          Law (loop.csv:2)
+        exact /fees -> /page.php
+          Bursar (loop.csv:3)
+
+      """
+    expect run_command("build loop.csv -o new.map")
+      == CommandResult { exit_code: 1, stderr: listed }
+
+    write_file("art.csv", "{header}exact,/a,/a,Art,\nquery,/page.php?id=8,/a,Art,")
+    expect run_command("build loop.csv art.csv -o new.map") == CommandResult {
+      exit_code: 1,
+      stderr: "redirects: a loop of 1 exact rule:\n  exact /a -> /a\n    Art (art.csv:2)\n{listed}",
+    }
+
+    expect read_file_bytes("new.map") == before
+  })
+}
+
 test "a query rule that clashes or has a star stops the build" with scenarios {
   with_query_map(() => {
     rows = "query,/page.php?id=7&t=a+b,/fees,Law,\nquery,/page.php?t=a%20b&id=7,/grants,Arts,\n"

@@ -39,7 +39,7 @@ pub proof fn lookups_are_credited(given: RuleSet, start: Address, limit: HopLimi
 }
 
 // Shortening leaves every rule in the tree, so a chain can be walked again from its first rule.
-fn rules_behind(map: MapFile, hop: Hop) -> List<WrittenRule> {
+pub fn rules_behind(map: MapFile, hop: Hop) -> List<WrittenRule> {
   claim every given: RuleSet {
     if contents.holds(map.bytes, given) and hop.is_from(map) {
       succeeds and is_chain(given, hop, result)

@@ -1,11 +1,11 @@
 // Words the commands' results for the person at the terminal.
 import printf
-import ./address { Address, Segments }
+import ./address { Address }
 import ./comparison { Tally }
 import ./map_writer { Compiled }
 import ./provenance { TracedHop, WrittenRule }
 import ./routes { Route }
-import ./rule_set { Rule, RuleSet, Source }
+import ./rule_set { RuleSet, Source }
 
 pub fn build_summary(rules: RuleSet, compiled: Compiled) -> Text {
   exact = rules.exact.size.with_noun("exact rule")
@@ -23,13 +23,10 @@ fn query_summary(rules: RuleSet, compiled: Compiled) -> Text {
 }
 
 // Lists a loop's rules, each with those who supplied it.
-pub fn loop_text(rules: Map<Segments, Rule>, positions: [Int]) -> Text {
-  var text = "a loop of {positions.size.with_noun("exact rule")}:"
-  for position in positions {
-    from = Address { path: rules.key_at(position) }
-    add_rule(edit text, "  ", WrittenRule { kind: :exact, from, rule: rules.value_at(position) })
-  }
-
+pub fn loop_text(rules: [WrittenRule]) -> Text {
+  noun = if rules.all(written => written.kind is :exact) { "exact rule" } else { "rule" }
+  var text = "a loop of {rules.size.with_noun(noun)}:"
+  for written in rules { add_rule(edit text, "  ", written) }
   text
 }
 

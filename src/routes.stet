@@ -87,7 +87,7 @@ pub proof fn a_hop_moves_the_visitor(map: MapFile, start: Address, limit: HopLim
   }
 }
 
-fn next_hop(map: MapFile, from: Address) -> Hop? {
+pub fn next_hop(map: MapFile, from: Address) -> Hop? {
   claim if succeeds and from.site is none { is_winner(map, from, result?.rule) }
   claim if succeeds and result is some(hop) { hop.from == from and obeys(map, hop) }
   claim if succeeds and result is some(hop) and layout.is_tree(map.bytes) { hop.is_from(map) }

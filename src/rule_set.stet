@@ -81,6 +81,8 @@ pub fn RuleSet.add(edit self, kind: Kind, from: Address, to: Address, source: So
   }
 }
 
+pub fn RuleSet.remove_exact(edit self, path: Segments) { @exact.swap_remove(path) }
+
 fn add_rule(edit rules: Map<Segments, Rule>, from: Segments, to: Address, source: Source) {
   proved require every _, rule in rules { rule.sources.size > 0 }
   claim fails == is_sent_elsewhere(old rules, from, to)
