@@ -5,7 +5,7 @@ import server/scenarios {
   write_file,
 }
 import ./layout
-import ./model { Campus, Draft, Drafts, Journey, Limit, Spelling, Visit }
+import ./model { Campus, Draft, Drafts, Journey, Limit, Spelling, Visit, buildable }
 import ./samples { Padding, control_chars }
 
 const header = "kind,from,to,department,note\n"
@@ -692,16 +692,6 @@ test "a query rule that clashes or has a star stops the build" with scenarios {
 fn build_campus(campus: Campus, map: Str) -> CommandResult {
   for (file, text) in campus.sheets { write_file(file, text) }
   run_command("build a.csv b.csv -o {map}")
-}
-
-// Leaves out each draft that would stop the build.
-fn buildable(drafts: [Draft]) -> Campus {
-  var kept = List<Draft>()
-  for draft in drafts {
-    if Campus(kept + [draft]).is_buildable() { kept.push(draft) }
-  }
-
-  Campus(kept)
 }
 
 fn outcome_of(journey: Journey) -> Text {

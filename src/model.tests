@@ -1,8 +1,9 @@
-// Checks the whole way from CSV to an explained route against a slow reading of SPEC.md, which
+// Checks the whole way from CSV to an explained route against a slow reading of the rules, which
 // keeps the rules in a list, compares plain strings and shortens nothing.
 import sim
 import ./address
 import ./chains
+import ./loops
 import ./map_file
 import ./map_writer
 import ./provenance { WrittenRule }
@@ -32,13 +33,44 @@ table Note  | text: Str {
   two_lines | "Moved\ntwice"
 }
 
+// A parameter, and two ways to write it.
+table Term | name_text: Str | value: Str | plain: Str | escaped: Str {
+  seven    | "id"           | "7/"       | "id=7/"    | "id=7%2F"
+  spaced   | "id x"         | ""         | "id+x"     | "id%20x="
+  seventy  | "id"           | "7/0"      | "id=7/0"   | "id=7%2F0"
+  equals   | "a"            | "="        | "a=="      | "a=%3D"
+}
+
+type Terms = List<Term> where it.size <= 3
+
+fn query_of(terms: [Term], is_escaped: Bool) -> Text {
+  "?{terms.map(term => if is_escaped { term.escaped } else { term.plain }).join("&")}"
+}
+
+fn term_of(piece: Str) -> Term? {
+  Term.all.first_where(term => piece == term.plain or piece == term.escaped)
+}
+
+fn pieces_of(query: Str) -> List<Str> {
+  query.trim_prefix("?").split('&').filter(piece => piece != "")
+}
+
+// Every set of terms, as a query.
+fn all_queries() -> List<Text> {
+  var sets: List<List<Term>> = [[]]
+  for term in Term.all { sets.append(sets.map(set => set + [term])) }
+  sets.map(set => query_of(set, is_escaped: set.size % 2 == 0))
+}
+
 pub type Spelling = plain | escaped | lowercase_escapes | dotted | detour | doubled | no_final_slash
-type Extra = nothing | query | fragment | other_site
+type Extra = nothing | terms(Terms) | query | fragment | other_site
 type Earlier = Int where 0 <= it < 12
 
-// A draft that repeats an earlier one supplies that rule again, as another department.
+// A draft that repeats an earlier one supplies that rule again, as another department. An exact
+// one that has terms is a query rule.
 pub data Draft {
   is_exact: Bool,
+  terms: Terms,
   from: Place,
   to: Place,
   extra: Extra,
@@ -51,10 +83,19 @@ pub data Draft {
 pub type Drafts = List<Draft> where it.size <= 12
 pub type Limit = Int where 1 <= it <= 5
 
-// A folder's paths have no final slash here.
-pub data Move { is_exact: Bool, from: Text, site: Text, to: Text, query: Text, fragment: Text }
+// A folder's paths have no final slash here. A query rule is an exact one with terms, in order.
+pub data Move {
+  is_exact: Bool,
+  terms: List<Term>,
+  from: Text,
+  site: Text,
+  to: Text,
+  query: Text,
+  fragment: Text,
+}
+
 pub data Credit { department: Text, note: Text, file: Text, line: Int }
-pub data PlainRule { move: Move, credits: List<Credit> }
+pub data PlainRule { move: Move, first_query: Text, credits: List<Credit> }
 
 // A row that's refused, and the first row that had already sent its path elsewhere.
 pub data Clash { file: Text, line: Int, earlier: Credit }
@@ -70,12 +111,19 @@ fn moves_of(drafts: [Draft]) -> List<Move> {
       continue
     }
 
+    var terms = draft.terms.sorted_by(term => term.name_text)
+    terms.dedup_by(term => term.name_text)
     moves.push(Move {
       is_exact: draft.is_exact,
+      terms: if draft.is_exact { terms } else { [] },
       from: if draft.is_exact { draft.from.path } else { draft.from.path.trim_suffix("/") },
       site: if draft.extra is :other_site { "http://other" } else { "" },
       to: if draft.is_exact { draft.to.path } else { draft.to.path.trim_suffix("/") },
-      query: if draft.extra is :query { "?{number}" } else { "" },
+      query: match draft.extra {
+        :query => "?{number}"
+        :terms(own) => query_of(own, is_escaped: number % 2 == 0)
+        else => ""
+      },
       fragment: if draft.extra is :fragment { "#{number}" } else { "" },
     })
   }
@@ -98,6 +146,15 @@ fn respelled(path: Str, spelling: Spelling) -> Text {
   }
 }
 
+fn Move.kind(self) -> Str {
+  if not @is_exact { "folder" } else if @terms.is_empty() { "exact" } else { "query" }
+}
+
+fn Move.written_query(self, spelling: Spelling) -> Text {
+  if @terms.is_empty() { return "" }
+  query_of(if spelling is :plain { @terms } else { @terms.reversed() }, spelling is :escaped)
+}
+
 fn Move.cells(self, spelling: Spelling) -> Text {
   slash = if @is_exact { "" } else { "/" }
   var from = respelled("{@from}{slash}", spelling), to = respelled("{@to}{slash}", spelling)
@@ -111,7 +168,7 @@ fn Move.cells(self, spelling: Spelling) -> Text {
   // A rule has to escape a star in a path on the map's own site.
   from = from.replace("*", "%2A")
   if @site == "" { to = to.replace("*", "%2A") }
-  "{if @is_exact { "exact" } else { "folder" }},\"{from}\",\"{to}{@query}{@fragment}\""
+  "{@kind()},\"{from}{@written_query(spelling)}\",\"{to}{@query}{@fragment}\""
 }
 
 pub fn Campus.new(drafts: [Draft]) -> Campus {
@@ -124,7 +181,7 @@ pub fn Campus.new(drafts: [Draft]) -> Campus {
       line = text.count("\n") + 1
       credit = Credit { department: "D{number}", note: draft.note.text, file, line }
       text.add("{moves[number].cells(draft.spelling)},{credit.department},\"{credit.note}\"\n")
-      campus.supply(moves[number], credit)
+      campus.supply(moves[number], draft.spelling, credit)
     }
 
     campus.sheets.push((file, text))
@@ -133,9 +190,10 @@ pub fn Campus.new(drafts: [Draft]) -> Campus {
   campus
 }
 
-fn Campus.supply(edit self, move: Move, credit: Credit) {
+fn Campus.supply(edit self, move: Move, spelling: Spelling, credit: Credit) {
   for edit rule in @rules {
     if rule.move.is_exact != move.is_exact or rule.move.from != move.from { continue }
+    if rule.move.terms != move.terms { continue }
     if rule.move == move {
       rule.credits.push(credit)
     } else {
@@ -145,35 +203,77 @@ fn Campus.supply(edit self, move: Move, credit: Credit) {
     return
   }
 
-  @rules.push(PlainRule { move, credits: [credit] })
+  @rules.push(PlainRule { move, first_query: move.written_query(spelling), credits: [credit] })
 }
 
-fn Campus.exact_rule(self, path: Str) -> PlainRule? {
-  @rules.first_where(rule => rule.move.is_exact and rule.move.from == path)
-}
-
-fn Campus.winner(self, path: Str) -> PlainRule? {
-  if @exact_rule(path) is some(rule) { return rule }
+// An exact rule matches as a query rule with no terms would, so any other beats it.
+fn Campus.page_rule(self, at: Visit) -> PlainRule? {
+  own = pieces_of(at.query).filter_map(piece => term_of(piece))
   @rules
-    .filter(rule => not rule.move.is_exact and "{path}/".starts_with("{rule.move.from}/"))
+    .filter(
+      rule => rule.move.is_exact
+        and rule.move.from == at.path
+        and rule.move.terms.all(term => own.has(term))
+    )
+    .min_by(
+      rule => (-rule.move.terms.size, rule.move.terms.map(term => (term.name_text, term.value)))
+    )
+}
+
+fn Campus.has_query_rule(self, path: Str) -> Bool {
+  @rules.any(rule => rule.move.from == path and not rule.move.terms.is_empty())
+}
+
+fn Campus.winner(self, at: Visit) -> PlainRule? {
+  if @page_rule(at) is some(rule) { return rule }
+  @rules
+    .filter(rule => not rule.move.is_exact and "{at.path}/".starts_with("{rule.move.from}/"))
     .max_by(rule => rule.move.from.size)
 }
 
-// Returns the paths from which exact rules lead back to where they started.
-fn Campus.looping_paths(self) -> List<Text> {
-  @rules.filter(rule => rule.move.is_exact).map(rule => rule.move.from).filter(first => {
-    var path = copy first
-    for _ in 0..@rules.size {
-      rule = @exact_rule(path) else return false
-      path = rule.move.site + rule.move.to
-      if path == first { return true }
+// Returns each loop that any address falls into, by following every page with every set of terms.
+fn Campus.loops(self) -> List<List<Text>> {
+  var found = Set<List<Text>>()
+  queries = all_queries()
+  for path in Set.of(@rules.filter(rule => rule.move.is_exact).map(rule => rule.move.from)) {
+    for query in queries {
+      if @loop_from(Visit { path, query, fragment: "" }) is some(met) { found.add(rotated(met)) }
     }
+  }
 
-    false
-  })
+  found.keys().sorted()
 }
 
-pub fn Campus.is_buildable(self) -> Bool { @clashes.is_empty() and @looping_paths().is_empty() }
+fn Campus.loop_from(self, start: Visit) -> List<Text>? {
+  var trail = List<Visit>(), met = List<Text>(), at = start
+  while not trail.has(at) {
+    rule = try @page_rule(at)
+    if rule.move.site != "" { return none }
+    trail.push(at)
+    met.push(rule.text())
+    at = at.after(rule.move)
+  }
+
+  copy met[(try trail.find(at))..]
+}
+
+// A loop is the same wherever its list starts.
+fn rotated(met: [Text]) -> List<Text> {
+  List.filled_by(met.size, first => met[first..] + met[..first]).min()
+    else panic("a loop has a rule")
+}
+
+pub fn Campus.is_buildable(self) -> Bool { @clashes.is_empty() and @loops().is_empty() }
+
+// Leaves out each draft that would stop the build.
+pub fn buildable(drafts: [Draft]) -> Campus {
+  var kept = List<Draft>()
+  for draft in drafts {
+    if Campus(kept + [draft]).is_buildable() { kept.push(draft) }
+  }
+
+  Campus(kept)
+}
 
 // A hop's rules are written as "exact /a /b?1" or "folder /a /b", each with its credits.
 pub data PlainHop { to: Text, rules: List<(Text, List<Credit>)> }
@@ -189,6 +289,7 @@ pub fn visits() -> List<Visit> {
     place => [
       Visit { path: place.path, query: "", fragment: "" },
       Visit { path: place.path, query: "?mine", fragment: "#mine" },
+      Visit { path: place.path, query: "?id=7%2F0&&mine&id+x&id=7/&id=7/0", fragment: "#mine" },
       Visit { path: place.path.trim_suffix("/") + "/x/", query: "?mine", fragment: "" },
     ].list()
   )
@@ -202,28 +303,38 @@ fn or_top(path: Str) -> Str {
   if path == "" { "/" } else { path }
 }
 
-fn Move.text(self) -> Text {
-  kind = if @is_exact { "exact" } else { "folder" }
-  "{kind} {or_top(@from)} {@site}{or_top(@to)}{@query}{@fragment}"
+fn PlainRule.text(self) -> Text {
+  Move { from, site, to, query, fragment, .. } = @move
+  "{@move.kind()} {or_top(from)}{@first_query} {site}{or_top(to)}{query}{fragment}"
+}
+
+fn Visit.after(self, move: Move) -> Visit {
+  var at = Visit { ..self, path: or_top(move.to + @path[move.from.size..]) }
+  if not move.terms.is_empty() {
+    kept = pieces_of(@query).filter(piece => not move.terms.any(term => term_of(piece) == term))
+    at.query = if kept.is_empty() { "" } else { "?{kept.join("&")}" }
+  }
+
+  if move.query != "" { at.query = move.query }
+  if move.fragment != "" { at.fragment = move.fragment }
+  at
 }
 
 pub fn Campus.journey(self, visit: Visit, limit: Int) -> Journey {
   start = visit.written(:plain)
   var at = visit, site = "", hops = List<PlainHop>(), was_exact = false
-  while site == "" and @winner(at.path) is some(PlainRule { move, credits }) {
-    if not (was_exact and move.is_exact) {
+  while site == "" and @winner(at) is some(rule) {
+    if not (was_exact and rule.move.is_exact) or @has_query_rule(at.path) {
       if hops.size == limit { return Journey { start, hops, end: none } }
       hops.push(PlainHop { to: "", rules: [] })
     }
 
-    site = move.site
-    at.path = or_top(move.to + at.path[move.from.size..])
-    if move.query != "" { at.query = move.query }
-    if move.fragment != "" { at.fragment = move.fragment }
+    site = rule.move.site
+    at = at.after(rule.move)
     edit hop = hops[hops.size - 1]
     hop.to = site + at.written(:plain)
-    hop.rules.push((move.text(), credits))
-    was_exact = move.is_exact
+    hop.rules.push((rule.text(), rule.credits))
+    was_exact = rule.move.is_exact
   }
 
   Journey { start, hops, end: site + at.written(:plain) }
@@ -252,28 +363,61 @@ fn compiled_journey(map: map_file.MapFile, written: Str, limit: Limit) -> Journe
   }
 }
 
-test "a compiled map agrees with following the rules one by one" (
-  drafts: Drafts,
-  spelling: Spelling,
-  limit: Limit,
-) {
-  campus = Campus(drafts)
+fn check_against(campus: Campus, visited: [Visit], spelling: Spelling, limit: Limit) {
   var rules = RuleSet(), problems = List<Problem>()
   for (file, text) in campus.sheets { problems.append(sheet.read_into(edit rules, file, text)) }
   expect problems.map(clash_of) == campus.clashes
 
   // A clash would stop a build. The other rules are compiled here anyway, to try more of them.
-  compiled = map_writer.compile(rules) catch chains.Loops(loops) {
-    reported = loops.all.flat_map(found => found.map(rule => rules.exact.key_at(rule)))
-    expect reported.map(path => "/{path.join("/")}").sorted() == campus.looping_paths().sorted()
+  var reported = List<List<Text>>()
+  compiled = map_writer.compile(rules) catch chains.Loops(known) {
+    loops.report_all(rules, known, found => reported.push(loop_of(found)))
+    expect reported.sorted() == campus.loops()
     return
   }
 
-  expect campus.looping_paths().is_empty()
+  count = loops.report_each(rules, compiled.bytes, found => reported.push(loop_of(found)))
+  expect reported.sorted() == campus.loops() and count == reported.size
   map = map_file.open(compiled.bytes)
-  for visit in visits() {
+  for visit in visited {
     expect compiled_journey(map, visit.written(spelling), limit) == campus.journey(visit, limit)
   }
+}
+
+fn loop_of(found: [WrittenRule]) -> List<Text> { rotated(found.map(rule => described(rule).0)) }
+
+test "a compiled map agrees with following the rules one by one" (
+  drafts: Drafts,
+  spelling: Spelling,
+  limit: Limit,
+) {
+  check_against(Campus(drafts), visits(), spelling, limit)
+}
+
+// Puts a draft on one of three pages, so that query rules often compete, chain and loop.
+fn crowded(draft: Draft, own: Terms?) -> Draft {
+  Draft {
+    ..draft,
+    is_exact: true,
+    from: Place.all[Int(draft.from) % 3],
+    to: Place.all[Int(draft.to) % 3],
+    extra: if own is some(terms) { :terms(terms) } else { :nothing },
+    repeats: none,
+  }
+}
+
+type CrowdedDrafts = List<(Draft, Terms?)> where it.size <= 12
+
+test "on crowded pages, every query takes the model's route, and just its loops are listed" (
+  drawn: CrowdedDrafts,
+  limit: Limit,
+) {
+  drafts = drawn.map(((draft, own)) => crowded(draft, own))
+  visited = Place.all[..3].flat_map(place => {
+    all_queries().map(query => Visit { path: place.path, query, fragment: "" })
+  })
+
+  check_against(Campus(drafts), visited, :plain, limit)
 }
 
 // The memory that it takes to read and compile a campus's sheets, if each is given many times.
