@@ -239,11 +239,35 @@ pub spec fn Address.has_parameter(self, parameter: Parameter) -> Bool {
   @query is some(query) and query_string.has(query, parameter)
 }
 
+pub spec fn Address.has_any_parameter(self) -> Bool {
+  any parameter: Parameter { @has_parameter(parameter) }
+}
+
 // Returns this address without the parameters that a query rule matched.
 pub fn Address.without(self, matched: Parameters) -> Address {
+  claim @loses(matched, result)
+  claim every parameter: Parameter {
+    result.has_parameter(parameter) == (@has_parameter(parameter) and not matched.has(parameter))
+  }
+
   claim if @is_tidy() { result.is_tidy() }
 
+  proof pieces_are_spelled((@query else "").bytes)
+  proof joins_spelled(query_string.pieces_left((@query else "").bytes, matched))
   Address { ..self, query: query_string.without(@query else "", matched) }
+}
+
+// Whether what's left is this address, with just the pieces of its query that weren't matched.
+pub spec fn Address.loses(self, matched: Parameters, left: Address) -> Bool {
+  others = query_string.pieces_left(@query else "", matched)
+  left.site == @site
+    and left.path == @path
+    and left.fragment == @fragment
+    and if left.query is some(query) {
+      others.size > 0 and query.bytes == others.join("&")
+    } else {
+      others.is_empty()
+    }
 }
 
 // Returns where a visitor of this address lands when sent to `target`. Their query and fragment go

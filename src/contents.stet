@@ -22,7 +22,7 @@ pub spec fn holds(file: [u8], rules: RuleSet) -> Bool {
 // Whether the tree at this offset has each page that has query rules, and no other.
 pub spec fn has_pages(file: [u8], top: Int, rules: RuleSet) -> Bool {
   if rules.queries.is_empty() { return top == layout.nothing }
-  layout.is_tree_below(file, top) and every path: Segments {
+  top != layout.nothing and layout.is_tree_below(file, top) and every path: Segments {
     is_page(file, layout.entry_at(file, top, path), rules, rules.queries.get(path))
   }
 }
@@ -30,7 +30,7 @@ pub spec fn has_pages(file: [u8], top: Int, rules: RuleSet) -> Bool {
 // Whether the tree at this offset has each of the page's rules under its parameters, and no other.
 pub spec fn is_page(file: [u8], top: Int, rules: RuleSet, found: Page?) -> Bool {
   page = found else return top == layout.nothing
-  layout.is_tree_below(file, top) and every parameters: Parameters {
+  top != layout.nothing and layout.is_tree_below(file, top) and every parameters: Parameters {
     is_query_record(file, layout.entry_at(file, top, parameters), rules, page.get(parameters))
   }
 }
@@ -49,6 +49,7 @@ pub spec fn is_query_rule(
   rules: RuleSet,
   supplied: QueryRule,
 ) -> Bool {
+  opaque
   layout.text_at(file, query) == supplied.query.bytes and any shortcut: Shortcut {
     chains.is_right(rules, supplied.rule.to, shortcut)
       and shortcut.length <= rules.exact.size + 1
@@ -73,6 +74,7 @@ pub spec fn is_folder_rule(file: [u8], offset: Int, rules: RuleSet, path: Segmen
 
 // A query rule that matches beats the other kinds.
 pub spec fn is_winner(file: [u8], rules: RuleSet, at: Address, found: Match?) -> Bool {
+  opaque
   if rules.has_match(at) { return is_query_winner(file, rules, at, found) }
   is_path_winner(file, rules, at.path, found)
 }
@@ -120,5 +122,64 @@ pub proof fn stored_winner_wins(map: MapFile, rules: RuleSet, path: Segments, fo
     )
       and rules.folders.has(path[..depth])
         == (layout.rule_at(map.bytes, path[..depth], :folder) != layout.nothing)
+  }
+}
+
+pub proof fn has_query_trees(file: [u8], rules: RuleSet) {
+  require holds(file, rules)
+  claim layout.has_query_trees(file)
+
+  prove every path: Segments {
+    layout.page_at(file, path) == layout.nothing
+      or layout.is_page_tree(file, layout.page_at(file, path))
+  } by {
+    prove is_page(file, layout.page_at(file, path), rules, rules.queries.get(path))
+  }
+}
+
+proof fn has_query_record(file: [u8], rules: RuleSet, path: Segments, parameters: Parameters) {
+  require has_pages(file, layout.pages_root(file), rules)
+
+  spec found = rule_set.query_rule(rules.queries, path, parameters)
+  claim is_query_record(file, layout.query_at(file, path, parameters), rules, found)
+  claim (layout.query_at(file, path, parameters) == layout.nothing) == (found is none)
+
+  prove is_page(file, layout.page_at(file, path), rules, rules.queries.get(path))
+}
+
+proof fn stored_query_wins(map: MapFile, rules: RuleSet, at: Address, found: Match?) {
+  require holds(map.bytes, rules), map.is_stored_query_winner(at, found)
+  claim is_query_winner(map.bytes, rules, at, found)
+
+  prove every parameters: Parameters {
+    map.has_match(at, parameters) == rules.matches(at, parameters)
+  } by {
+    has_query_record(map.bytes, rules, at.path, parameters)
+  }
+
+  if found is some(winner) {
+    has_query_record(map.bytes, rules, at.path, winner.parameters)
+    prove every other: Parameters {
+      if rules.matches(at, other) {
+        other == winner.parameters or query_string.beats(winner.parameters, other)
+      }
+    } by {
+      prove map.has_match(at, other)
+      query_string.one_wins(other, winner.parameters)
+    }
+
+    prove rules.wins(at, winner.parameters)
+  }
+}
+
+pub proof fn stored_rule_wins(map: MapFile, rules: RuleSet, at: Address, found: Match?) {
+  require holds(map.bytes, rules), map.is_stored_choice(at, found)
+  claim is_winner(map.bytes, rules, at, found)
+
+  if found?.kind == :query {
+    stored_query_wins(map, rules, at, found)
+  } else {
+    stored_query_wins(map, rules, at, none)
+    stored_winner_wins(map, rules, at.path, found)
   }
 }

@@ -153,6 +153,32 @@ pub spec fn entry_at(file: [u8], top: Int, path: [Text]) -> u32 {
   word(file, node, 0) else nothing
 }
 
+// The top of the tree of this page's query rules, or nothing.
+pub spec fn page_at(file: [u8], path: [Text]) -> u32 {
+  if pages_root(file) == nothing { nothing } else { entry_at(file, pages_root(file), path) }
+}
+
+// The offset of the query record for just this path and these parameters, or nothing.
+pub spec fn query_at(file: [u8], path: [Text], parameters: [Text]) -> u32 {
+  top = page_at(file, path)
+  if top == nothing { nothing } else { entry_at(file, top, parameters) }
+}
+
+// Whether the tree of pages is whole, and so is each page's tree and each query record.
+pub spec fn has_query_trees(file: [u8]) -> Bool {
+  pages_root(file) == nothing
+    or (is_tree_below(file, pages_root(file)) and every path: Segments {
+      page_at(file, path) == nothing or is_page_tree(file, page_at(file, path))
+    })
+}
+
+pub spec fn is_page_tree(file: [u8], top: Int) -> Bool {
+  is_tree_below(file, top) and every parameters: Segments {
+    record = entry_at(file, top, parameters)
+    record == nothing or (word(file, record, 0) is not none and word(file, record, 1) is not none)
+  }
+}
+
 // The offset of the rule of this kind that's stored for just this path, or nothing.
 pub spec fn rule_at(file: [u8], path: [Text], kind: Kind) -> u32 {
   node = node_at(file, root(file), path) else return nothing

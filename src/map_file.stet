@@ -1,13 +1,12 @@
 // Finds rules in a compiled map by following the offsets in its bytes, without rebuilding the tree.
 // layout.stet describes the records.
-part query_search, proofs/map_file
+part query_search, proofs/map_file, proofs/query_search
 
 import crc
 import ./address { Address }
-import ./contents
 import ./layout { word_size }
-import ./query_string { Parameters }
-import ./rule_set { Kind, RuleSet, Source }
+import ./query_string { Parameter, Parameters }
+import ./rule_set { Kind, Source }
 
 // No file can crash the reader, even one that was forged along with its checksum.
 must not panic
@@ -47,7 +46,23 @@ pub fn open(take bytes: List<u8>) -> MapFile {
   MapFile { bytes, root, pages }
 }
 
-// Finds the exact or folder rule for a path. It only applies if `find_query` finds nothing.
+// Finds the rule that wins for a visitor. A query rule that matches beats the other kinds.
+pub fn MapFile.choose(self, at: Address) -> Match? {
+  claim if succeeds { result?.kind == :query or @is_winner(at.path, result) }
+  claim if layout.is_tree(@bytes) and layout.has_query_trees(@bytes) {
+    succeeds and @is_stored_choice(at, result)
+  }
+
+  @find_query(at) else @find(at.path)
+}
+
+pub spec fn MapFile.is_stored_choice(self, at: Address, found: Match?) -> Bool {
+  opaque
+  if found?.kind == :query { return @is_stored_query_winner(at, found) }
+  @is_stored_query_winner(at, none) and @is_stored_winner(at.path, found)
+}
+
+// Finds the exact or folder rule for a path.
 pub fn MapFile.find(self, path: [Text]) -> Match? {
   claim if succeeds { @is_winner(path, result) }
   claim if layout.is_tree(@bytes) { succeeds and @is_stored_winner(path, result) }

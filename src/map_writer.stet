@@ -20,7 +20,7 @@ pub fn compile(rules: RuleSet) -> Compiled {
   shortcuts = chains.shorten(rules)
   var writer = Writer {}, tree = Tree()
   for position, shortcut in shortcuts {
-    invariant writer.bytes.size >= position * layout.rule_head_size
+    invariant writer.bytes.size >= (position + 1) * layout.rule_head_size
     invariant every path: Segments { tree.rule_at(path, :folder) == layout.nothing }
     invariant every path: Segments {
       (rules.exact.position(path) else position) < position
@@ -43,7 +43,7 @@ pub fn compile(rules: RuleSet) -> Compiled {
 
   // Where a folder rule leads next depends on the rest of the path, so it's never shortened.
   for path, folder in rules.folders {
-    invariant writer.bytes.size >= rules.exact.size * layout.rule_head_size
+    invariant writer.bytes.size >= (rules.exact.size + 1) * layout.rule_head_size
     invariant every other: Segments {
       rules.folders.has(other) or tree.rule_at(other, :folder) == layout.nothing
     }
@@ -188,11 +188,25 @@ fn Writer.add_pages(edit self, rules: RuleSet, shortcuts: [Shortcut]) -> Int {
   if rules.queries.is_empty() { return layout.nothing }
   var tree = Tree()
   for path, page in rules.queries {
+    invariant @bytes.size >= old @bytes.size
+    invariant every other: Segments {
+      rules.queries.has(other) or tree.rule_at(other, :exact) == layout.nothing
+    }
+
+    invariant every file: List<u8> {
+      if leads_to(@bytes, file) {
+        leads_to(old @bytes, file) and every other: Segments {
+          _rest.has(other)
+            or contents.is_page(file, tree.rule_at(other, :exact), rules, rules.queries.get(other))
+        }
+      }
+    }
+
     top = @add_page(page, rules, shortcuts)
     tree.put(:query, path, top)
   }
 
-  @add_tree(tree)
+  @add_entries(tree)
 }
 
 fn Writer.add_page(edit self, page: Page, rules: RuleSet, shortcuts: [Shortcut]) -> Int {
@@ -207,11 +221,25 @@ fn Writer.add_page(edit self, page: Page, rules: RuleSet, shortcuts: [Shortcut])
 
   var tree = Tree()
   for parameters, supplied in page {
+    invariant @bytes.size >= old @bytes.size
+    invariant every other: Segments {
+      page.has(other) or tree.rule_at(other, :exact) == layout.nothing
+    }
+
+    invariant every file: List<u8> {
+      if leads_to(@bytes, file) {
+        leads_to(old @bytes, file) and every other: Segments {
+          _rest.has(other)
+            or contents.is_query_record(file, tree.rule_at(other, :exact), rules, page.get(other))
+        }
+      }
+    }
+
     record = @add_query_rule(supplied, rules, shortcuts)
     tree.put(:query, parameters, record)
   }
 
-  @add_tree(tree)
+  @add_entries(tree)
 }
 
 fn Writer.add_query_rule(
@@ -231,6 +259,28 @@ fn Writer.add_query_rule(
   query = @add_text(supplied.query)
   rule = @add_rule(supplied.rule, chains.shortcut_from(rules, supplied.rule.to, shortcuts))
   @add_words([query, rule])
+}
+
+// Adds a tree of pages or of parameters.
+fn Writer.add_entries(edit self, tree: Tree) -> Int {
+  claim if succeeds { @bytes.size >= old @bytes.size }
+  claim every file: List<u8> {
+    if succeeds and leads_to(@bytes, file) {
+      leads_to(old @bytes, file)
+        and result != layout.nothing
+        and layout.is_tree_below(file, result)
+        and every path: Segments {
+          layout.entry_at(file, result, path) == tree.rule_at(path, :exact)
+        }
+    }
+  }
+
+  top = @add_tree(tree)
+  prove every file: List<u8> {
+    if leads_to(@bytes, file) { has_path(file, top, tree, []) }
+  }
+
+  top
 }
 
 // Children are written first, so that their parent can hold their offsets.

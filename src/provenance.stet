@@ -51,9 +51,7 @@ pub fn rules_behind(map: MapFile, hop: Hop) -> List<WrittenRule> {
       contents.is_winner(map.bytes, given, hop.from, hop.rule)
     }
   } by {
-    if hop.rule.kind is not :query {
-      contents.stored_winner_wins(map, given, hop.from.path, hop.rule)
-    }
+    contents.stored_rule_wins(map, given, hop.from, hop.rule)
   }
 
   var rules: List<WrittenRule> = [written_rule(map, hop.from, hop.rule)]
@@ -76,6 +74,14 @@ pub fn rules_behind(map: MapFile, hop: Hop) -> List<WrittenRule> {
     prove every given: RuleSet {
       if contents.holds(map.bytes, given) {
         contents.is_path_winner(map.bytes, given, at.path, found)
+      }
+    }
+
+    prove every given: RuleSet {
+      if contents.holds(map.bytes, given) and hop.is_from(map) {
+        chains.goes_on(given, at)
+          and found.kind == :exact
+          and contents.is_winner(map.bytes, given, at, found)
       }
     }
 
@@ -113,6 +119,7 @@ spec fn TracedHop.explains(self, given: RuleSet, hop: Hop) -> Bool {
 
 // Whether it's the hop's one folder rule, or else the whole chain from its address.
 spec fn is_chain(given: RuleSet, hop: Hop, rules: [WrittenRule]) -> Bool {
+  opaque
   starts_chain(given, hop, rules) and match hop.rule.kind {
     :folder => rules.size == 1
     :exact | :query => not chains.goes_on(given, rules[rules.size - 1].rule.to)

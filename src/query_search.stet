@@ -2,16 +2,12 @@
 // parameters name, so it doesn't look at a page's other rules.
 part of map_file
 
-pub fn MapFile.find_query(self, at: Address) -> Match? {
+fn MapFile.find_query(self, at: Address) -> Match? {
   claim if succeeds and result is some(found) {
     found.kind == :query and found.depth == at.path.size
   }
 
-  claim every rules: RuleSet {
-    if contents.holds(@bytes, rules) {
-      succeeds and contents.is_query_winner(@bytes, rules, at, result)
-    }
-  }
+  claim if layout.has_query_trees(@bytes) { succeeds and @is_stored_query_winner(at, result) }
 
   if @pages == layout.nothing { return none }
   query = try at.query
@@ -26,10 +22,45 @@ pub fn MapFile.find_query(self, at: Address) -> Match? {
   }
 }
 
+// Whether it's the best of the stored query rules that match, in the layout's own terms.
+pub spec fn MapFile.is_stored_query_winner(self, at: Address, found: Match?) -> Bool {
+  winner = found else return every other: Parameters { not @has_match(at, other) }
+  record = layout.query_at(@bytes, at.path, winner.parameters)
+  winner.kind == :query
+    and winner.depth == at.path.size
+    and @has_match(at, winner.parameters)
+    and layout.word(@bytes, record, 0) == winner.query
+    and layout.word(@bytes, record, 1) == winner.rule
+    and every other: Parameters {
+      if @has_match(at, other) { not query_string.beats(other, winner.parameters) }
+    }
+}
+
+pub spec fn MapFile.has_match(self, at: Address, parameters: Parameters) -> Bool {
+  parameters.size > 0
+    and query_string.is_ascending(parameters)
+    and layout.query_at(@bytes, at.path, parameters) != layout.nothing
+    and every parameter in parameters { at.has_parameter(parameter) }
+}
+
 // Returns the top of the tree of this page's query rules.
 fn MapFile.page(self, path: [Text]) -> Offset? {
+  claim if @pages != layout.nothing and layout.is_tree_below(@bytes, @pages) {
+    succeeds
+      and result != layout.nothing
+      and (result else layout.nothing) == layout.page_at(@bytes, path)
+  }
+
   var node = @pages
-  for segment in path { node = try @child(node, segment) }
+  for depth, segment in path {
+    invariant if layout.is_tree_below(@bytes, @pages) {
+      layout.node_at(@bytes, @pages, path[..depth]) == Int(node)
+    }
+
+    proof goes_through(@bytes, @pages, path, depth + 1)
+    node = try @child(node, segment)
+  }
+
   @rule_of(node, :query)
 }
 
@@ -39,22 +70,70 @@ data Best { parameters: Parameters, record: Offset }
 data Fork { node: Offset, next: Size }
 
 fn MapFile.best_below(self, top: Offset, wanted: Parameters) -> Best? {
+  spec is_sound = layout.is_tree_below(@bytes, top) and query_string.is_ascending(wanted)
+  claim if is_sound {
+    succeeds and is_candidate(@bytes, top, wanted, result) and every key: Parameters {
+      if is_wanted(@bytes, top, wanted, key) { is_beaten(key, result) }
+    }
+  }
+
   var forks: List<Fork> = [Fork { node: top, next: 0 }], chosen = Parameters(), best: Best? = none
   while forks.last() is some(fork) {
+    invariant forks.is_empty() or forks.size == chosen.size + 1
+    invariant if is_sound { is_candidate(@bytes, top, wanted, best) }
+    invariant if is_sound and forks.size > 0 { is_way_down(@bytes, top, wanted, forks, chosen) }
+    invariant every key: Parameters {
+      if is_sound and is_wanted(@bytes, top, wanted, key) {
+        is_beaten(key, best) or is_ahead(key, wanted, forks, chosen)
+      }
+    }
+
+    spec (forks_before, chosen_before, best_before) = (forks, chosen, best)
+    prove if is_sound { layout.is_node(@bytes, fork.node) }
+    branch = @next_branch(fork, wanted)
+
     // A rule below a branch can only add parameters that come later, which may be too few to win.
     fewest = best?.parameters.size else 0
-    if @next_branch(fork, wanted) is some((position, child))
-        and chosen.size + wanted.size - position >= fewest {
+    if branch is some((position, child)) and chosen.size + wanted.size - position >= fewest {
       forks[chosen.size].next = position + 1
       forks.push(Fork { node: child, next: position + 1 })
       chosen.push(wanted[position])
+      prove if is_sound {
+        layout.node_at(@bytes, top, chosen) == Int(child) and layout.is_node(@bytes, child)
+      }
+
       if @rule_of(child, :query) is some(record)
           and query_string.beats(chosen, best?.parameters else []) {
         best = Best { parameters: chosen, record }
       }
+
+      prove every key: Parameters {
+        if is_sound
+            and is_wanted(@bytes, top, wanted, key)
+            and is_ahead(key, wanted, forks_before, chosen_before) {
+          key == chosen or is_ahead(key, wanted, forks, chosen)
+        }
+      } by {
+        goes_down(@bytes, top, wanted, forks_before, chosen_before, key, position, child, forks)
+      }
+
+      prove every key: Parameters {
+        if is_beaten(key, best_before) { is_beaten(key, best) }
+      }
+
+      prove if is_sound and is_wanted(@bytes, top, wanted, chosen) { is_beaten(chosen, best) }
     } else {
       _ = forks.pop()
       _ = chosen.pop()
+      prove every key: Parameters {
+        if is_sound
+            and is_wanted(@bytes, top, wanted, key)
+            and is_ahead(key, wanted, forks_before, chosen_before) {
+          key.size < fewest or is_ahead(key, wanted, forks, chosen)
+        }
+      } by {
+        goes_up(@bytes, top, wanted, forks_before, chosen_before, key, branch, chosen)
+      }
     }
   }
 
@@ -64,9 +143,23 @@ fn MapFile.best_below(self, top: Offset, wanted: Parameters) -> Best? {
 // Returns the position of the first untried parameter that has a branch, and where that leads.
 // Each list skips ahead to the other, so the time depends on whichever is shorter.
 fn MapFile.next_branch(self, fork: Fork, wanted: Parameters) -> (Size, Offset)? {
+  claim if succeeds and result is some((position, _)) { fork.next <= position < wanted.size }
+  claim if layout.is_node(@bytes, fork.node) and query_string.is_ascending(wanted) {
+    succeeds and is_next_branch(@bytes, fork, wanted, result)
+  }
+
   var position = fork.next
   while position < wanted.size {
-    branch = try @branch_from(fork.node, wanted[position])
+    invariant fork.next <= position
+    invariant if layout.is_node(@bytes, fork.node) and query_string.is_ascending(wanted) {
+      every skipped in fork.next..min(position, wanted.size) {
+        lacks(@bytes, fork.node, wanted[skipped])
+      }
+    }
+
+    index = try @branch_from(fork.node, wanted[position])
+    proof layout.child_is_target(@bytes, fork.node, index)
+    branch = branch_at(fork.node, index)
     label = @bytes_at(@word(branch, 0))
     if label == wanted[position].bytes { return (position, @word(branch, 1)) }
     position += 1 + wanted[position + 1..].partition_point(parameter => parameter.bytes.less(label))
@@ -75,15 +168,30 @@ fn MapFile.next_branch(self, fork: Fork, wanted: Parameters) -> (Size, Offset)? 
   none
 }
 
-// Returns the offset of the node's first branch whose label doesn't come before this one.
-fn MapFile.branch_from(self, node: Offset, least: Str) -> Size? {
+// Returns the index of the node's first branch whose label doesn't come before this one.
+fn MapFile.branch_from(self, node: Offset, least: Str) -> u32? {
+  claim if layout.is_node(@bytes, node) and layout.word(@bytes, node, 2) is some(count) {
+    succeeds and (result is none or (result else count) < count) and every branch in 0..count {
+      layout.label(@bytes, node, branch) is some(label)
+        and label.less(least) == (branch < (result else count))
+    }
+  }
+
   count = Int(@word(node, 2))
   var low = 0, high = count
   while low < high {
+    invariant 0 <= low <= high <= count
+    invariant if layout.is_node(@bytes, node) {
+      every branch in 0..count {
+        layout.label(@bytes, node, branch) is some(label)
+          and if label.less(least) { branch < high } else { low <= branch }
+      }
+    }
+
     middle = (low + high) / 2
     label = @bytes_at(@word(branch_at(node, middle), 0))
     if label.less(least) { low = middle + 1 } else { high = middle }
   }
 
-  if low < count { branch_at(node, low) } else { none }
+  if low < count { u32(low) } else { none }
 }

@@ -1,11 +1,13 @@
 // Follows an address from rule to rule, until none applies or the hop limit is reached.
+part proofs/routes
+
 import ./address { Address }
-import ./chains
+import ./chains { Shortcut }
 import ./contents
 import ./layout
 import ./map_file { MapFile, Match }
 import ./map_writer
-import ./rule_set { RuleSet }
+import ./rule_set { Rule, RuleSet }
 
 pub type HopLimit = Int where 1 <= it <= 100, "has to be from 1 to 100"
 
@@ -22,7 +24,7 @@ pub fn follow(map: MapFile, start: Address, limit: HopLimit) -> Route {
     every hop in result.hops { obeys(map, hop) }
   }
 
-  claim if succeeds and layout.is_tree(map.bytes) {
+  claim if succeeds and layout.is_tree(map.bytes) and layout.has_query_trees(map.bytes) {
     every hop in result.hops { hop.is_from(map) }
   }
 
@@ -54,6 +56,7 @@ pub fn follow(map: MapFile, start: Address, limit: HopLimit) -> Route {
   var hops = List<Hop>(), at = start
   while next_hop(map, at) is some(hop) {
     invariant hops.size <= limit and at == end_of(start, hops) and is_trail(map, start, hops)
+    invariant every i, taken in hops { taken.from == end_of(start, hops[..i]) }
     invariant every rules: RuleSet {
       if contents.holds(map.bytes, rules) {
         every taken in hops { taken.follows(rules) }
@@ -88,9 +91,18 @@ pub proof fn a_hop_moves_the_visitor(map: MapFile, start: Address, limit: HopLim
 }
 
 pub fn next_hop(map: MapFile, from: Address) -> Hop? {
-  claim if succeeds and from.site is none { is_winner(map, from, result?.rule) }
+  claim if succeeds and from.site is none {
+    result?.rule.kind == :query or map.is_winner(from.path, result?.rule)
+  }
+
   claim if succeeds and result is some(hop) { hop.from == from and obeys(map, hop) }
-  claim if succeeds and result is some(hop) and layout.is_tree(map.bytes) { hop.is_from(map) }
+  claim if succeeds
+      and result is some(hop)
+      and layout.is_tree(map.bytes)
+      and layout.has_query_trees(map.bytes) {
+    hop.is_from(map)
+  }
+
   claim if succeeds and result is some(hop) and from.is_tidy() { hop.to.is_tidy() }
 
   // Another site's pages are never moved by this site's rules.
@@ -105,27 +117,45 @@ pub fn next_hop(map: MapFile, from: Address) -> Hop? {
   }
 
   if from.site is not none { return none }
-  rule = try winner(map, from)
+  found = map.choose(from)
+  prove every rules: RuleSet {
+    if contents.holds(map.bytes, rules) { contents.is_winner(map.bytes, rules, from, found) }
+  } by {
+    contents.has_query_trees(map.bytes, rules)
+    contents.stored_rule_wins(map, rules, from, found)
+  }
+
+  hop_by(map, from, try found)
+}
+
+fn hop_by(map: MapFile, from: Address, take rule: Match) -> Hop {
+  proved require from.site is none
+  claim if succeeds { result.from == from and result.rule == old rule }
+  claim if succeeds {
+    map.destination(old rule) returns destination and result.lands_at(destination)
+  }
+
+  claim if succeeds and from.is_tidy() { result.to.is_tidy() }
+  claim every rules: RuleSet {
+    if contents.is_winner(map.bytes, rules, from, old rule) { succeeds and result.follows(rules) }
+  }
+
   destination = map.destination(rule)
+  prove rule.kind is :folder or reads_as(map.bytes, rule, destination)
   to = match rule.kind {
-    :query => from.without(rule.parameters).sent_to(destination)
-    :exact => from.sent_to(destination)
+    :query => {
+      visitor = from.without(rule.parameters)
+      proof follows_chain(map.bytes, from, rule, visitor, destination)
+      visitor.sent_to(destination)
+    }
+    :exact => {
+      proof follows_chain(map.bytes, from, rule, from, destination)
+      from.sent_to(destination)
+    }
     :folder => from.moved_to(destination, rule.depth)
   }
 
   Hop { from, rule, to }
-}
-
-fn winner(map: MapFile, at: Address) -> Match? {
-  claim if succeeds { is_winner(map, at, result) }
-  claim if succeeds and layout.is_tree(map.bytes) { is_stored_winner(map, at, result) }
-  claim every rules: RuleSet {
-    if contents.holds(map.bytes, rules) {
-      succeeds and contents.is_winner(map.bytes, rules, at, result)
-    }
-  }
-
-  map.find_query(at) else map.find(at.path)
 }
 
 // Whether the hops lead on from the start by these rules, and stop where no rule applies. A route
@@ -144,16 +174,17 @@ pub spec fn Route.follows(self, rules: RuleSet) -> Bool {
 // The best query rule that matches wins, or else an exact rule, or else the longest matching
 // folder.
 spec fn Hop.follows(self, rules: RuleSet) -> Bool {
+  opaque
   if @from.site is not none { return false }
   if rules.has_match(@from) {
     return @rule.kind == :query
       and rules.wins(@from, @rule.parameters)
       and rule_set.query_rule(rules.queries, @from.path, @rule.parameters) is some(supplied)
-      and @ends_chain(rules, @from.without(@rule.parameters), supplied.rule.to)
+      and @ends_chain(rules, supplied.rule.to)
   }
 
   if rules.exact.get(@from.path) is some(exact) {
-    return @rule.kind == :exact and @ends_chain(rules, @from, exact.to)
+    return @rule.kind == :exact and @ends_chain(rules, exact.to)
   }
 
   @rule.kind == :folder
@@ -164,9 +195,11 @@ spec fn Hop.follows(self, rules: RuleSet) -> Bool {
 }
 
 // Whether the hop ends where its first rule and the rest of the chain would, one rule at a time.
-spec fn Hop.ends_chain(self, rules: RuleSet, visitor: Address, first: Address) -> Bool {
-  not chains.goes_on(rules, @to)
-    and any count: Int { @to == chains.walk(rules, visitor.sent_to(first), count) }
+spec fn Hop.ends_chain(self, rules: RuleSet, first: Address) -> Bool {
+  not chains.goes_on(rules, @to) and any visitor: Address {
+    @carries(visitor)
+      and any count: Int { @to == chains.walk(rules, visitor.sent_to(first), count) }
+  }
 }
 
 spec fn is_moved(rules: RuleSet, at: Address) -> Bool {
@@ -174,23 +207,12 @@ spec fn is_moved(rules: RuleSet, at: Address) -> Bool {
     and (rules.has_match(at) or rules.exact.has(at.path) or rules.has_folder(at.path, 0))
 }
 
-pub spec fn Hop.is_from(self, map: MapFile) -> Bool { is_stored_winner(map, @from, @rule) }
-
-// A query rule that the map's search finds beats the other kinds.
-spec fn is_winner(map: MapFile, at: Address, found: Match?) -> Bool {
-  map.find_query(at) returns query
-    and if query is none { map.is_winner(at.path, found) } else { found == query }
-}
-
-spec fn is_stored_winner(map: MapFile, at: Address, found: Match?) -> Bool {
-  map.find_query(at) returns query
-    and if query is none { map.is_stored_winner(at.path, found) } else { found == query }
-}
+pub spec fn Hop.is_from(self, map: MapFile) -> Bool { map.is_stored_choice(@from, @rule) }
 
 // Whether a hop takes the winning rule, and goes to that rule's destination.
 spec fn obeys(map: MapFile, hop: Hop) -> Bool {
   hop.from.site is none
-    and is_winner(map, hop.from, hop.rule)
+    and (hop.rule.kind is :query or map.is_winner(hop.from.path, hop.rule))
     and map.destination(hop.rule) returns destination
     and hop.lands_at(destination)
 }
@@ -205,8 +227,14 @@ spec fn Hop.lands_at(self, destination: Address) -> Bool {
     }
   }
 
-  visitor = if @rule.kind is :query { @from.without(@rule.parameters) } else { @from }
-  @to.site == destination.site and @to.path == path and visitor.keeps_extras(destination, @to)
+  @to.site == destination.site
+    and @to.path == path
+    and any visitor: Address { @carries(visitor) and visitor.keeps_extras(destination, @to) }
+}
+
+// Whether this is the visitor, less any parameters that a query rule matched.
+spec fn Hop.carries(self, visitor: Address) -> Bool {
+  if @rule.kind is :query { @from.loses(@rule.parameters, visitor) } else { visitor == @from }
 }
 
 spec fn end_of(start: Address, hops: [Hop]) -> Address {

@@ -1,6 +1,6 @@
 // The rules of one build, gathered from every department.
 import ./address { Address, Segments }
-import ./query_string { Parameters }
+import ./query_string { Parameter, Parameters }
 
 pub type Kind = exact | folder | query
 
@@ -42,7 +42,7 @@ pub data Conflict { to: Address, source: Source }
 // Fails if an earlier rule of this kind sends the same path somewhere else. Query rules also have
 // to have the same parameters.
 pub fn RuleSet.add(edit self, kind: Kind, from: Address, to: Address, source: Source) {
-  proved require to.is_page()
+  proved require to.is_page() and (kind is not :query or from.has_any_parameter())
   spec parameters = query_string.parameters(from.query else "")
   claim kind is :query or identical(@queries, old @queries)
   claim if kind is :exact {
@@ -103,9 +103,12 @@ fn add_rule(edit rules: Map<Segments, Rule>, from: Segments, to: Address, source
 }
 
 fn add_query_rule(edit pages: Map<Segments, Page>, from: Address, to: Address, source: Source) {
+  proved require to.is_page() and from.has_any_parameter()
+  proved require every _, page in pages { is_sound(page) }
+  claim every _, page in pages { is_sound(page) }
+
   query = from.query else ""
   parameters = query_string.parameters(query)
-  if parameters.is_empty() { panic("a query rule has a parameter") }
   edit page = pages.get_or_insert(from.path, Map())
   edit supplied =
     page.get_or_insert(parameters, QueryRule { query, rule: Rule { to, sources: [] } })
@@ -113,7 +116,7 @@ fn add_query_rule(edit pages: Map<Segments, Page>, from: Address, to: Address, s
 }
 
 // Credits a source that agrees with the rule, and refuses one that doesn't.
-fn Rule.credit(edit self, to: Address, source: Source) {
+inline fn Rule.credit(edit self, to: Address, source: Source) {
   if @to != to { fail Conflict { to: @to, source: @sources[0] } }
   @sources.push(source)
 }
@@ -189,8 +192,47 @@ pub spec fn RuleSet.has_match(self, at: Address) -> Bool {
 
 // Whether the query rule with these parameters matches, and beats every other that does.
 pub spec fn RuleSet.wins(self, at: Address, parameters: Parameters) -> Bool {
+  opaque
   @matches(at, parameters) and every other: Parameters {
     if @matches(at, other) { other == parameters or query_string.beats(parameters, other) }
+  }
+}
+
+// Which query rule wins depends only on which parameters the visitor has, and which rules there
+// are. So neither the order or spelling of a query nor the order of the rows can change it.
+pub proof fn order_never_decides(
+  rules: RuleSet,
+  at: Address,
+  reordered: RuleSet,
+  respelled: Address,
+) {
+  require every parameter: Parameter {
+    at.has_parameter(parameter) == respelled.has_parameter(parameter)
+  }
+
+  require every parameters: Parameters {
+    (query_rule(rules.queries, at.path, parameters) is none)
+      == (query_rule(reordered.queries, respelled.path, parameters) is none)
+  }
+
+  claim rules.has_match(at) == reordered.has_match(respelled)
+  claim every one: Parameters {
+    every other: Parameters {
+      if rules.wins(at, one) and reordered.wins(respelled, other) { one == other }
+    }
+  }
+
+  prove every parameters: Parameters {
+    rules.matches(at, parameters) == reordered.matches(respelled, parameters)
+  }
+
+  prove every one: Parameters {
+    every other: Parameters {
+      if rules.wins(at, one) and reordered.wins(respelled, other) { one == other }
+    }
+  } by {
+    prove rules.matches(at, other) and reordered.matches(respelled, one)
+    query_string.one_wins(one, other)
   }
 }
 

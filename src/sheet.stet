@@ -124,10 +124,13 @@ fn check_path_from(from: Address, written: Str) {
 }
 
 fn check_query_from(from: Address, written: Str) {
+  claim if succeeds { from.has_any_parameter() }
+
   if written.has('*') { fail Mistake.from_has_star }
   if from.fragment is not none { fail Mistake.from_has_fragment }
-  names = query_string.names(from.query else "")
-  if names.is_empty() { fail Mistake.no_parameter }
+  query = from.query else fail Mistake.no_parameter
+  if query_string.parameters(query).is_empty() { fail Mistake.no_parameter }
+  names = query_string.names(query)
   if names.any(name => name.is_empty()) { fail Mistake.empty_name }
   if Set.of(names).size < names.size { fail Mistake.repeated_name }
 }

@@ -130,3 +130,30 @@ proof fn splits_apart(path: [Text]) {
     parts_join(path[0].bytes, '/', path[1..].join("/"))
   }
 }
+
+// No escape has an ampersand in it, so cutting there breaks none.
+proof fn pieces_are_spelled(query: [u8]) {
+  decreases query.size
+  claim if is_spelled(query, is_own_path: false) {
+    every piece in query.parts('&') { is_spelled(piece, is_own_path: false) }
+  }
+
+  if is_spelled(query, is_own_path: false) and query.find('&') is some(at) {
+    prove query == query[..at] + ['&'] + query[at + 1..]
+    parts_join(query[..at], '&', query[at + 1..])
+    prove is_spelled(query[..at], is_own_path: false)
+    prove is_spelled(query[at + 1..], is_own_path: false)
+    pieces_are_spelled(query[at + 1..])
+  }
+}
+
+proof fn joins_spelled(pieces: [[u8]]) {
+  claim if every piece in pieces { is_spelled(piece, is_own_path: false) } {
+    is_spelled(pieces.join("&"), is_own_path: false)
+  }
+
+  if pieces.size > 1 {
+    joins_spelled(pieces[1..])
+    prove pieces.join("&") == pieces[0] + ['&'] + pieces[1..].join("&")
+  }
+}
