@@ -57,38 +57,39 @@ fn exact_rule(rules: RuleSet, position: Int) -> WrittenRule {
 // some rule names.
 data Visit { path: Segments, parameters: Parameters }
 
+fn Visit.of(at: Address, named: Set<Parameter>) -> Visit {
+  parameters = query_string.parameters(at.query else "").filter(own => named.has(own))
+  Visit { path: at.path, parameters }
+}
+
+// Which start first led to a visit, and after how many hops.
+data Sighting { start: Int, hop_count: Int }
+
 fn find(rules: RuleSet, map: MapFile) -> List<List<Hop>> {
   named = named_parameters(rules)
-  var seen = Set<Visit>(), found = List<List<Hop>>()
-  for start in starts(rules) {
-    earlier = seen.size
-    var next: Address? = start
-    while next is some(at) {
-      visit = Visit {
-        path: copy at.path,
-        parameters: query_string.parameters(at.query else "").filter(own => named.has(own)),
-      }
-
-      // If an earlier start led here, any loop ahead has been found already.
-      if seen.position(visit) is some(position) {
-        if position < earlier { break }
-        hops = hops_from(rules, map, at, seen.size - position)
-
-        // A loop that never replaces the query is the same for everyone, so it's only listed once.
-        if visit.parameters.is_empty()
-            or hops.any(hop => map.destination(hop.rule).query is not none) {
-          found.push(hops)
-        }
-
+  var seen = Map<Visit, Sighting>(), found = Map<List<u32>, List<Hop>>()
+  for start, first in starts(rules) {
+    var trail = List<Hop>(), at = first
+    while onward_hop(rules, map, at) is some(hop) {
+      visit = Visit.of(at, named)
+      if seen.get(visit) is some(sighting) {
+        // If an earlier start led here, any loop ahead has been found already.
+        if sighting.start == start { add_loop(edit found, trail[sighting.hop_count..]) }
         break
       }
 
-      seen.add(visit)
-      next = onward_hop(rules, map, at)?.to
+      seen[visit] = Sighting { start, hop_count: trail.size }
+      at = hop.to
+      trail.push(hop)
     }
   }
 
-  found
+  found.values()
+}
+
+// Visitors with different queries may go round the same rules, and that's one loop.
+fn add_loop(edit found: Map<List<u32>, List<Hop>>, hops: [Hop]) {
+  _ = found.get_or_insert(hops.map(hop => hop.rule.rule).sorted(), copy hops)
 }
 
 fn named_parameters(rules: RuleSet) -> Set<Parameter> {
@@ -117,15 +118,4 @@ fn onward_hop(rules: RuleSet, map: MapFile, at: Address) -> Hop? {
   is_onward =
     hop.rule.kind is not :folder and hop.to.site is none and rules.queries.has(hop.to.path)
   if is_onward { hop } else { none }
-}
-
-fn hops_from(rules: RuleSet, map: MapFile, start: Address, count: Int) -> List<Hop> {
-  var hops = List<Hop>(), at = start
-  for _ in 0..count {
-    hop = onward_hop(rules, map, at) else panic("a loop has no end")
-    at = hop.to
-    hops.push(hop)
-  }
-
-  hops
 }
