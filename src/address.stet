@@ -246,10 +246,6 @@ pub spec fn Address.has_any_parameter(self) -> Bool {
 // Returns this address without the parameters that a query rule matched.
 pub fn Address.without(self, matched: Parameters) -> Address {
   claim @loses(matched, result)
-  claim every parameter: Parameter {
-    result.has_parameter(parameter) == (@has_parameter(parameter) and not matched.has(parameter))
-  }
-
   claim if @is_tidy() { result.is_tidy() }
 
   proof pieces_are_spelled((@query else "").bytes)
@@ -263,6 +259,9 @@ pub spec fn Address.loses(self, matched: Parameters, left: Address) -> Bool {
   left.site == @site
     and left.path == @path
     and left.fragment == @fragment
+    and (every parameter: Parameter {
+      left.has_parameter(parameter) == (@has_parameter(parameter) and not matched.has(parameter))
+    })
     and if left.query is some(query) {
       others.size > 0 and query.bytes == others.join("&")
     } else {

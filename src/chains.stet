@@ -157,3 +157,21 @@ spec fn is_chain(rules: RuleSet, chain: [Int]) -> Bool {
 spec fn is_loop(rules: RuleSet, chain: [Int]) -> Bool {
   chain.size > 0 and is_chain(rules, chain) and leads_to(rules, chain[chain.size - 1], chain[0])
 }
+
+pub proof fn walk_stays(rules: RuleSet, at: Address, count: Int, more: Int) {
+  require 0 <= count <= more, not goes_on(rules, walk(rules, at, count))
+  claim walk(rules, at, more) == walk(rules, at, count)
+
+  if count > 0 and goes_on(rules, at) {
+    walk_stays(rules, at.sent_to(rules.exact[at.path].to), count - 1, more - 1)
+  }
+}
+
+// A chain takes the same rules for every visitor.
+pub proof fn walk_carries(rules: RuleSet, visitor: Address, at: Address, count: Int) {
+  claim walk(rules, visitor.sent_to(at), count) == visitor.sent_to(walk(rules, at, count))
+
+  if count > 0 and goes_on(rules, at) {
+    walk_carries(rules, visitor, at.sent_to(rules.exact[at.path].to), count - 1)
+  }
+}

@@ -87,6 +87,7 @@ pub proof fn one_wins(one: Parameters, other: Parameters) {
 }
 
 pub spec fn has(query: [u8], wanted: Parameter) -> Bool {
+  opaque
   any piece in query.parts('&') { parameter(piece) == wanted }
 }
 

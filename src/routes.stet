@@ -173,7 +173,7 @@ pub spec fn Route.follows(self, rules: RuleSet) -> Bool {
 
 // The best query rule that matches wins, or else an exact rule, or else the longest matching
 // folder.
-spec fn Hop.follows(self, rules: RuleSet) -> Bool {
+pub spec fn Hop.follows(self, rules: RuleSet) -> Bool {
   opaque
   if @from.site is not none { return false }
   if rules.has_match(@from) {
@@ -195,14 +195,14 @@ spec fn Hop.follows(self, rules: RuleSet) -> Bool {
 }
 
 // Whether the hop ends where its first rule and the rest of the chain would, one rule at a time.
-spec fn Hop.ends_chain(self, rules: RuleSet, first: Address) -> Bool {
+pub spec fn Hop.ends_chain(self, rules: RuleSet, first: Address) -> Bool {
+  opaque
   not chains.goes_on(rules, @to) and any visitor: Address {
-    @carries(visitor)
-      and any count: Int { @to == chains.walk(rules, visitor.sent_to(first), count) }
+    @carries(visitor) and @to == chains.walk(rules, visitor.sent_to(first), rules.exact.size)
   }
 }
 
-spec fn is_moved(rules: RuleSet, at: Address) -> Bool {
+pub spec fn is_moved(rules: RuleSet, at: Address) -> Bool {
   at.site is none
     and (rules.has_match(at) or rules.exact.has(at.path) or rules.has_folder(at.path, 0))
 }
@@ -219,6 +219,7 @@ spec fn obeys(map: MapFile, hop: Hop) -> Bool {
 
 // The site is the destination's alone. A folder keeps the rest of the visitor's path.
 spec fn Hop.lands_at(self, destination: Address) -> Bool {
+  opaque
   path = match @rule.kind {
     :exact | :query => destination.path
     :folder => {
@@ -233,7 +234,7 @@ spec fn Hop.lands_at(self, destination: Address) -> Bool {
 }
 
 // Whether this is the visitor, less any parameters that a query rule matched.
-spec fn Hop.carries(self, visitor: Address) -> Bool {
+pub spec fn Hop.carries(self, visitor: Address) -> Bool {
   if @rule.kind is :query { @from.loses(@rule.parameters, visitor) } else { visitor == @from }
 }
 

@@ -7,7 +7,7 @@ spec fn reads_as(file: [u8], rule: Match, end: Address) -> Bool {
   }
 }
 
-spec fn first_rule(rules: RuleSet, from: Address, rule: Match) -> Rule? {
+pub spec fn first_rule(rules: RuleSet, from: Address, rule: Match) -> Rule? {
   if rule.kind is not :query { return rules.exact.get(from.path) }
   rule_set.query_rule(rules.queries, from.path, rule.parameters)?.rule
 }
@@ -32,11 +32,14 @@ proof fn follows_chain(file: [u8], from: Address, rule: Match, visitor: Address,
   } by {
     if first_rule(rules, from, rule) is some(first) {
       prove every shortcut: Shortcut {
-        if chains.is_right(rules, first.to, shortcut) and shortcut.end == end {
+        if chains.is_right(rules, first.to, shortcut)
+            and shortcut.end == end
+            and shortcut.length <= rules.exact.size + 1 {
           hop.ends_chain(rules, first.to)
         }
       } by {
         prove hop.to == chains.walk(rules, visitor.sent_to(first.to), shortcut.length - 1)
+        chains.walk_stays(rules, visitor.sent_to(first.to), shortcut.length - 1, rules.exact.size)
       }
 
       prove hop.ends_chain(rules, first.to)
