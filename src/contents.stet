@@ -125,50 +125,22 @@ pub proof fn stored_winner_wins(map: MapFile, rules: RuleSet, path: Segments, fo
   }
 }
 
-pub proof fn has_query_trees(file: [u8], rules: RuleSet) {
-  require holds(file, rules)
-  claim layout.has_query_trees(file)
-
-  prove every path: Segments {
-    layout.page_at(file, path) == layout.nothing
-      or layout.is_page_tree(file, layout.page_at(file, path))
-  } by {
-    prove is_page(file, layout.page_at(file, path), rules, rules.queries.get(path))
-  }
-}
-
-proof fn has_query_record(file: [u8], rules: RuleSet, path: Segments, parameters: Parameters) {
-  require has_pages(file, layout.pages_root(file), rules)
-
-  spec found = rule_set.query_rule(rules.queries, path, parameters)
-  claim is_query_record(file, layout.query_at(file, path, parameters), rules, found)
-  claim (layout.query_at(file, path, parameters) == layout.nothing) == (found is none)
-
-  prove is_page(file, layout.page_at(file, path), rules, rules.queries.get(path))
-}
-
 proof fn stored_query_wins(map: MapFile, rules: RuleSet, at: Address, found: Match?) {
   require holds(map.bytes, rules), map.is_stored_query_winner(at, found)
   claim is_query_winner(map.bytes, rules, at, found)
 
   prove every parameters: Parameters {
     map.has_match(at, parameters) == rules.matches(at, parameters)
-  } by {
-    has_query_record(map.bytes, rules, at.path, parameters)
   }
 
   if found is some(winner) {
-    has_query_record(map.bytes, rules, at.path, winner.parameters)
     prove every other: Parameters {
       if rules.matches(at, other) {
         other == winner.parameters or query_string.beats(winner.parameters, other)
       }
     } by {
-      prove map.has_match(at, other)
       query_string.one_wins(other, winner.parameters)
     }
-
-    prove rules.wins(at, winner.parameters)
   }
 }
 
@@ -179,6 +151,7 @@ pub proof fn stored_rule_wins(map: MapFile, rules: RuleSet, at: Address, found: 
   if found?.kind == :query {
     stored_query_wins(map, rules, at, found)
   } else {
+    // No query rule matches, so the path decides.
     stored_query_wins(map, rules, at, none)
     stored_winner_wins(map, rules, at.path, found)
   }

@@ -96,8 +96,6 @@ fn find(rules: RuleSet, map: MapFile) -> List<List<Hop>> {
   var search = Search { named: named_parameters(rules), seen: Map(), found: Map() }
   all = starts(rules)
   for number, start in all {
-    invariant names_all(rules, search.named)
-    invariant every _, sighting in search.seen { sighting.start < number }
     invariant if is_held { search.is_sound(rules) }
     invariant every round: List<Hop> {
       if is_held and search.found.is_empty() {
@@ -139,7 +137,6 @@ fn Search.follow(edit self, rules: RuleSet, map: MapFile, start: Int, first: Add
 
   var trail = List<Hop>(), at = first
   while onward_hop(rules, map, at) is some(hop) {
-    invariant identical(@named, old @named) and identical(@found, old @found)
     invariant at == if trail.last() is some(last) { last.to } else { first }
     invariant if is_held { is_path(rules, trail) }
     invariant every visit, sighting in @seen {
@@ -194,23 +191,10 @@ fn named_parameters(rules: RuleSet) -> Set<Parameter> {
   for _, page in rules.queries {
     invariant every path, done in rules.queries { _rest.has(path) or names_page(named, done) }
 
-    add_names(edit named, page)
+    for parameters, _ in page { named.extend(parameters) }
   }
 
   named
-}
-
-fn add_names(edit named: Set<Parameter>, page: Page) {
-  claim names_page(named, page) and every earlier in old named { named.has(earlier) }
-
-  for parameters, _ in page {
-    invariant every earlier in old named { named.has(earlier) }
-    invariant every done, _ in page {
-      _rest.has(done) or every parameter in done { named.has(parameter) }
-    }
-
-    named.extend(parameters)
-  }
 }
 
 fn starts(rules: RuleSet) -> List<Address> {
@@ -306,8 +290,6 @@ pub proof fn alike_visitors_go_alike(rules: RuleSet, hop: Hop, again: Hop) {
   claim routes.is_moved(rules, again.from)
   claim if again.follows(rules) { is_step(rules, again) and are_alike(rules, again.to, hop.to) }
 
-  moves(rules, hop)
   shadows_if_alike(rules, again.from, hop)
-  takes_same_rule(rules, again.from, hop)
   if again.follows(rules) { lands_alike(rules, hop, again) }
 }

@@ -188,11 +188,6 @@ fn Writer.add_pages(edit self, rules: RuleSet, shortcuts: [Shortcut]) -> Int {
   if rules.queries.is_empty() { return layout.nothing }
   var tree = Tree()
   for path, page in rules.queries {
-    invariant @bytes.size >= old @bytes.size
-    invariant every other: Segments {
-      rules.queries.has(other) or tree.rule_at(other, :exact) == layout.nothing
-    }
-
     invariant every file: List<u8> {
       if leads_to(@bytes, file) {
         leads_to(old @bytes, file) and every other: Segments {
@@ -206,7 +201,7 @@ fn Writer.add_pages(edit self, rules: RuleSet, shortcuts: [Shortcut]) -> Int {
     tree.put(:query, path, top)
   }
 
-  @add_entries(tree)
+  @add_tree(tree)
 }
 
 fn Writer.add_page(edit self, page: Page, rules: RuleSet, shortcuts: [Shortcut]) -> Int {
@@ -221,11 +216,6 @@ fn Writer.add_page(edit self, page: Page, rules: RuleSet, shortcuts: [Shortcut])
 
   var tree = Tree()
   for parameters, supplied in page {
-    invariant @bytes.size >= old @bytes.size
-    invariant every other: Segments {
-      page.has(other) or tree.rule_at(other, :exact) == layout.nothing
-    }
-
     invariant every file: List<u8> {
       if leads_to(@bytes, file) {
         leads_to(old @bytes, file) and every other: Segments {
@@ -239,7 +229,7 @@ fn Writer.add_page(edit self, page: Page, rules: RuleSet, shortcuts: [Shortcut])
     tree.put(:query, parameters, record)
   }
 
-  @add_entries(tree)
+  @add_tree(tree)
 }
 
 fn Writer.add_query_rule(
@@ -259,28 +249,6 @@ fn Writer.add_query_rule(
   query = @add_text(supplied.query)
   rule = @add_rule(supplied.rule, chains.shortcut_from(rules, supplied.rule.to, shortcuts))
   @add_words([query, rule])
-}
-
-// Adds a tree of pages or of parameters.
-fn Writer.add_entries(edit self, tree: Tree) -> Int {
-  claim if succeeds { @bytes.size >= old @bytes.size }
-  claim every file: List<u8> {
-    if succeeds and leads_to(@bytes, file) {
-      leads_to(old @bytes, file)
-        and result != layout.nothing
-        and layout.is_tree_below(file, result)
-        and every path: Segments {
-          layout.entry_at(file, result, path) == tree.rule_at(path, :exact)
-        }
-    }
-  }
-
-  top = @add_tree(tree)
-  prove every file: List<u8> {
-    if leads_to(@bytes, file) { has_path(file, top, tree, []) }
-  }
-
-  top
 }
 
 // Children are written first, so that their parent can hold their offsets.

@@ -150,7 +150,6 @@ fn MapFile.next_branch(self, fork: Fork, wanted: Parameters) -> (Size, Offset)? 
 
   var position = fork.next
   while position < wanted.size {
-    invariant fork.next <= position
     invariant if layout.is_node(@bytes, fork.node) and query_string.is_ascending(wanted) {
       every skipped in fork.next..min(position, wanted.size) {
         lacks(@bytes, fork.node, wanted[skipped])

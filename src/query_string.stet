@@ -67,11 +67,7 @@ proof fn splits_apart(pieces: [[u8]]) {
   require every piece in pieces { not piece.has('&') }
   claim pieces.is_empty() or pieces.join("&").parts('&') == pieces
 
-  if pieces.size > 1 {
-    splits_apart(pieces[1..])
-    prove pieces.join("&") == pieces[0] + ['&'] + pieces[1..].join("&")
-    parts_join(pieces[0], '&', pieces[1..].join("&"))
-  }
+  if pieces.size > 1 { splits_apart(pieces[1..]) }
 }
 
 // Of two rules that both match, the one with more parameters wins, or else the one that sorts

@@ -121,7 +121,6 @@ pub fn next_hop(map: MapFile, from: Address) -> Hop? {
   prove every rules: RuleSet {
     if contents.holds(map.bytes, rules) { contents.is_winner(map.bytes, rules, from, found) }
   } by {
-    contents.has_query_trees(map.bytes, rules)
     contents.stored_rule_wins(map, rules, from, found)
   }
 

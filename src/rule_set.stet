@@ -230,9 +230,6 @@ pub proof fn order_never_decides(
     every other: Parameters {
       if rules.wins(at, one) and reordered.wins(respelled, other) { one == other }
     }
-  } by {
-    prove rules.matches(at, other) and reordered.matches(respelled, one)
-    query_string.one_wins(one, other)
   }
 }
 

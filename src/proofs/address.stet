@@ -139,10 +139,6 @@ proof fn pieces_are_spelled(query: [u8]) {
   }
 
   if is_spelled(query, is_own_path: false) and query.find('&') is some(at) {
-    prove query == query[..at] + ['&'] + query[at + 1..]
-    parts_join(query[..at], '&', query[at + 1..])
-    prove is_spelled(query[..at], is_own_path: false)
-    prove is_spelled(query[at + 1..], is_own_path: false)
     pieces_are_spelled(query[at + 1..])
   }
 }
@@ -152,8 +148,5 @@ proof fn joins_spelled(pieces: [[u8]]) {
     is_spelled(pieces.join("&"), is_own_path: false)
   }
 
-  if pieces.size > 1 {
-    joins_spelled(pieces[1..])
-    prove pieces.join("&") == pieces[0] + ['&'] + pieces[1..].join("&")
-  }
+  if pieces.size > 1 { joins_spelled(pieces[1..]) }
 }

@@ -77,7 +77,6 @@ proof fn ends_clear(
       }
     }
   } by {
-    same_visit(rules, search.named, visit, at, trail[sighting.hop_count].from)
     if is_caught(rules, round, at) {
       caught_alike(rules, round, at, trail[sighting.hop_count].from)
     }
@@ -136,12 +135,7 @@ proof fn moves(rules: RuleSet, hop: Hop) {
   require is_step(rules, hop)
   claim is_move(rules, hop)
 
-  prove takes(rules, hop.from, matched(hop))
-
   if routes.first_rule(rules, hop.from, hop.rule) is some(first) {
-    prove hop.ends_chain(rules, first.to)
-    prove target(rules, hop.from.path, matched(hop))
-      == chains.walk(rules, first.to, rules.exact.size)
     prove every visitor: Address {
       if hop.carries(visitor)
           and hop.to == chains.walk(rules, visitor.sent_to(first.to), rules.exact.size) {
@@ -177,33 +171,17 @@ proof fn takes_same_rule(rules: RuleSet, at: Address, hop: Hop) {
 
   prove every key: Parameters {
     if rules.matches(at, key) { rules.matches(hop.from, key) }
-  } by {
-    is_key_named(rules, at.path, key)
-  }
-
-  if matched(hop).size > 0 {
-    prove rules.matches(hop.from, matched(hop))
-    prove rules.matches(at, matched(hop))
   }
 }
 
 proof fn takes_one_rule(rules: RuleSet, at: Address, one: Parameters, other: Parameters) {
   require takes(rules, at, one), takes(rules, at, other)
   claim one == other
-
-  prove one.is_empty() or rules.matches(at, one)
-  prove other.is_empty() or rules.matches(at, other)
-
-  query_string.one_wins(one, other)
 }
 
 proof fn shadows_if_alike(rules: RuleSet, at: Address, hop: Hop) {
   require takes(rules, hop.from, matched(hop)), are_alike(rules, at, hop.from)
   claim shadows(rules, at, hop)
-
-  prove matched(hop).is_empty() or rules.matches(hop.from, matched(hop))
-
-  is_key_named(rules, at.path, matched(hop))
 }
 
 // Two hops by one rule land alike if they started alike, or if its destination has its own query.
@@ -224,8 +202,6 @@ proof fn lands_alike(rules: RuleSet, hop: Hop, other: Hop) {
 
   moves(rules, hop)
   takes_same_rule(rules, other.from, hop)
-  prove rules.has_match(other.from) or rules.exact.has(other.from.path)
-  prove is_step(rules, other)
   moves(rules, other)
   takes_one_rule(rules, other.from, matched(hop), matched(other))
 }
@@ -237,12 +213,6 @@ spec fn after(round: [Hop], i: Int) -> Int {
 proof fn links(rules: RuleSet, round: [Hop], i: Int) {
   require is_round(rules, round), 0 <= i < round.size
   claim is_step(rules, round[i]) and are_alike(rules, round[i].to, round[after(round, i)].from)
-
-  prove is_path(rules, round)
-
-  if i + 1 < round.size {
-    prove are_alike(rules, round[i + 1 - 1].to, round[i + 1].from)
-  }
 }
 
 spec fn is_bare(rules: RuleSet, at: Address) -> Bool {
@@ -275,12 +245,8 @@ proof fn is_on_query_page(rules: RuleSet, round: [Hop], i: Int) {
   claim rules.queries.has(round[i].from.path)
 
   spec before = if i == 0 { round.size - 1 } else { i - 1 }
-  links(rules, round, before)
   moves(rules, round[before])
   links(rules, round, i)
-  moves(rules, round[i])
-  prove are_alike(rules, round[before].to, round[i].from)
-  prove matched(round[i]).is_empty() or rules.matches(round[i].from, matched(round[i]))
 }
 
 proof fn joins_next(rules: RuleSet, round: [Hop], i: Int, hop: Hop) {
@@ -289,17 +255,10 @@ proof fn joins_next(rules: RuleSet, round: [Hop], i: Int, hop: Hop) {
 
   spec next = round[after(round, i)]
   links(rules, round, i)
-  links(rules, round, after(round, i))
   lands_alike(rules, round[i], hop)
   is_on_query_page(rules, round, after(round, i))
   if are_alike(rules, hop.from, round[i].from) or replaces(rules, round[i]) {
-    prove are_alike(rules, hop.to, next.from)
-    moves(rules, next)
     shadows_if_alike(rules, hop.to, next)
-  } else {
-    prove is_bare(rules, hop.from) and is_all_exact(rules, round)
-    prove is_bare(rules, hop.to) and matched(next).is_empty()
-    prove shadows(rules, hop.to, next)
   }
 }
 
@@ -319,14 +278,6 @@ proof fn stays_caught(rules: RuleSet, round: [Hop], hop: Hop) {
 proof fn has_rule_if_caught(rules: RuleSet, round: [Hop], at: Address) {
   require is_caught(rules, round, at)
   claim routes.is_moved(rules, at)
-
-  prove every i in 0..round.size {
-    if joins(rules, round, i, at) { routes.is_moved(rules, at) }
-  } by {
-    links(rules, round, i)
-    moves(rules, round[i])
-    takes_same_rule(rules, at, round[i])
-  }
 }
 
 proof fn caught_alike(rules: RuleSet, round: [Hop], at: Address, other: Address) {
@@ -336,15 +287,8 @@ proof fn caught_alike(rules: RuleSet, round: [Hop], at: Address, other: Address)
   prove every i in 0..round.size {
     if joins(rules, round, i, at) { joins(rules, round, i, other) }
   } by {
-    links(rules, round, i)
-    moves(rules, round[i])
-    prove matched(round[i]).is_empty() or rules.matches(round[i].from, matched(round[i]))
     is_key_named(rules, at.path, matched(round[i]))
-    prove shadows(rules, other, round[i])
   }
-
-  prove any i in 0..round.size { joins(rules, round, i, at) }
-  prove any i in 0..round.size { joins(rules, round, i, other) }
 }
 
 // Unless a destination has its own query, a parameter that's gone never comes back.
@@ -356,12 +300,8 @@ proof fn stays_lost(rules: RuleSet, round: [Hop], lost: Parameter, first: Int, l
   decreases last - first
   claim not round[last].from.has_parameter(lost) and not round[last].to.has_parameter(lost)
 
-  links(rules, round, first)
   moves(rules, round[first])
-  if first < last {
-    prove are_alike(rules, round[first].to, round[first + 1].from)
-    stays_lost(rules, round, lost, first + 1, last)
-  }
+  if first < last { stays_lost(rules, round, lost, first + 1, last) }
 }
 
 proof fn drops_nothing(rules: RuleSet, round: [Hop], i: Int) {
@@ -370,15 +310,11 @@ proof fn drops_nothing(rules: RuleSet, round: [Hop], i: Int) {
   claim matched(round[i]).is_empty()
 
   if matched(round[i]).first() is some(lost) {
-    links(rules, round, i)
     moves(rules, round[i])
     prove rules.matches(round[i].from, matched(round[i]))
     is_key_named(rules, round[i].from.path, matched(round[i]))
     prove matched(round[i]).has(lost) and not round[i].to.has_parameter(lost)
-    if i + 1 < round.size {
-      prove are_alike(rules, round[i].to, round[i + 1].from)
-      stays_lost(rules, round, lost, i + 1, round.size - 1)
-    }
+    if i + 1 < round.size { stays_lost(rules, round, lost, i + 1, round.size - 1) }
 
     stays_lost(rules, round, lost, 0, i)
   }
@@ -398,16 +334,6 @@ proof fn has_start(rules: RuleSet, all: [Address], path: Segments, key: Paramete
   require has_starts(rules, all), rules.queries.has(path)
   require key.is_empty() or rule_set.query_rule(rules.queries, path, key) is not none
   claim any start in all { is_start(start, path, key) }
-
-  prove has_page_starts(all, path, rules.queries[path])
-
-  if rule_set.query_rule(rules.queries, path, key) is some(supplied) {
-    prove query_string.lists(supplied.query, key)
-    prove all.has(Address { path, query: supplied.query })
-    prove is_start(Address { path, query: supplied.query }, path, key)
-  } else {
-    prove is_start(Address { path }, path, key)
-  }
 }
 
 spec fn is_start(start: Address, path: Segments, key: Parameters) -> Bool {
@@ -422,8 +348,6 @@ proof fn starts_at(rules: RuleSet, round: [Hop], all: [Address], i: Int) {
   require replaces(rules, round[i]) or is_all_exact(rules, round)
   claim any start in all { is_caught(rules, round, start) }
 
-  links(rules, round, i)
-  moves(rules, round[i])
   is_on_query_page(rules, round, i)
   prove matched(round[i]).is_empty() or rules.matches(round[i].from, matched(round[i]))
   has_start(rules, all, round[i].from.path, matched(round[i]))

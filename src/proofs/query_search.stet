@@ -98,9 +98,6 @@ proof fn takes_branch(
   claim branch is some((position, _)) and wanted[position] <= key[chosen.size]
 
   goes_through(file, top, key, chosen.size + 1)
-  prove key[..chosen.size + 1][..chosen.size] == chosen[..chosen.size]
-  prove not lacks(file, forks[chosen.size].node, key[chosen.size])
-  prove wanted.has(key[chosen.size])
 }
 
 proof fn goes_down(
@@ -127,22 +124,7 @@ proof fn goes_down(
   spec last = chosen.size
   if leaves_at(key, wanted, chosen, last, forks[last].next) {
     takes_branch(file, top, wanted, forks, chosen, key, (position, child))
-    if key[last] != wanted[position] {
-      comes_after(wanted, position, key[last])
-      prove leaves_at(key, wanted, longer, last, after[last].next)
-    } else if key.size > last + 1 {
-      comes_after(wanted, position, key[last + 1])
-      prove key[..last + 1] == longer[..last + 1]
-      prove leaves_at(key, wanted, longer, last + 1, after[last + 1].next)
-    } else {
-      prove key == longer
-    }
-  } else {
-    prove every depth in 0..last {
-      if leaves_at(key, wanted, chosen, depth, forks[depth].next) {
-        leaves_at(key, wanted, longer, depth, after[depth].next)
-      }
-    }
+    if key[last] != wanted[position] { comes_after(wanted, position, key[last]) }
   }
 }
 
@@ -167,12 +149,6 @@ proof fn goes_up(
   if leaves_at(key, wanted, chosen, last, forks[last].next) {
     takes_branch(file, top, wanted, forks, chosen, key, branch)
     if branch is some((position, _)) { fits_in(key, wanted, last, position) }
-  } else {
-    prove every depth in 0..last {
-      if leaves_at(key, wanted, chosen, depth, forks[depth].next) {
-        leaves_at(key, wanted, shorter, depth, forks[..last][depth].next)
-      }
-    }
   }
 }
 
@@ -200,8 +176,5 @@ proof fn fits_in(key: [Parameter], wanted: [Parameter], depth: Int, position: In
   decreases key.size - depth
   claim key.size - depth <= wanted.size - position
 
-  if depth + 1 < key.size {
-    comes_after(wanted, position, key[depth + 1])
-    fits_in(key, wanted, depth + 1, position + 1)
-  }
+  if depth + 1 < key.size { fits_in(key, wanted, depth + 1, position + 1) }
 }
