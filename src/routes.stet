@@ -124,24 +124,28 @@ pub fn next_hop(map: MapFile, from: Address) -> Hop? {
     contents.stored_rule_wins(map, rules, from, found)
   }
 
-  hop_by(map, from, try found)
+  rule = try found
+  to = landing(map, from, rule)
+  Hop { from, rule, to }
 }
 
-fn hop_by(map: MapFile, from: Address, take rule: Match) -> Hop {
+fn landing(map: MapFile, from: Address, rule: Match) -> Address {
   proved require from.site is none
-  claim if succeeds { result.from == from and result.rule == old rule }
   claim if succeeds {
-    map.destination(old rule) returns destination and result.lands_at(destination)
+    map.destination(rule) returns destination
+      and Hop { from, rule, to: result }.lands_at(destination)
   }
 
-  claim if succeeds and from.is_tidy() { result.to.is_tidy() }
+  claim if succeeds and from.is_tidy() { result.is_tidy() }
   claim every rules: RuleSet {
-    if contents.is_winner(map.bytes, rules, from, old rule) { succeeds and result.follows(rules) }
+    if contents.is_winner(map.bytes, rules, from, rule) {
+      succeeds and Hop { from, rule, to: result }.follows(rules)
+    }
   }
 
   destination = map.destination(rule)
   prove rule.kind is :folder or reads_as(map.bytes, rule, destination)
-  to = match rule.kind {
+  match rule.kind {
     :query => {
       visitor = from.without(rule.parameters)
       proof follows_chain(map.bytes, from, rule, visitor, destination)
@@ -153,8 +157,6 @@ fn hop_by(map: MapFile, from: Address, take rule: Match) -> Hop {
     }
     :folder => from.moved_to(destination, rule.depth)
   }
-
-  Hop { from, rule, to }
 }
 
 // Whether the hops lead on from the start by these rules, and stop where no rule applies. A route
