@@ -19,10 +19,10 @@ import ./rule_set { Page, RuleSet }
 
 // Reports each loop of the map that these rules compiled into, and returns how many there are.
 pub fn report_each(rules: RuleSet, compiled: [u8], report: fn([WrittenRule])) -> Int {
+  proved require contents.holds(compiled, rules)
+
   // There's a report just when exact and query rules would send some address round for ever.
-  claim if contents.holds(compiled, rules) {
-    (result > 0) == any round: List<Hop> { is_round(rules, round) }
-  }
+  claim (result > 0) == any round: List<Hop> { is_round(rules, round) }
 
   prove every round: List<Hop> {
     if is_round(rules, round) { not rules.queries.is_empty() }
