@@ -1,13 +1,13 @@
 # Notes
 
 ## Open questions
-None.
+- Should `--either-slash` let a rule that only adds or removes a final slash stand? With `exact,/a,/a/`, the page `/a/` borrows that rule and is sent to itself. The ticket makes no exception, so that's a loop and stops the build, unless `/a/` has an exact rule of its own. The other choice is that a page never borrows a rule that leads straight back to it.
 
 ## Rules that must always hold
-1. A query rule that matches me beats every other kind. A rule for my exact page beats any folder rule, and otherwise the longest folder that holds my page wins.
+1. A query rule that matches me beats every other kind. An exact rule, my page's own or a borrowed one, beats any folder rule, and otherwise the longest folder that holds my page wins.
 2. When a folder moves, the rest of my address is kept, and nothing in it can send me to another site.
 3. Shortening a chain never changes where I end up, whatever my query.
-4. A build reports a loop, and stops, just when exact and query rules really would send some address round for ever.
+4. A build reports a loop, and stops, just when exact and query rules, borrowed ones included, really would send some address round for ever.
 5. A lookup that needs more hops than the limit is reported with its trail, and is never passed off as an answer.
 6. Every rule is credited to the departments that supplied it.
 7. A build that fails leaves the old map as it was, and a damaged map is refused.
@@ -15,9 +15,12 @@ None.
 9. A page gets the same answer, whichever of its spellings the rule or the visitor uses.
 10. `compare` passes only if a rule moved at least one address in my list, and every address ends at the same place in both maps.
 11. Neither the order or spelling of my parameters, nor the order of the rows, changes which rule wins.
+12. My page's own exact rule always beats a borrowed one.
+13. Only a map that was built with `--either-slash` borrows a rule, and then only the exact rule of my page's other form.
 
 ## Other rules
 - A shortened chain is one hop, however long it is. It stops at each page that has any query rule, so exact rules that pass many such pages can exceed the hop limit.
+- A chain goes on through a borrowed rule, and counts as shortened. Query rules stop it only at the form of the page that they name.
 - The hop limit is 10 unless a command gives another. A route of exactly that many hops is within it.
 - The spec's "binary" tree is a tree in a binary file, with a branch for each path segment.
 - A map covers one site. A destination that's a full URL ends the route, even if it names the university's own host.
@@ -28,7 +31,7 @@ None.
 - Two rules agree only if their destinations are printed alike, so `/a?x=1&y=2` and `/a?y=2&x=1` differ. They differ for `compare` too.
 - If two departments claim one address and disagree, the build stops. If they agree, both are recorded.
 - Maps come only from our own builds. One that's forged along with its checksum can give any answer, or take a lot of memory.
-- Paths are case-sensitive, and `/a` and `/a/` are different pages for an exact rule.
+- Paths are case-sensitive, and `/a` and `/a/` are different pages. A query rule never matches the other form, and an exact rule does so only with `--either-slash`.
 - A folder rule matches whole segments, with or without a final slash. `/old/` to `/new/` sends `/old` to `/new` and `/old/` to `/new/`, and leaves `/older` alone.
 - An address is matched and printed in one spelling. Repeated slashes are merged, `.` and `..` are resolved, needless escapes such as `%7E` are undone, and spaces, stray `%` signs and bytes beyond ASCII are escaped. Another site's path keeps its slashes and dots.
 - When a folder moves to another site, the written URL keeps its escapes, but the rest of the visitor's path is spelled as on our own site, so `%27` in it becomes `'`.
@@ -38,12 +41,12 @@ None.
 - Spaces of any kind around a cell, a heading or an address are dropped, even no-break and zero-width ones, and so are marks of text direction. A path that really ends in one is written with an escape, such as `%20`.
 - Rules of all three kinds may name the same path.
 - A loop that includes a folder rule doesn't stop the build. It shows as a lookup over the hop limit.
-- A loop is listed once, with its rules in the order that a visitor meets them, so a rule that's met twice in one round is listed twice. It's called a loop of "exact rules" if it has no query rule, and otherwise of "rules".
+- A loop is listed once, with its rules in the order that a visitor meets them, so a rule that's met twice in one round is listed twice. It's called a loop of "exact rules" if it has no query rule, and otherwise of "rules". A borrowed rule is listed as its row wrote it.
 - A build reports every bad row and every loop, but stops reading a file where its CSV is broken, as by a row with too few cells.
 - A file begins as a map does if its first four bytes are `RMAP`. A link, or a name such as `/dev/stdout`, is judged by the file that it leads to, and a file that can't be read isn't replaced.
 - A build won't write its map over one of its own rule files, even one that's empty or begins as a map does.
 - In a list of addresses, blank lines are skipped. A line that isn't a path, even a full URL, is reported, and the rest are still answered.
 - An address with a line break, a tab or another control character in it is refused, in a rule, a list or an argument. So is a list whose lines end in CR alone. Escapes such as `%09` are accepted.
 - A map records each rule file's name as it was given on the command line.
-- A map with no query rules is written as version 2 of the format. One that has any is version 3, which a program from before query rules refuses.
+- A map that's built with `--either-slash` is written as version 4 of the format. Any other is version 3 if it has query rules, and otherwise version 2. A program from before either feature refuses the maps that use it.
 - A map can't pass 4 GiB, since its offsets have 32 bits.
