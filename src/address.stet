@@ -235,6 +235,20 @@ fn without_detours(path: [Text]) -> Segments {
   kept
 }
 
+// Returns the same path with its final slash added or removed. / has no other form.
+pub fn other_form(path: [Text]) -> Segments? {
+  claim (result is none) == (path.join("/") == "")
+  claim if result is some(other) {
+    if path.last() is some("") { other + [""] == path } else { other == path + [""] }
+  }
+
+  match path {
+    [] | [""] => none
+    [.., ""] => copy path[..path.size - 1]
+    else => path + [""]
+  }
+}
+
 pub spec fn Address.has_parameter(self, parameter: Parameter) -> Bool {
   @query is some(query) and query_string.has(query, parameter)
 }

@@ -114,3 +114,18 @@ test after_move {
   "/old/a?x=1#top", "/new?from=old" => "/new/a?from=old#top"
   "/old/a?x=1#top", "/new#moved"    => "/new/a?x=1#moved"
 }
+
+fn other_form_of(written: Str) -> Text? {
+  page = parse_local(written) else panic("not a path")
+  Address { path: try other_form(page.path) }.text()
+}
+
+test other_form_of {
+  "/"      => none
+  "/a/.."  => none
+  "/a"     => "/a/"
+  "/a/"    => "/a"
+  "/a/b//" => "/a/b"
+  "/a%2F"  => "/a%2F/"
+  "/%2f/"  => "/%2F"
+}

@@ -1,5 +1,5 @@
 // Shortens chains of exact rules, and finds the loops among them. A rule is known here by its
-// position in the Map of exact rules.
+// position in the Map of exact rules, whether it's met at its own page or is borrowed.
 //
 // A chain stops on reaching a page that has any query rule, since where that leads depends on the
 // visitor. loops.stet finds the loops that pass such a page.
@@ -90,7 +90,7 @@ fn Shortcut.after(self, to: Address) -> Shortcut {
 // Returns the exact rule with which a chain goes on from this address.
 pub fn next_rule(rules: RuleSet, to: Address) -> Int? {
   if to.site is none and not rules.queries.has(to.path) {
-    rules.exact.position(to.path)
+    rules.exact_position(to.path)
   } else {
     none
   }
@@ -98,19 +98,22 @@ pub fn next_rule(rules: RuleSet, to: Address) -> Int? {
 
 // Whether a chain goes on from this address. If so, its exact rule wins for every visitor.
 pub spec fn goes_on(rules: RuleSet, at: Address) -> Bool {
-  at.site is none and rules.exact.has(at.path) and not rules.queries.has(at.path)
+  at.site is none and rules.exact_rule(at.path) is not none and not rules.queries.has(at.path)
 }
+
+// The destination of the exact rule that this page uses. A page with no such rule stays put.
+spec fn step(rules: RuleSet, at: Address) -> Address { rules.exact_rule(at.path)?.to else at }
 
 // Where a visitor is after following `count` rules as they were written, one at a time.
 pub spec fn walk(rules: RuleSet, at: Address, count: Int) -> Address {
   if count <= 0 or not goes_on(rules, at) { return at }
-  walk(rules, at.sent_to(rules.exact[at.path].to), count - 1)
+  walk(rules, at.sent_to(step(rules, at)), count - 1)
 }
 
 // Whether the chain from this address has exactly `count` rules.
 pub spec fn has_rules_left(rules: RuleSet, at: Address, count: Int) -> Bool {
   if count <= 0 { return not goes_on(rules, at) }
-  goes_on(rules, at) and has_rules_left(rules, rules.exact[at.path].to, count - 1)
+  goes_on(rules, at) and has_rules_left(rules, step(rules, at), count - 1)
 }
 
 // Whether the shortcut takes every visitor where a rule with this destination and the rest of its
@@ -147,7 +150,7 @@ spec fn leads_to(rules: RuleSet, rule: Int, next: Int) -> Bool {
   0 <= rule < rules.exact.size
     and 0 <= next < rules.exact.size
     and goes_on(rules, rules.exact.value_at(rule).to)
-    and rules.exact.value_at(rule).to.path == rules.exact.key_at(next)
+    and rules.exact_path(rules.exact.value_at(rule).to.path) == rules.exact.key_at(next)
 }
 
 spec fn is_chain(rules: RuleSet, chain: [Int]) -> Bool {
@@ -163,7 +166,7 @@ pub proof fn walk_stays(rules: RuleSet, at: Address, count: Int, more: Int) {
   claim walk(rules, at, more) == walk(rules, at, count)
 
   if count > 0 and goes_on(rules, at) {
-    walk_stays(rules, at.sent_to(rules.exact[at.path].to), count - 1, more - 1)
+    walk_stays(rules, at.sent_to(step(rules, at)), count - 1, more - 1)
   }
 }
 
@@ -172,6 +175,6 @@ pub proof fn walk_carries(rules: RuleSet, visitor: Address, at: Address, count: 
   claim walk(rules, visitor.sent_to(at), count) == visitor.sent_to(walk(rules, at, count))
 
   if count > 0 and goes_on(rules, at) {
-    walk_carries(rules, visitor, at.sent_to(rules.exact[at.path].to), count - 1)
+    walk_carries(rules, visitor, at.sent_to(step(rules, at)), count - 1)
   }
 }

@@ -1,8 +1,8 @@
 import ./rule_set { Source }
 
 // Reads rules that are written as "/a>/b /b?id=7>/c".
-fn rules_of(written: Str) -> RuleSet {
-  var rules = RuleSet()
+fn rules_of(written: Str, either_slash: Bool = false) -> RuleSet {
+  var rules = RuleSet(either_slash)
   for rule in written.words() {
     [from, to] = rule.split('>').filter_map(side => address.parse(side)) else panic("not a rule")
     source = Source { department: "Law", note: "", file: "a.csv", line: 2 }
@@ -12,8 +12,10 @@ fn rules_of(written: Str) -> RuleSet {
   rules
 }
 
-fn shortened(written: Str) -> Text {
-  shorten(rules_of(written)).map(shortcut => "{shortcut.end} in {shortcut.length}").join(", ")
+fn shortened(written: Str, either_slash: Bool = false) -> Text {
+  shorten(rules_of(written, either_slash))
+    .map(shortcut => "{shortcut.end} in {shortcut.length}")
+    .join(", ")
 }
 
 test shortened {
@@ -39,4 +41,20 @@ test "a query rule starts a chain as an exact rule does" {
   rules = rules_of("/a>/b#top /b>/c /c>/d /c?x>/a?y")
   shortcut = shortcut_from(rules, rules.queries[["c"]].value_at(0).rule.to, shorten(rules))
   expect shortcut.end.text() == "/c?y#top" and shortcut.length == 3
+}
+
+fn shortened_either_way(written: Str) -> Text { shortened(written, either_slash: true) }
+
+test shortened_either_way {
+  "/a>/b/ /b>/c /c/>/d/"      => "/d/ in 3, /d/ in 2, /d/ in 1"
+  "/a>/b/ /b>/c /b/>/d"       => "/d in 2, /c in 1, /d in 1"
+  "/a>/a/ /a/>/b"             => "/b in 2, /b in 1"
+  "/a>/b/ /b>/c /b?x>/d"      => "/c in 2, /c in 1"
+  "/a>/b/ /b>/c /b/?x>/d"     => "/b/ in 1, /c in 1"
+  "/a>https://example.org/a/" => "https://example.org/a/ in 1"
+}
+
+test "a borrowed rule can close a loop" {
+  expect shortened_either_way(each("/a>/a/", "/a/>/a")) fails Loops { all: [[0]] }
+  expect shortened_either_way("/a>/b/ /b>/a/") fails Loops { all: [[0, 1]] }
 }

@@ -21,6 +21,8 @@ pub type RuleSet {
   pub readonly exact: Map<Segments, Rule>,
   pub readonly folders: Map<Segments, Rule>,
   pub readonly queries: Map<Segments, Page>,
+  // Whether a page with no exact rule borrows that of its other form.
+  pub readonly either_slash: Bool,
 }
   // Every rule is credited to someone, and has a destination that a map can store.
   claim every _, rule in @exact { rule.sources.size > 0 and rule.to.is_page() }
@@ -29,11 +31,32 @@ pub type RuleSet {
   }
   claim every _, page in @queries { is_sound(page) }
 
-pub fn RuleSet.new() -> RuleSet {
+pub fn RuleSet.new(either_slash: Bool = false) -> RuleSet {
   claim result.exact.is_empty() and result.folders.is_empty() and result.queries.is_empty()
+  claim result.either_slash == either_slash
 
-  RuleSet { exact: Map(), folders: Map(), queries: Map() }
+  RuleSet { exact: Map(), folders: Map(), queries: Map(), either_slash }
 }
+
+// Returns the position in `exact` of the rule that a page uses, which may be a borrowed one.
+pub fn RuleSet.exact_position(self, path: Segments) -> Int? {
+  claim match result {
+    some(position) => 0 <= position < @exact.size and @exact_path(path) == @exact.key_at(position)
+    none => @exact_path(path) is none
+  }
+
+  if @exact.position(path) is some(own) { return own }
+  if @either_slash { @exact.position(try address.other_form(path)) } else { none }
+}
+
+// The path that was written in the exact rule that a page uses: its own, or else its other form.
+pub spec fn RuleSet.exact_path(self, path: Segments) -> Segments? {
+  if @exact.has(path) { return path }
+  other = try address.other_form(path)
+  if @either_slash and @exact.has(other) { other } else { none }
+}
+
+pub spec fn RuleSet.exact_rule(self, path: Segments) -> Rule? { @exact.get(try @exact_path(path)) }
 
 // Where the earlier rule leads, and who supplied it first. A build keeps one of these for every row
 // that clashes, so it doesn't hold the rule's whole list of sources.
