@@ -10,6 +10,7 @@ import ./rule_set { Page, QueryRule, RuleSet }
 // The file is a sound map that has each of these rules under its own path, and no other rule.
 pub spec fn holds(file: [u8], rules: RuleSet) -> Bool {
   layout.is_sealed(file)
+    and layout.is_either_slash(file) == rules.either_slash
     and layout.is_tree(file)
     and file.size >= (rules.exact.size + 1) * layout.rule_head_size
     and every path: Segments {
@@ -79,14 +80,17 @@ pub spec fn is_winner(file: [u8], rules: RuleSet, at: Address, found: Match?) ->
   is_path_winner(file, rules, at.path, found)
 }
 
-// Whether what was found is the record of the path's exact rule, or else of its longest folder.
+// Whether what was found is the record of the exact rule that the path uses, or else of its longest
+// folder.
 pub spec fn is_path_winner(file: [u8], rules: RuleSet, path: Segments, found: Match?) -> Bool {
-  winner = found else return not rules.exact.has(path) and not rules.has_folder(path, 0)
+  winner = found else return rules.exact_rule(path) is none and not rules.has_folder(path, 0)
   match winner.kind {
-    :exact => rules.exact.has(path)
+    :exact => rules.exact_path(path) is some(written)
+      and winner.is_borrowed == not rules.exact.has(path)
       and winner.depth == path.size
-      and is_exact_rule(file, winner.rule, rules, path)
-    :folder => not rules.exact.has(path)
+      and is_exact_rule(file, winner.rule, rules, written)
+    :folder => rules.exact_rule(path) is none
+      and not winner.is_borrowed
       and winner.depth <= path.size
       and rules.folders.has(path[..winner.depth])
       and not rules.has_folder(path, winner.depth + 1)
@@ -99,6 +103,7 @@ pub spec fn is_path_winner(file: [u8], rules: RuleSet, path: Segments, found: Ma
 pub spec fn is_query_winner(file: [u8], rules: RuleSet, at: Address, found: Match?) -> Bool {
   winner = found else return not rules.has_match(at)
   winner.kind == :query
+    and not winner.is_borrowed
     and winner.depth == at.path.size
     and rules.wins(at, winner.parameters)
     and rule_set.query_rule(rules.queries, at.path, winner.parameters) is some(supplied)

@@ -17,6 +17,9 @@
 // A map that has query rules ends with one more word, which is the root of a second tree of paths.
 // In place of an exact rule, a page's node there has the top of a tree of its own, whose branches
 // are parameters. A rule's sorted parameters lead down that to the node that has its query record.
+//
+// A map that was built with --either-slash has its own version, and always ends with that word,
+// which may be 0. Its rules are stored once, as they were written, and are borrowed by the reader.
 import crc
 import ./address { Address, Segments }
 import ./rule_set { Kind, Rule, Source }
@@ -26,6 +29,9 @@ pub const version = 2  // It covers how paths are spelled too, since lookups com
 
 // It's only for maps with query rules, which an older program would miss.
 pub const query_version = 3
+
+// It's only for maps whose pages borrow rules, which an older program wouldn't do.
+pub const either_slash_version = 4
 pub const nothing = 0
 pub const word_size = 4
 
@@ -39,9 +45,9 @@ pub const branch_size = 2 * word_size
 pub const rule_head_size = 4 * word_size
 pub const source_size = 4 * word_size
 
-// What a map's CRC-32 starts from, so that damage can't pass one version off as the other.
+// What a map's CRC-32 starts from, so that damage can't pass one version off as another.
 pub fn checksum_start(map_version: u32) -> u32 {
-  if map_version == query_version { 1 } else { 0 }
+  if map_version == either_slash_version { 2 } else if map_version == query_version { 1 } else { 0 }
 }
 
 // The rest of this file says the same for proofs. Neither the writer nor the reader runs any of it.
@@ -51,15 +57,17 @@ pub spec fn is_sealed(file: [u8]) -> Bool {
   file.size >= header_size
     and file.starts_with(magic)
     and file.le32(version_at) is some(found)
-    and (found == version or found == query_version)
+    and (found == version or found == query_version or found == either_slash_version)
     and file.le32(checksum_at) == crc.crc32_of(checksum_start(found), file[root_at..])
 }
 
 pub spec fn root(file: [u8]) -> u32 { file.le32(root_at) else nothing }
 
+pub spec fn is_either_slash(file: [u8]) -> Bool { file.le32(version_at) == either_slash_version }
+
 // The root of the tree of pages that have query rules, or nothing.
 pub spec fn pages_root(file: [u8]) -> u32 {
-  if file.le32(version_at) != query_version { return nothing }
+  if file.le32(version_at) != query_version and not is_either_slash(file) { return nothing }
   file.le32(file.size - word_size) else nothing
 }
 

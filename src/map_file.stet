@@ -17,8 +17,9 @@ pub table Unreadable | message: Str {
   damaged            | "the map is damaged"
 }
 
-pub type MapFile { pub readonly bytes: List<u8>, root: Offset, pages: Offset }
+pub type MapFile { pub readonly bytes: List<u8>, root: Offset, pages: Offset, either_slash: Bool }
   claim @root == layout.root(@bytes) and @pages == layout.pages_root(@bytes)
+  claim @either_slash == layout.is_either_slash(@bytes)
 
 type Offset = u32
 
@@ -29,6 +30,7 @@ pub data Match {
   rule: Offset,
   query: Offset = layout.nothing,  // The text of a query rule's query.
   parameters: Parameters = [],     // Those that a query rule matched.
+  is_borrowed: Bool = false,       // Whether it's the exact rule of the path's other form.
 }
 
 pub fn open(take bytes: List<u8>) -> MapFile {
@@ -37,13 +39,17 @@ pub fn open(take bytes: List<u8>) -> MapFile {
 
   if not bytes.starts_with(layout.magic) { fail Unreadable.not_a_map }
   version = bytes.le32(layout.version_at) else fail Unreadable.damaged
-  if version != layout.version and version != layout.query_version { fail Unreadable.other_version }
+  if not layout.version <= version <= layout.either_slash_version { fail Unreadable.other_version }
   root = bytes.le32(layout.root_at) else fail Unreadable.damaged
   checksum = crc.crc32(layout.checksum_start(version), bytes[layout.root_at..])
   if bytes.le32(layout.checksum_at) != checksum { fail Unreadable.damaged }
-  if version == layout.version { return MapFile { bytes, root, pages: layout.nothing } }
+  either_slash = version == layout.either_slash_version
+  if version == layout.version {
+    return MapFile { bytes, root, pages: layout.nothing, either_slash }
+  }
+
   pages = bytes.le32(bytes.size - word_size) else fail Unreadable.damaged
-  MapFile { bytes, root, pages }
+  MapFile { bytes, root, pages, either_slash }
 }
 
 // Finds the rule that wins for a visitor. A query rule that matches beats the other kinds.
@@ -67,6 +73,21 @@ pub fn MapFile.find(self, path: [Text]) -> Match? {
   claim if succeeds { @is_winner(path, result) }
   claim if layout.is_tree(@bytes) { succeeds and @is_stored_winner(path, result) }
 
+  own = @find_own(path)
+  if not @either_slash or own?.kind == :exact { return own }
+  other = address.other_form(path) else return own
+  if @find_own(other) is some(lent) and lent.kind is :exact {
+    return Match { kind: :exact, depth: path.size, rule: lent.rule, is_borrowed: true }
+  }
+
+  own
+}
+
+// The same, but borrows nothing.
+fn MapFile.find_own(self, path: [Text]) -> Match? {
+  claim if succeeds { @is_own_winner(path, result) and result?.is_borrowed != true }
+  claim if layout.is_tree(@bytes) { succeeds and @is_stored_own_winner(path, result) }
+
   proof reads_tree(self, path)
   var node = @root, longest_folder = @match_at(@root, :folder, 0)
   for depth, segment in path {
@@ -84,8 +105,28 @@ pub fn MapFile.find(self, path: [Text]) -> Match? {
   @match_at(node, :exact, path.size) else longest_folder
 }
 
-// An exact rule beats a folder rule, and the longest matching folder wins.
+// A borrowed rule loses to the path's own exact rule, and beats any folder rule.
 pub spec fn MapFile.is_winner(self, path: [Text], found: Match?) -> Bool {
+  if @either_slash
+      and @lacks(path, path.size, :exact)
+      and address.other_form(path) is some(other)
+      and @rule_at(other, other.size, :exact) returns some(lent) {
+    return is_borrowing(path, found, lent)
+  }
+
+  @is_own_winner(path, found) and found?.is_borrowed != true
+}
+
+spec fn is_borrowing(path: [Text], found: Match?, lent: Offset) -> Bool {
+  found is some(winner)
+    and winner.is_borrowed
+    and winner.kind == :exact
+    and winner.depth == path.size
+    and winner.rule == lent
+}
+
+// An exact rule beats a folder rule, and the longest matching folder wins.
+spec fn MapFile.is_own_winner(self, path: [Text], found: Match?) -> Bool {
   if @lacks(path, path.size, :exact) { return @is_longest_folder(path, path.size, found) }
   found is some(winner)
     and winner.kind == :exact
@@ -95,6 +136,17 @@ pub spec fn MapFile.is_winner(self, path: [Text], found: Match?) -> Bool {
 
 // The same, in the layout's own terms, so that it doesn't rest on the reader's search.
 pub spec fn MapFile.is_stored_winner(self, path: [Text], found: Match?) -> Bool {
+  if layout.is_either_slash(@bytes)
+      and layout.rule_at(@bytes, path, :exact) == layout.nothing
+      and address.other_form(path) is some(other)
+      and layout.rule_at(@bytes, other, :exact) != layout.nothing {
+    return is_borrowing(path, found, layout.rule_at(@bytes, other, :exact))
+  }
+
+  @is_stored_own_winner(path, found) and found?.is_borrowed != true
+}
+
+spec fn MapFile.is_stored_own_winner(self, path: [Text], found: Match?) -> Bool {
   exact = layout.rule_at(@bytes, path, :exact)
   winner = found else return exact == layout.nothing and @has_no_folder(path, 0)
   match winner.kind {

@@ -1,14 +1,17 @@
 import ./samples { at, compile_rows }
 
-fn sample() -> List<u8> {
-  compile_rows([
-    "folder,/sci/,/science/,Science",
-    "folder,/sci/phys/labs/,https://labs.example/,Labs",
-    "exact,/sci/phys/labs/fees,/fees,Physics",
-    "exact,/sci/phys/labs/fees,/fees,Bursar",
-    "exact,/sci,/about,Press",
-    "exact,/fees,/tuition,Bursar",
-  ])
+fn sample(either_slash: Bool = false) -> List<u8> {
+  compile_rows(
+    [
+      "folder,/sci/,/science/,Science",
+      "folder,/sci/phys/labs/,https://labs.example/,Labs",
+      "exact,/sci/phys/labs/fees,/fees,Physics",
+      "exact,/sci/phys/labs/fees,/fees,Bursar",
+      "exact,/sci,/about,Press",
+      "exact,/fees,/tuition,Bursar",
+    ],
+    either_slash,
+  )
 }
 
 fn found_in(map: MapFile, written: Str) -> Text? {
@@ -34,6 +37,27 @@ test found_in_sample {
   "/sci/phys/labs/fees/" => "folder 3 https://labs.example/ https://labs.example/ 1 Labs"
 }
 
+fn found_either_way(written: Str) -> Text? { found_in(open(sample(either_slash: true)), written) }
+
+test found_either_way {
+  "/"                    => none
+  "/fees/a"              => none
+  "/fees%2F"             => none
+  "/fees/"               => "exact 2 /tuition /tuition 1 Bursar"
+  "/sci"                 => "exact 1 /about /about 1 Press"
+  "/sci/"                => "exact 2 /about /about 1 Press"
+  "/sci/phys/"           => "folder 1 /science /science 1 Science"
+  "/sci/phys/labs/fees/" => "exact 5 /fees /tuition 2 Physics+Bursar"
+}
+
+test "damage can't pass a map off as one of another version" {
+  row = each("exact,/a,/b,Law", "query,/a?x,/b,Law")
+  bytes = compile_rows([row], either_slash: each(false, true))
+  var changed = copy bytes
+  changed[layout.version_at] = each(2, 3, 4)
+  if changed != bytes { expect open(changed) fails :damaged }
+}
+
 test "a node's children are found however many there are" (names: List<u8>, wanted: u8) {
   rows = names.map(name => "exact,/{name},/to/{name},Law")
   map = open(compile_rows(rows.map(row => row[..])))
@@ -44,7 +68,13 @@ test "a node's children are found however many there are" (names: List<u8>, want
 }
 
 test "a map that's cut short, or has any bit flipped, is refused" {
-  bytes = if each(false, true) { compile_rows(["query,/p?id=7,/fees,Law"]) } else { sample() }
+  either_slash = each(false, true)
+  bytes = if each(false, true) {
+    compile_rows(["query,/p?id=7,/fees,Law"], either_slash)
+  } else {
+    sample(either_slash)
+  }
+
   for position in 0..bytes.size {
     expect open(bytes[..position]) fails _
     for bit in 0..8 {
@@ -58,7 +88,7 @@ test "a map that's cut short, or has any bit flipped, is refused" {
 test "a refusal says what's wrong" {
   expect open("kind,from,to") fails :not_a_map
   expect open("RMAP\u{1}\0\0\0") fails :other_version
-  expect open("RMAP\u{4}\0\0\0") fails :other_version
+  expect open("RMAP\u{5}\0\0\0") fails :other_version
   expect open(sample() + [0]) fails :damaged
 }
 

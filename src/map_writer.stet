@@ -65,7 +65,7 @@ pub fn compile(rules: RuleSet) -> Compiled {
   root = writer.add_tree(tree)
   pages = writer.add_pages(rules, shortcuts)
   Compiled {
-    bytes: writer.finish(root, pages),
+    bytes: writer.finish(root, pages, rules.either_slash),
     shortened_count: shortcuts.count(shortcut => shortcut.length > 1),
     shortened_query_count: count_shortened_queries(rules),
   }
@@ -334,16 +334,18 @@ fn Writer.add_node(edit self, node: Node, offsets: [Int]) -> Int {
   offset
 }
 
-fn Writer.finish(take self, root: Int, pages: Int) -> List<u8> {
+fn Writer.finish(take self, root: Int, pages: Int, either_slash: Bool) -> List<u8> {
   claim if succeeds {
     layout.is_sealed(result) and layout.root(result) == root and leads_to(old @bytes, result)
   }
 
   claim if succeeds { layout.pages_root(result) == pages }
+  claim if succeeds { layout.is_either_slash(result) == either_slash }
 
   var bytes = take @bytes
-  if pages != layout.nothing { bytes.put_le32(to_word(pages)) }
-  version: u32 = if pages == layout.nothing { layout.version } else { layout.query_version }
+  var version: u32 = if pages == layout.nothing { layout.version } else { layout.query_version }
+  if either_slash { version = layout.either_slash_version }
+  if version != layout.version { bytes.put_le32(to_word(pages)) }
   bytes[..layout.version_at].copy_from(layout.magic)
   bytes.store_le32(layout.version_at, version)
   bytes.store_le32(layout.root_at, to_word(root))

@@ -46,6 +46,13 @@ test "the layout with a query rule, worked by hand" {
     == concat(["RMAP", words([3, crc.crc32(1, body)]), body])
 }
 
+test "a map whose pages borrow rules differs only in its header and its last word" {
+  (row, last) = each(("exact,/old,/b,Law", words([0])), ("query,/old?b&a=1,/b,Law", words([])))
+  body = concat([compile_rows([row])[layout.root_at..], last])
+  expect compile_rows([row], either_slash: true)
+    == concat(["RMAP", words([4, crc.crc32(2, body)]), body])
+}
+
 test "a destination, a department or a segment is stored once" {
   bytes = compile_rows(["exact,/a/page,/new,Law", "exact,/b/page,/new,Law", "folder,/c,/new/,Law"])
   for text in ["/new", "Law", "page"] { expect bytes.find_all_bytes(text).size == 1 }

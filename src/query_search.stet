@@ -27,6 +27,7 @@ pub spec fn MapFile.is_stored_query_winner(self, at: Address, found: Match?) -> 
   winner = found else return every other: Parameters { not @has_match(at, other) }
   record = layout.query_at(@bytes, at.path, winner.parameters)
   winner.kind == :query
+    and not winner.is_borrowed
     and winner.depth == at.path.size
     and @has_match(at, winner.parameters)
     and layout.word(@bytes, record, 0) == winner.query

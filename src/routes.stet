@@ -172,8 +172,8 @@ pub spec fn Route.follows(self, rules: RuleSet) -> Bool {
     }
 }
 
-// The best query rule that matches wins, or else an exact rule, or else the longest matching
-// folder.
+// The best query rule that matches wins, or else the exact rule that the page uses, or else the
+// longest matching folder.
 pub spec fn Hop.follows(self, rules: RuleSet) -> Bool {
   opaque
   if @from.site is not none { return false }
@@ -184,7 +184,7 @@ pub spec fn Hop.follows(self, rules: RuleSet) -> Bool {
       and @ends_chain(rules, supplied.rule.to)
   }
 
-  if rules.exact.get(@from.path) is some(exact) {
+  if rules.exact_rule(@from.path) is some(exact) {
     return @rule.kind == :exact and @ends_chain(rules, exact.to)
   }
 
@@ -205,7 +205,9 @@ pub spec fn Hop.ends_chain(self, rules: RuleSet, first: Address) -> Bool {
 
 pub spec fn is_moved(rules: RuleSet, at: Address) -> Bool {
   at.site is none
-    and (rules.has_match(at) or rules.exact.has(at.path) or rules.has_folder(at.path, 0))
+    and (rules.has_match(at)
+      or rules.exact_rule(at.path) is not none
+      or rules.has_folder(at.path, 0))
 }
 
 pub spec fn Hop.is_from(self, map: MapFile) -> Bool { map.is_stored_choice(@from, @rule) }

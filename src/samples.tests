@@ -7,8 +7,8 @@ import ./sheet
 pub fn at(written: Str) -> Address { address.parse(written) else panic("not an address") }
 
 // Compiles rows of kind, from, to and department, as if they were in a.csv below its header.
-pub fn compile_rows(rows: [Str]) -> List<u8> {
-  var rules = RuleSet()
+pub fn compile_rows(rows: [Str], either_slash: Bool = false) -> List<u8> {
+  var rules = RuleSet(either_slash)
   problems = sheet.read_into(edit rules, "a.csv", "kind,from,to,department\n{rows.join("\n")}")
   expect problems.is_empty()
   map_writer.compile(rules).bytes

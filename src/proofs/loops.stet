@@ -92,7 +92,7 @@ spec fn matched(hop: Hop) -> Parameters {
 spec fn takes(rules: RuleSet, at: Address, key: Parameters) -> Bool {
   at.site is none
     and if key.is_empty() {
-      not rules.has_match(at) and rules.exact.has(at.path)
+      not rules.has_match(at) and rules.exact_rule(at.path) is not none
     } else {
       rules.wins(at, key)
     }
@@ -101,7 +101,7 @@ spec fn takes(rules: RuleSet, at: Address, key: Parameters) -> Bool {
 // Where the chain ends that starts at the page's rule with these parameters.
 spec fn target(rules: RuleSet, path: Segments, key: Parameters) -> Address? {
   first = if key.is_empty() {
-    (try rules.exact.get(path)).to
+    (try rules.exact_rule(path)).to
   } else {
     (try rule_set.query_rule(rules.queries, path, key)).rule.to
   }

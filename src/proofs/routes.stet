@@ -8,7 +8,7 @@ spec fn reads_as(file: [u8], rule: Match, end: Address) -> Bool {
 }
 
 pub spec fn first_rule(rules: RuleSet, from: Address, rule: Match) -> Rule? {
-  if rule.kind is not :query { return rules.exact.get(from.path) }
+  if rule.kind is not :query { return rules.exact_rule(from.path) }
   rule_set.query_rule(rules.queries, from.path, rule.parameters)?.rule
 }
 
