@@ -53,6 +53,8 @@ type Sheets = List<cli.File> where it.size > 0
 
 data Build {
   out: cli.File,  // where to write the map
+  // let a page with no exact rule use that of the same path with its final slash added or removed
+  either_slash: Bool,
 }
 
 data Follow {
@@ -103,7 +105,7 @@ fn main() -> u8 {
 
 fn run(command: Command) -> Status {
   match command {
-    :build(sheets, options) => build(sheets, options.out)
+    :build(sheets, options) => build(sheets, options.out, options.either_slash)
     :lookup(map, addresses, options) => lookup(NamedMap.open(map), addresses, options.max_hops)
     :explain(map, addresses, options) => explain(NamedMap.open(map), addresses, options.max_hops)
     :compare(old_map, new_map, list, options) =>
@@ -111,7 +113,7 @@ fn run(command: Command) -> Status {
   }
 }
 
-fn build(sheets: [cli.File], out: cli.File) -> Status {
+fn build(sheets: [cli.File], out: cli.File, either_slash: Bool) -> Status {
   // No map is saved if any rule was refused.
   claim before io.save(_, _, _) {
     every sheet.read_into returned problems { problems.is_empty() }
@@ -125,7 +127,7 @@ fn build(sheets: [cli.File], out: cli.File) -> Status {
   claim never uses Stdout
 
   check_replaceable(out)
-  var rules = RuleSet(), is_refused = false
+  var rules = RuleSet(either_slash), is_refused = false
   for file in sheets {
     invariant is_refused or every sheet.read_into returned problems { problems.is_empty() }
 

@@ -689,6 +689,131 @@ test "a query rule that clashes or has a star stops the build" with scenarios {
   })
 }
 
+const slash_rules = """
+  kind,from,to,department,note
+  folder,/phys/,/science/physics/,Physics,
+  exact,/phys/staff,/people,Physics,Staff list
+  exact,/admissions/,/study,Admissions,
+  exact,/law,/schools/law/,Law,
+  exact,/law/,/schools/law/home,Law,
+  query,/admissions?year=2004,/archive/2004,Archives,
+  exact,/phys/staff,/people,Web,
+  folder,/physics/,/phys/,Web,
+  """
+
+// Runs a test's commands on a machine where r.csv has been built into new.map with --either-slash,
+// and into old.map without it.
+fn with_slash_maps(scene: fn()) {
+  scenarios.run(main, autostart: false, files: [("r.csv", slash_rules)], () => {
+    counts = "4 exact rules (0 shortened), 1 query rule (0 shortened) and 2 folder rules"
+    for command in ["build r.csv --either-slash -o new.map", "build r.csv -o old.map"] {
+      outcome = run_command(command)
+      expect outcome.exit_code == 0 and outcome.stdout == "" and outcome.stderr.starts_with(counts)
+    }
+
+    scene()
+  })
+}
+
+test "with --either-slash, a page with no exact rule borrows its other form's" with scenarios {
+  with_slash_maps(() => {
+    answers = """
+      /phys/staff -> /people
+      /phys/staff/ -> /people
+      /phys/staff/jones -> /science/physics/staff/jones
+      /phys/staff%2F -> /science/physics/staff%2F
+      /admissions -> /study
+      /admissions/ -> /study
+      /law -> /schools/law/
+      /law/ -> /schools/law/home
+      / has no rule
+      /admissions?year=2004 -> /archive/2004
+      /admissions?year=2005#fees -> /study?year=2005#fees
+      /admissions/?year=2004 -> /study?year=2004
+      /physics/staff/?a=1 -> /people?a=1
+
+      """
+    list = answers.lines().map(line => line.cut(' ').0).join(" ")
+    expect run_command("lookup new.map {list}") == CommandResult { stdout: answers }
+  })
+}
+
+test "explain shows a borrowed rule as its row wrote it" with scenarios {
+  with_slash_maps(() => {
+    expect run_command("explain new.map /physics/staff/ /admissions") == CommandResult {
+      stdout: """
+        /physics/staff/ -> /people
+          hop 1 to /phys/staff/
+            folder /physics/ -> /phys/
+              Web (r.csv:9)
+          hop 2 to /people
+            exact /phys/staff -> /people
+              Physics (r.csv:3): Staff list
+              Web (r.csv:8)
+        /admissions -> /study
+          hop 1 to /study
+            exact /admissions/ -> /study
+              Admissions (r.csv:4)
+
+        """,
+    }
+  })
+}
+
+test "a chain is shortened through a borrowed rule" with scenarios {
+  with_slash_maps(() => {
+    write_file("a.csv", "{header}exact,/a,/b,Law,\nexact,/b/,/c/,Art,")
+    expect run_command("build a.csv --either-slash -o a.map").stderr
+      .starts_with("2 exact rules (1 shortened)")
+    expect run_command("explain a.map /a/ --max-hops 1") == CommandResult {
+      stdout: """
+        /a/ -> /c/
+          hop 1 to /c/, shortened from 2 rules
+            exact /a -> /b
+              Law (a.csv:2)
+            exact /b/ -> /c/
+              Art (a.csv:3)
+
+        """,
+    }
+  })
+}
+
+test "compare shows what --either-slash changes" with scenarios {
+  with_slash_maps(() => {
+    list = "/phys/staff\n/phys/staff/\n/admissions\n/admissions/\n/law/\n"
+    expect run_command("compare old.map new.map -", input: list) == CommandResult {
+      exit_code: 1,
+      stdout: """
+        /phys/staff/
+          old: /science/physics/staff/
+          new: /people
+        /admissions
+          old: has no rule
+          new: /study
+        3 the same, 2 changed, 0 over the hop limit
+
+        """,
+    }
+  })
+}
+
+test "only build takes --either-slash, and its help explains it" with scenarios {
+  with_slash_maps(() => {
+    command = each(
+      "lookup old.map --either-slash /admissions",
+      "explain new.map /admissions --either-slash",
+      "compare old.map new.map - --either-slash",
+    )
+    outcome = run_command(command, input: "/law")
+    expect outcome.exit_code == 2
+      and outcome.stdout == ""
+      and outcome.stderr.contains("--either-slash")
+    help = run_command("build --help").stdout
+    expect help.contains("--either-slash") and help.contains("final slash")
+  })
+}
+
 fn build_campus(campus: Campus, map: Str) -> CommandResult {
   for (file, text) in campus.sheets { write_file(file, text) }
   run_command("build a.csv b.csv -o {map}")

@@ -1,5 +1,5 @@
 // Recovers the rules behind a route's hops, as their departments wrote them.
-import ./address { Address }
+import ./address { Address, Segments }
 import ./chains
 import ./contents
 import ./map_file { MapFile, Match, Unreadable }
@@ -93,7 +93,7 @@ pub fn rules_behind(map: MapFile, hop: Hop) -> List<WrittenRule> {
 
 fn written_rule(map: MapFile, at: Address, found: Match) -> WrittenRule {
   claim if succeeds {
-    result.kind == found.kind and result.from.path == at.path[..found.depth]
+    result.kind == found.kind and is_written_for(result.from.path, at, found)
   }
 
   claim every given: RuleSet {
@@ -102,11 +102,23 @@ fn written_rule(map: MapFile, at: Address, found: Match) -> WrittenRule {
     }
   }
 
+  var path = copy at.path[..found.depth]
+  if found.is_borrowed {
+    path = address.other_form(at.path) else fail Unreadable.damaged
+  }
+
   WrittenRule {
     kind: found.kind,
-    from: Address { path: at.path[..found.depth], query: map.written_query(found) },
+    from: Address { path, query: map.written_query(found) },
     rule: Rule { to: map.written_destination(found), sources: map.sources(found) },
   }
+}
+
+// Whether the path is the part of the address that was matched, or for a borrowed rule, its other
+// form.
+spec fn is_written_for(path: Segments, at: Address, found: Match) -> Bool {
+  if found.is_borrowed { return address.other_form(at.path) == path }
+  path.size == found.depth and path.is_prefix_of(at.path)
 }
 
 spec fn is_traceable(map: MapFile, given: RuleSet, route: Route) -> Bool {
@@ -129,14 +141,13 @@ spec fn is_chain(given: RuleSet, hop: Hop, rules: [WrittenRule]) -> Bool {
 // Whether the first rule is the hop's own, and each of the rest is for where the one before it led.
 spec fn starts_chain(given: RuleSet, hop: Hop, rules: [WrittenRule]) -> Bool {
   rules.size > 0
-    and rules[0].from.path.size == hop.rule.depth
-    and rules[0].from.path.is_prefix_of(hop.from.path)
+    and is_written_for(rules[0].from.path, hop.from, hop.rule)
     and rules[0].kind == hop.rule.kind
     and (every written in rules { written.is_in(given, hop.rule.parameters) })
     and every i in 1..rules.size {
       rules[i].kind == :exact
         and chains.goes_on(given, rules[i - 1].rule.to)
-        and rules[i].from.path == rules[i - 1].rule.to.path
+        and given.exact_path(rules[i - 1].rule.to.path) == rules[i].from.path
     }
 }
 

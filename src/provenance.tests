@@ -3,9 +3,15 @@ import ./layout
 import ./samples { at, compile_rows }
 
 test "a forged map is either explained or called damaged" {
-  (first, version) =
-    each(("exact,/a,/b,Law", layout.version), ("query,/a?x&y,/b,Law", layout.query_version))
-  bytes = compile_rows([first, "exact,/b,/c/d,Law", "folder,/c/,/e/,Art"])
+  (first, version) = each(
+    ("exact,/a,/b,Law", layout.version),
+    ("query,/a?x&y,/b,Law", layout.query_version),
+    ("exact,/a/,/b/,Law", layout.either_slash_version),
+  )
+  bytes = compile_rows(
+    [first, "exact,/b,/c/d,Law", "folder,/c/,/e/,Art"],
+    either_slash: version == layout.either_slash_version,
+  )
   var explained = 0, refused = 0
   for position in layout.root_at..bytes.size {
     for byte in [u8(0), 1, 16, '/', 0xff] {
