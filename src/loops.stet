@@ -48,13 +48,16 @@ pub fn report_each(rules: RuleSet, compiled: [u8], report: fn([WrittenRule])) ->
 pub fn report_all(rules: RuleSet, known: chains.Loops, report: fn([WrittenRule])) {
   for chain in known.all { report(chain.map(position => exact_rule(rules, position))) }
 
-  // No other loop has a rule of those chains, so the rest are compiled without them.
+  // No other loop has a rule of those chains, so the rest are searched with those rules led off the
+  // site. If they were removed, their pages could borrow others, and so make loops that aren't
+  // there.
   if rules.queries.is_empty() { return }
   var rest = copy rules
-  for position in known.all.flatten() { rest.remove_exact(rules.exact.key_at(position)) }
+  off_site = address.parse("https://loop.invalid/") else panic("that's a URL")
+  for position in known.all.flatten() { rest.divert_exact(position, off_site) }
   compiled = map_writer.compile(rest) catch e {
     match e {
-      chains.Loops(_) => panic("those loops were removed")
+      chains.Loops(_) => panic("those loops were broken")
       map_writer.TooLarge(_) => return  // A later build will say so.
     }
   }

@@ -779,6 +779,44 @@ test "a chain is shortened through a borrowed rule" with scenarios {
   })
 }
 
+test "a borrowed rule that closes a loop stops the build, and is listed as written" with scenarios {
+  with_slash_maps(() => {
+    before = read_file_bytes("new.map")
+    rows = "exact,/a,/a/,Law,\nquery,/p?id=7,/fees/?id=7,Art,\nexact,/fees,/p,Bursar,"
+    write_file("a.csv", "{header}{rows}")
+    expect run_command("build a.csv -o old.map").exit_code == 0
+    expect run_command("build a.csv --either-slash -o new.map") == CommandResult {
+      exit_code: 1,
+      stderr: """
+        redirects: a loop of 1 exact rule:
+          exact /a -> /a/
+            Law (a.csv:2)
+        redirects: a loop of 2 rules:
+          query /p?id=7 -> /fees/?id=7
+            Art (a.csv:3)
+          exact /fees -> /p
+            Bursar (a.csv:4)
+
+        """,
+    }
+
+    expect read_file_bytes("new.map") == before
+  })
+}
+
+// If /a borrowed the rule of /a/, either sheet would have a second loop.
+test "a page whose own rule loops still borrows nothing" with scenarios {
+  with_slash_maps(() => {
+    others =
+      each("exact,/a/,/a,Art,\nquery,/p?x,/q,Art,", "exact,/a/,/p?x,Art,\nquery,/p?x,/a,Art,")
+    write_file("a.csv", "{header}exact,/a,/a,Law,\n{others}")
+    expect run_command("build a.csv --either-slash -o new.map") == CommandResult {
+      exit_code: 1,
+      stderr: "redirects: a loop of 1 exact rule:\n  exact /a -> /a\n    Law (a.csv:2)\n",
+    }
+  })
+}
+
 test "compare shows what --either-slash changes" with scenarios {
   with_slash_maps(() => {
     list = "/phys/staff\n/phys/staff/\n/admissions\n/admissions/\n/law/\n"

@@ -104,7 +104,13 @@ pub fn RuleSet.add(edit self, kind: Kind, from: Address, to: Address, source: So
   }
 }
 
-pub fn RuleSet.remove_exact(edit self, path: Segments) { @exact.swap_remove(path) }
+// Gives the exact rule at this position another destination.
+pub fn RuleSet.divert_exact(edit self, position: Int, to: Address) {
+  proved require to.is_page()
+
+  path = copy @exact.key_at(position)
+  @exact[path].to = to
+}
 
 fn add_rule(edit rules: Map<Segments, Rule>, from: Segments, to: Address, source: Source) {
   proved require every _, rule in rules { rule.sources.size > 0 }
