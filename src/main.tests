@@ -854,7 +854,9 @@ test "only build takes --either-slash, and its help explains it" with scenarios 
 
 fn build_campus(campus: Campus, map: Str) -> CommandResult {
   for (file, text) in campus.sheets { write_file(file, text) }
-  run_command("build a.csv b.csv -o {map}")
+  run_command(
+    "build a.csv b.csv -o {map}{if campus.either_slash { " --either-slash" } else { "" }}"
+  )
 }
 
 fn outcome_of(journey: Journey) -> Text {
@@ -873,7 +875,7 @@ fn visit_list(visits: [Visit], spelling: Spelling) -> Text {
 test "a build replaces the map only if no rules clash or loop" (drafts: Drafts) with scenarios {
   with_map(() => {
     before = read_file_bytes("old.map")
-    campus = Campus(drafts)
+    campus = Campus(drafts, either_slash: each(false, true))
     expect build_campus(campus, "old.map").exit_code == if campus.is_buildable() { 0 } else { 1 }
     expect (read_file_bytes("old.map") != before) == campus.is_buildable()
   })
@@ -882,7 +884,7 @@ test "a build replaces the map only if no rules clash or loop" (drafts: Drafts) 
 test "lookup prints the model's ends and trails" (drafts: Drafts, spelling: Spelling, limit: Limit)
     with scenarios {
   with_map(() => {
-    campus = buildable(drafts)
+    campus = buildable(drafts, either_slash: each(false, true))
     expect build_campus(campus, "new.map").exit_code == 0
     var expected = CommandResult {}
     for visit in model.visits() {
@@ -932,10 +934,13 @@ test "compare lists just the addresses whose ends differ in the model" (
   added: Draft?,
   limit: Limit,
   picks: List<u8>,
+  either_slash: (Bool, Bool),
 ) with scenarios {
   with_map(() => {
-    old_campus = buildable(if dropped is some(draft) { common + [draft] } else { common })
-    new_campus = buildable(if added is some(draft) { common + [draft] } else { common })
+    old_campus =
+      buildable(if dropped is some(draft) { common + [draft] } else { common }, either_slash.0)
+    new_campus =
+      buildable(if added is some(draft) { common + [draft] } else { common }, either_slash.1)
     expect build_campus(old_campus, "old.map").exit_code == 0
     expect build_campus(new_campus, "new.map").exit_code == 0
 

@@ -20,6 +20,7 @@ table Place | path: Str {
   a_b       | "/a/b"
   a_b_a     | "/a/b/a"
   b         | "/b"
+  b_slash   | "/b/"
   b_a       | "/b/a"
   c         | "/c"
   marked    | "/b/!$&'()*+,=:@[]"
@@ -101,7 +102,12 @@ pub data PlainRule { move: Move, first_query: Text, credits: List<Credit> }
 pub data Clash { file: Text, line: Int, earlier: Credit }
 
 // The text of a.csv and b.csv, and what a build should find in them.
-pub data Campus { sheets: List<(Text, Text)>, rules: List<PlainRule>, clashes: List<Clash> }
+pub data Campus {
+  sheets: List<(Text, Text)>,
+  rules: List<PlainRule>,
+  clashes: List<Clash>,
+  either_slash: Bool,
+}
 
 fn moves_of(drafts: [Draft]) -> List<Move> {
   var moves = List<Move>()
@@ -171,8 +177,8 @@ fn Move.cells(self, spelling: Spelling) -> Text {
   "{@kind()},\"{from}{@written_query(spelling)}\",\"{to}{@query}{@fragment}\""
 }
 
-pub fn Campus.new(drafts: [Draft]) -> Campus {
-  var campus = Campus { sheets: [], rules: [], clashes: [] }
+pub fn Campus.new(drafts: [Draft], either_slash: Bool = false) -> Campus {
+  var campus = Campus { sheets: [], rules: [], clashes: [], either_slash }
   moves = moves_of(drafts)
   for file in ["a.csv", "b.csv"] {
     var text = "kind,from,to,department,note\n"
@@ -220,12 +226,25 @@ fn Campus.page_rule(self, at: Visit) -> PlainRule? {
     )
 }
 
+// Both forms of a path, with its own first.
+fn forms_of(path: Str) -> List<Text> {
+  if path == "/" { return [path] }
+  [path, if path.ends_with("/") { path.trim_suffix("/") } else { "{path}/" }]
+}
+
+// The page's own query or exact rule, or else the exact rule that it borrows.
+fn Campus.used_rule(self, at: Visit) -> PlainRule? {
+  if @page_rule(at) is some(rule) { return rule }
+  if not @either_slash { return none }
+  @page_rule(Visit { path: try forms_of(at.path).get(1), query: "", fragment: "" })
+}
+
 fn Campus.has_query_rule(self, path: Str) -> Bool {
   @rules.any(rule => rule.move.from == path and not rule.move.terms.is_empty())
 }
 
 fn Campus.winner(self, at: Visit) -> PlainRule? {
-  if @page_rule(at) is some(rule) { return rule }
+  if @used_rule(at) is some(rule) { return rule }
   @rules
     .filter(rule => not rule.move.is_exact and "{at.path}/".starts_with("{rule.move.from}/"))
     .max_by(rule => rule.move.from.size)
@@ -235,7 +254,9 @@ fn Campus.winner(self, at: Visit) -> PlainRule? {
 fn Campus.loops(self) -> List<List<Text>> {
   var found = Set<List<Text>>()
   queries = all_queries()
-  for path in Set.of(@rules.filter(rule => rule.move.is_exact).map(rule => rule.move.from)) {
+  for path in Set.of(
+    @rules.filter(rule => rule.move.is_exact).flat_map(rule => forms_of(rule.move.from))
+  ) {
     for query in queries {
       if @loop_from(Visit { path, query, fragment: "" }) is some(met) { found.add(rotated(met)) }
     }
@@ -247,7 +268,7 @@ fn Campus.loops(self) -> List<List<Text>> {
 fn Campus.loop_from(self, start: Visit) -> List<Text>? {
   var trail = List<Visit>(), met = List<Text>(), at = start
   while not trail.has(at) {
-    rule = try @page_rule(at)
+    rule = try @used_rule(at)
     if rule.move.site != "" { return none }
     trail.push(at)
     met.push(rule.text())
@@ -266,13 +287,13 @@ fn rotated(met: [Text]) -> List<Text> {
 pub fn Campus.is_buildable(self) -> Bool { @clashes.is_empty() and @loops().is_empty() }
 
 // Leaves out each draft that would stop the build.
-pub fn buildable(drafts: [Draft]) -> Campus {
+pub fn buildable(drafts: [Draft], either_slash: Bool) -> Campus {
   var kept = List<Draft>()
   for draft in drafts {
-    if Campus(kept + [draft]).is_buildable() { kept.push(draft) }
+    if Campus(kept + [draft], either_slash).is_buildable() { kept.push(draft) }
   }
 
-  Campus(kept)
+  Campus(kept, either_slash)
 }
 
 // A hop's rules are written as "exact /a /b?1" or "folder /a /b", each with its credits.
@@ -283,7 +304,7 @@ pub data Journey { start: Text, hops: List<PlainHop>, end: Text? }
 
 pub data Visit { path: Text, query: Text, fragment: Text }
 
-// Each place, and a page below it, with and without a query and a fragment.
+// Each place in both forms, and a page below it, with and without a query and a fragment.
 pub fn visits() -> List<Visit> {
   Place.all.flat_map(
     place => [
@@ -291,6 +312,7 @@ pub fn visits() -> List<Visit> {
       Visit { path: place.path, query: "?mine", fragment: "#mine" },
       Visit { path: place.path, query: "?id=7%2F0&&mine&id+x&id=7/&id=7/0", fragment: "#mine" },
       Visit { path: place.path.trim_suffix("/") + "/x/", query: "?mine", fragment: "" },
+      Visit { path: place.path.trim_suffix("/") + "/", query: "?id=7/", fragment: "#mine" },
     ].list()
   )
 }
@@ -309,7 +331,8 @@ fn PlainRule.text(self) -> Text {
 }
 
 fn Visit.after(self, move: Move) -> Visit {
-  var at = Visit { ..self, path: or_top(move.to + @path[move.from.size..]) }
+  rest = if move.is_exact { "" } else { @path[move.from.size..] }
+  var at = Visit { ..self, path: or_top(move.to + rest) }
   if not move.terms.is_empty() {
     kept = pieces_of(@query).filter(piece => not move.terms.any(term => term_of(piece) == term))
     at.query = if kept.is_empty() { "" } else { "?{kept.join("&")}" }
@@ -364,7 +387,7 @@ fn compiled_journey(map: map_file.MapFile, written: Str, limit: Limit) -> Journe
 }
 
 fn check_against(campus: Campus, visited: [Visit], spelling: Spelling, limit: Limit) {
-  var rules = RuleSet(), problems = List<Problem>()
+  var rules = RuleSet(campus.either_slash), problems = List<Problem>()
   for (file, text) in campus.sheets { problems.append(sheet.read_into(edit rules, file, text)) }
   expect problems.map(clash_of) == campus.clashes
 
@@ -391,7 +414,7 @@ test "a compiled map agrees with following the rules one by one" (
   spelling: Spelling,
   limit: Limit,
 ) {
-  check_against(Campus(drafts), visits(), spelling, limit)
+  check_against(Campus(drafts, either_slash: each(false, true)), visits(), spelling, limit)
 }
 
 // Puts a draft on one of three pages, so that query rules often compete, chain and loop.
@@ -417,7 +440,7 @@ test "on crowded pages, every query takes the model's route, and just its loops 
     all_queries().map(query => Visit { path: place.path, query, fragment: "" })
   })
 
-  check_against(Campus(drafts), visited, :plain, limit)
+  check_against(Campus(drafts, either_slash: each(false, true)), visited, :plain, limit)
 }
 
 // The memory that it takes to read and compile a campus's sheets, if each is given many times.
