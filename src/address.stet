@@ -249,6 +249,17 @@ pub fn other_form(path: [Text]) -> Segments? {
   }
 }
 
+// A page's two forms are printed alike but for one final slash, and each is the other's other form.
+pub proof fn forms_differ_by_a_slash(page: Address) {
+  require page.site is none and page.is_page()
+
+  spec text = page.path.join("/")
+  claim if other_form(page.path) is some(other) {
+    other_form(other) == page.path
+      and (other.join("/") == text + ['/'] or other.join("/") + ['/'] == text)
+  }
+}
+
 pub spec fn Address.has_parameter(self, parameter: Parameter) -> Bool {
   @query is some(query) and query_string.has(query, parameter)
 }

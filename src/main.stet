@@ -119,6 +119,9 @@ fn build(sheets: [cli.File], out: cli.File, either_slash: Bool) -> Status {
     every sheet.read_into returned problems { problems.is_empty() }
   }
 
+  // The saved map borrows rules just when that was asked for.
+  claim before io.save(_, bytes, _) { layout.is_either_slash(bytes) == either_slash }
+
   // A build succeeds just when it has saved its map.
   claim (succeeds and result is :fine) == (io.save returned _)
 

@@ -79,6 +79,27 @@ pub proof fn lookups_follow_the_rules(rules: RuleSet, start: Address, limit: Hop
   }
 }
 
+// Whatever the other form's rule says, a page that has its own exact rule is moved by that or by a
+// query rule. The same goes for a page in the middle of a shortened chain.
+pub proof fn own_rule_beats_a_borrowed_one(rules: RuleSet, hop: Hop, own: Rule) {
+  require hop.from.site is none, rules.exact.get(hop.from.path) == own
+  claim if hop.follows(rules) and not rules.has_match(hop.from) {
+    hop.rule.kind == :exact and hop.ends_chain(rules, own.to)
+  }
+
+  claim rules.queries.has(hop.from.path)
+    or chains.walk(rules, hop.from, 1) == hop.from.sent_to(own.to)
+}
+
+// Without the option, an exact rule moves only the page that it names, even in a chain.
+pub proof fn nothing_is_borrowed_unasked(rules: RuleSet, hop: Hop) {
+  require not rules.either_slash, not rules.exact.has(hop.from.path)
+  claim if hop.follows(rules) { hop.rule.kind is not :exact }
+  claim not chains.goes_on(rules, hop.from)
+  claim is_moved(rules, hop.from)
+    == (hop.from.site is none and (rules.has_match(hop.from) or rules.has_folder(hop.from.path, 0)))
+}
+
 // A route that takes a hop and arrives has really moved the visitor.
 pub proof fn a_hop_moves_the_visitor(map: MapFile, start: Address, limit: HopLimit) {
   claim if follow(map, start, limit) returns route and route.hops.size > 0 {

@@ -52,6 +52,7 @@ pub fn RuleSet.exact_position(self, path: Segments) -> Int? {
 // The path that was written in the exact rule that a page uses: its own, or else its other form.
 pub spec fn RuleSet.exact_path(self, path: Segments) -> Segments? {
   if @exact.has(path) { return path }
+  if path.size > Size.max_items() { return none }  // Only a proof's list can be that long.
   other = try address.other_form(path)
   if @either_slash and @exact.has(other) { other } else { none }
 }
@@ -106,6 +107,7 @@ pub fn RuleSet.add(edit self, kind: Kind, from: Address, to: Address, source: So
 
 // Gives the exact rule at this position another destination.
 pub fn RuleSet.divert_exact(edit self, position: Int, to: Address) {
+  require 0 <= position < @exact.size
   proved require to.is_page()
 
   path = copy @exact.key_at(position)

@@ -363,9 +363,15 @@ proof fn catches_a_start(rules: RuleSet, round: [Hop], all: [Address]) {
   require is_round(rules, round), has_starts(rules, all)
   claim any start in all { is_caught(rules, round, start) }
 
-  if round.find_where(hop => replaces(rules, hop)) is some(i) {
+  prove every i in 0..round.size {
+    if replaces(rules, round[i]) {
+      any start in all { is_caught(rules, round, start) }
+    }
+  } by {
     starts_at(rules, round, all, i)
-  } else {
+  }
+
+  if every hop in round { not replaces(rules, hop) } {
     prove every i in 0..round.size { matched(round[i]).is_empty() } by {
       drops_nothing(rules, round, i)
     }
