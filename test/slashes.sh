@@ -1,0 +1,39 @@
+#!/bin/sh
+# Runs each command on a map built with --either-slash. It has one chain of 100,000 rules, each of
+# which leads to the other form of the next one's page, and a path that's 50,000 segments deep.
+set -eu
+count=${COUNT:-100000}
+
+awk -v count="$count" 'BEGIN {
+  print "kind,from,to,department" > "rules.csv"
+  for (i = 0; i < count; i++) {
+    printf "exact,/page/%d,/page/%d/,Web\n", i, i + 1 > "rules.csv"
+    printf "/page/%d -> /page/%d/\n/page/%d/ -> /page/%d/\n", i, count, i, count > "expected"
+  }
+  for (i = 0; i < 50000; i++) deep = deep "/deep"
+  print "exact," deep "/,/shallow,Library" > "rules.csv"
+  print deep " -> /shallow" > "expected"
+}'
+cut -d ' ' -f 1 expected > addresses
+
+"$PROGRAM" build rules.csv --either-slash -o new.map
+"$PROGRAM" lookup new.map < addresses > answers
+cmp expected answers
+
+"$PROGRAM" explain new.map /page/0/ > explained
+[ "$(grep -c '^    exact /page/[0-9]* -> ' explained)" = "$count" ]
+
+# Without the option, only the last rule's own page ends at the same place.
+"$PROGRAM" build rules.csv -o old.map
+code=0
+"$PROGRAM" compare old.map new.map addresses > compared || code=$?
+[ "$code" = 1 ]
+[ "$(tail -n 1 compared | tr -d ,)" = "1 the same $((2 * count)) changed 0 over the hop limit" ]
+
+# A rule back to its start makes it a loop. The query rule has the build look for others too.
+printf 'kind,from,to,department\nexact,/page/%d,/page/0/,Press\nquery,/p?x,/q,Press\n' "$count" > back.csv
+code=0
+"$PROGRAM" build rules.csv back.csv --either-slash -o loop.map 2> refused || code=$?
+[ "$code" = 1 ]
+[ ! -e loop.map ]
+[ "$(grep -c '^  exact ' refused)" = "$((count + 1))" ]
