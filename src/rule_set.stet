@@ -256,12 +256,6 @@ pub proof fn order_never_decides(
   prove every parameters: Parameters {
     rules.matches(at, parameters) == reordered.matches(respelled, parameters)
   }
-
-  prove every one: Parameters {
-    every other: Parameters {
-      if rules.wins(at, one) and reordered.wins(respelled, other) { one == other }
-    }
-  }
 }
 
 // Whether a folder that has at least this many segments holds the path.

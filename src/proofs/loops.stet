@@ -311,7 +311,6 @@ proof fn drops_nothing(rules: RuleSet, round: [Hop], i: Int) {
 
   if matched(round[i]).first() is some(lost) {
     moves(rules, round[i])
-    prove rules.matches(round[i].from, matched(round[i]))
     is_key_named(rules, round[i].from.path, matched(round[i]))
     prove matched(round[i]).has(lost) and not round[i].to.has_parameter(lost)
     if i + 1 < round.size { stays_lost(rules, round, lost, i + 1, round.size - 1) }
