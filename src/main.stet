@@ -94,6 +94,12 @@ NotAMap is Shown {
 }
 
 fn main() -> u8 {
+  // Any other exit code means that all that was printed has been written, whatever the run found.
+  claim result == 101 or after Console.print(_) returned _ { Stdout.flush returned :done }
+
+  // A loss is never kept quiet.
+  claim after Stdout.flush returned :failed(_) { io.print_error called }
+
   command = cli.read<Command>("redirects") catch e { return cli.report(e) }
   status = run(command) catch e {
     complain("{e}")

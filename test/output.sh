@@ -21,12 +21,39 @@ END
 printf 'kind,from,to,department\nfolder,/phys/labs/,/labs/,Physics\n' > labs.csv
 "$PROGRAM" build campus.csv -o old.map
 "$PROGRAM" build campus.csv labs.csv -o new.map
-printf '/fees.html\n/phys/labs/laser.html\n' > changed
-printf '/fees.html\nbad\n' > bad
 
-if [ -e /dev/full ]; then
-  expect_loss compare old.map new.map changed > /dev/full
-  expect_loss lookup old.map /fees.html /news/1 > /dev/full
-  expect_loss explain old.map /fees.html /news/1 > /dev/full
-  expect_loss lookup old.map < bad > /dev/full
-fi
+# There's a list for each thing that a run can find.
+printf '/fees.html\n' > same
+printf '/fees.html\n/phys/labs/laser.html\n' > changed
+printf '/fees.html\n/news/1\n' > endless
+printf '/fees.html\nbad\n' > bad
+printf '/library\n' > unmoved
+awk 'BEGIN { for (i = 0; i < 20000; i++) print "/phys/labs/" i; print "/news/1" }' > long
+
+expect_every_loss() {
+  for list in same changed endless bad unmoved long; do
+    expect_loss lookup old.map < "$list"
+    expect_loss explain old.map < "$list"
+    expect_loss compare old.map new.map "$list"
+  done
+
+  expect_loss lookup old.map /fees.html /news/1
+  expect_loss explain old.map /fees.html /news/1
+  expect_loss --help
+}
+
+if [ -e /dev/full ]; then expect_every_loss > /dev/full; fi
+expect_every_loss >&-
+
+# This file takes the start of a report, and then can't grow.
+(trap '' XFSZ; ulimit -f 1; expect_loss compare old.map new.map long > cut)
+[ -s cut ]
+
+# A build prints nothing there, so it has nothing to lose.
+"$PROGRAM" build campus.csv -o quiet.map >&-
+cmp old.map quiet.map
+
+# A reader that has seen enough ends the run quietly.
+{ "$PROGRAM" lookup old.map < long 2> err || echo $? > code; } | head -n 1 > first
+[ "$(cat code)" = 141 ]
+[ ! -s err ]
