@@ -66,10 +66,12 @@ Follow is cli.Cli
 Build is cli.Cli { out as "-o --out MAP" }
 
 // How a run went, from best to worst.
-table Status | exit_code: u8 {
-  fine       | 0
-  findings   | 1
-  trouble    | 2
+table Status  | exit_code: u8 {
+  fine        | 0
+  findings    | 1
+  trouble     | 2
+  lost_output | 101
+  closed_pipe | 141
 }
 
 fn Status.or_worse(self, other: Status) -> Status {
@@ -95,10 +97,12 @@ NotAMap is Shown {
 
 fn main() -> u8 {
   // Any other exit code means that all that was printed has been written, whatever the run found.
-  claim result == 101 or after Console.print(_) returned _ { Stdout.flush returned :done }
+  claim result is 101 | 141 or after Console.print(_) returned _ { Stdout.flush returned :done }
 
-  // A loss is never kept quiet.
-  claim after Stdout.flush returned :failed(_) { io.print_error called }
+  // A loss is never kept quiet, unless the reader closed the pipe.
+  claim after Stdout.flush returned :failed(reason) {
+    reason is :closed or (io.print_error called and result == 101)
+  }
 
   command = cli.read<Command>("redirects") catch e { return cli.report(e) }
   status = run(command) catch e {
@@ -106,7 +110,15 @@ fn main() -> u8 {
     Status.trouble
   }
 
-  status.exit_code
+  // The runtime reports lost output only in a run that would exit with 0.
+  match Stdout.flush() {
+    :done => status.exit_code
+    :failed(:closed) => Status.closed_pipe.exit_code
+    :failed(reason) => {
+      complain("standard output couldn't be written: {reason}")
+      Status.lost_output.exit_code
+    }
+  }
 }
 
 fn run(command: Command) -> Status {

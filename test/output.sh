@@ -57,3 +57,14 @@ cmp old.map quiet.map
 { "$PROGRAM" lookup old.map < long 2> err || echo $? > code; } | head -n 1 > first
 [ "$(cat code)" = 141 ]
 [ ! -s err ]
+
+# So does one that left before a short report began, even if SIGPIPE is ignored.
+mkfifo pipe
+: < pipe &
+exec 3> pipe
+wait
+trap '' PIPE
+code=0
+"$PROGRAM" lookup old.map < endless >&3 2> err || code=$?
+[ "$code" = 141 ]
+[ ! -s err ]
