@@ -1,4 +1,5 @@
 // These tests run the real main on a simulated machine.
+import codec
 import crc
 import server/scenarios {
   CommandResult, check_all_or_nothing, check_concurrent, read_file, read_file_bytes, run_command,
@@ -801,6 +802,55 @@ test "a borrowed rule that closes a loop stops the build, and is listed as writt
     }
 
     expect read_file_bytes("new.map") == before
+  })
+}
+
+test "a rule that only adds or removes a slash isn't a loop" with scenarios {
+  with_slash_maps(() => {
+    write_file(
+      "a.csv",
+      """
+        kind,from,to,department
+        exact,/law,/law/,Law
+        folder,/law/,/school-of-law/,Law
+        exact,/arts/,/arts,Arts
+        exact,/music,/music/?tab=1,Music
+        exact,/art.html,/arts/,Arts
+        exact,/shop,https://shop.example/shop/,Shop
+        """,
+    )
+    expect run_command("build a.csv --either-slash -o a.map").exit_code == 0
+    answers = """
+      /law -> /school-of-law/
+      /law/ -> /school-of-law/
+      /arts/ -> /arts
+      /arts has no rule
+      /music -> /music/?tab=1
+      /music/ has no rule
+      /art.html/ -> /arts
+      /shop/ -> https://shop.example/shop/
+
+      """
+    list = answers.lines().map(line => line.cut(' ').0).join("\n")
+    expect run_command("lookup a.map", input: list) == CommandResult { stdout: answers }
+  })
+}
+
+// An earlier program built this with --either-slash, from the rows exact,/a,/a/?x and
+// query,/a/?x,/b#c#d|e. It let /a/ borrow the first, and it escaped the second's fragment.
+const earlier_map =
+  "Uk1BUAQAAAA35hZQXgAAAAUAAAAvYS8/eAMAAABMYXcAAAAABQAAAG8uY3N2EAAAABAAAAABAAAAAQAAABkAAAAg"
+    + "AAAAJAAAAAIAAAAtAAAAAAAAAAAAAAABAAAAYQAAAAAAAAAAAQAAAFkAAABNAAAAAQAAAHgMAAAAL2IjYyUyM2Ql"
+    + "N0NldwAAAHcAAAABAAAAAQAAABkAAAAgAAAAJAAAAAMAAAByAAAAhwAAAKcAAAAAAAAAAAAAAAMAAAA3OCAAAAAA"
+    + "AAAAAAEAAAC7AAAArwAAAMIAAAAAAAAAAAAAAAAAAAAAAAAAAQAAACAAAADWAAAAAAAAAAAAAAABAAAAWQAAAOIA"
+    + "AAD2AAAA"
+
+test "an earlier program's map keeps its destinations, and lends no page a way back to itself"
+    with scenarios {
+  with_map(() => {
+    write_file("a.map", codec.from_base64(earlier_map) else panic("it's base64"))
+    expect run_command("lookup a.map /a /a/")
+      == CommandResult { stdout: "/a -> /b#c%23d%7Ce\n/a/ has no rule\n" }
   })
 }
 
