@@ -232,11 +232,13 @@ fn forms_of(path: Str) -> List<Text> {
   [path, if path.ends_with("/") { path.trim_suffix("/") } else { "{path}/" }]
 }
 
-// The page's own query or exact rule, or else the exact rule that it borrows.
+// The page's own query or exact rule, or else the exact rule that it borrows. It borrows none that
+// was written to lead to it.
 fn Campus.used_rule(self, at: Visit) -> PlainRule? {
   if @page_rule(at) is some(rule) { return rule }
   if not @either_slash { return none }
-  @page_rule(Visit { path: try forms_of(at.path).get(1), query: "", fragment: "" })
+  lent = try @page_rule(Visit { path: try forms_of(at.path).get(1), query: "", fragment: "" })
+  if "{lent.move.site}{lent.move.to}" == at.path { none } else { lent }
 }
 
 fn Campus.has_query_rule(self, path: Str) -> Bool {

@@ -91,6 +91,20 @@ pub proof fn own_rule_beats_a_borrowed_one(rules: RuleSet, hop: Hop, own: Rule) 
     or chains.walk(rules, hop.from, 1) == hop.from.sent_to(own.to)
 }
 
+// A borrowed rule always takes its visitor off their page, whether it starts a hop or is met in the
+// middle of a chain.
+pub proof fn no_borrowed_rule_leads_straight_back(rules: RuleSet, hop: Hop) {
+  require hop.from.site is none, not rules.exact.has(hop.from.path)
+  claim if hop.follows(rules) and hop.rule.kind is :exact {
+    any first: Address {
+      hop.ends_chain(rules, first) and (first.site is not none or first.path != hop.from.path)
+    }
+  }
+
+  spec next = chains.walk(rules, hop.from, 1)
+  claim if chains.goes_on(rules, hop.from) { next.site is not none or next.path != hop.from.path }
+}
+
 // Without the option, an exact rule moves only the page that it names, even in a chain.
 pub proof fn nothing_is_borrowed_unasked(rules: RuleSet, hop: Hop) {
   require not rules.either_slash, not rules.exact.has(hop.from.path)
