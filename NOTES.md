@@ -1,7 +1,6 @@
 # Notes
 
 ## Open questions
-- Should `--either-slash` let a rule that only adds or removes a final slash stand? With `exact,/a,/a/`, the page `/a/` borrows that rule and is sent to itself. The ticket makes no exception, so that's a loop and stops the build, unless `/a/` has an exact rule of its own. The other choice is that a page never borrows a rule that leads straight back to it.
 - Does "any output" that's lost mean more than the report on standard output? It's taken not to. A map that can't be saved is still reported with exit code 2, even under `-o /dev/stdout`. A message that can't be written to standard error changes no exit code, since there's nowhere to say so, and a build that has replaced its map mustn't then fail (rule 7).
 
 ## Rules that must always hold
@@ -19,6 +18,7 @@
 12. My page's own exact rule always beats a borrowed one.
 13. Only a map that was built with `--either-slash` borrows a rule, and then only the exact rule of my page's other form.
 14. If any of my standard output couldn't be written, I'm told, and the exit code is never 0, 1 or 2.
+15. No page is sent straight back to itself by a borrowed rule.
 
 ## Other rules
 - A shortened chain is one hop, however long it is. It stops at each page that has any query rule, so exact rules that pass many such pages can exceed the hop limit.

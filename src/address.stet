@@ -260,6 +260,9 @@ pub proof fn forms_differ_by_a_slash(page: Address) {
   }
 }
 
+// Whether it's this page of the map's own site, whatever its query and fragment.
+pub fn Address.is_at(self, path: [Text]) -> Bool { @site is none and @path == path }
+
 pub spec fn Address.has_parameter(self, parameter: Parameter) -> Bool {
   @query is some(query) and query_string.has(query, parameter)
 }

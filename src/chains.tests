@@ -48,6 +48,8 @@ fn shortened_either_way(written: Str) -> Text { shortened(written, either_slash:
 test shortened_either_way {
   "/a>/b/ /b>/c /c/>/d/"      => "/d/ in 3, /d/ in 2, /d/ in 1"
   "/a>/b/ /b>/c /b/>/d"       => "/d in 2, /c in 1, /d in 1"
+  "/a>/a/"                    => "/a/ in 1"
+  "/a/>/a?x#y /b>/a/"         => "/a?x#y in 1, /a?x#y in 2"
   "/a>/a/ /a/>/b"             => "/b in 2, /b in 1"
   "/a>/b/ /b>/c /b?x>/d"      => "/c in 2, /c in 1"
   "/a>/b/ /b>/c /b/?x>/d"     => "/b/ in 1, /c in 1"
@@ -55,6 +57,10 @@ test shortened_either_way {
 }
 
 test "a borrowed rule can close a loop" {
-  expect shortened_either_way(each("/a>/a/", "/a/>/a")) fails Loops { all: [[0]] }
   expect shortened_either_way("/a>/b/ /b>/a/") fails Loops { all: [[0, 1]] }
+}
+
+test "a page's own rule that leads back to it is still a loop" {
+  expect shortened_either_way(each("/a>/a", "/a/>/a/")) fails Loops { all: [[0]] }
+  expect shortened_either_way("/a>/a/ /a/>/a") fails Loops { all: [[0, 1]] }
 }

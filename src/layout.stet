@@ -193,6 +193,14 @@ pub spec fn rule_at(file: [u8], path: [Text], kind: Kind) -> u32 {
   word(file, node, if kind is :folder { 1 } else { 0 }) else nothing
 }
 
+// Whether each exact rule's written destination is the spelling of a page.
+pub spec fn has_destinations(file: [u8]) -> Bool {
+  every path: Segments {
+    rule = rule_at(file, path, :exact)
+    rule == nothing or any to: Address { to.is_page() and text(file, rule, 0) == to.spelling() }
+  }
+}
+
 // No two branches of a node have the same label, so the first match is the only one.
 pub proof fn child_is_target(file: [u8], node: Int, branch: Int) {
   claim if is_node(file, node) and 0 <= branch < (word(file, node, 2) else 0) {

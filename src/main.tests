@@ -783,15 +783,18 @@ test "a chain is shortened through a borrowed rule" with scenarios {
 test "a borrowed rule that closes a loop stops the build, and is listed as written" with scenarios {
   with_slash_maps(() => {
     before = read_file_bytes("new.map")
-    rows = "exact,/a,/a/,Law,\nquery,/p?id=7,/fees/?id=7,Art,\nexact,/fees,/p,Bursar,"
+    rows = "exact,/a,/b/,Law,\nquery,/p?id=7,/fees/?id=7,Art,\nexact,/fees,/p,Bursar,\n"
+      + "exact,/b,/a/,Web,\nexact,/law,/law/,Law,"
     write_file("a.csv", "{header}{rows}")
     expect run_command("build a.csv -o old.map").exit_code == 0
     expect run_command("build a.csv --either-slash -o new.map") == CommandResult {
       exit_code: 1,
       stderr: """
-        redirects: a loop of 1 exact rule:
-          exact /a -> /a/
+        redirects: a loop of 2 exact rules:
+          exact /a -> /b/
             Law (a.csv:2)
+          exact /b -> /a/
+            Web (a.csv:5)
         redirects: a loop of 2 rules:
           query /p?id=7 -> /fees/?id=7
             Art (a.csv:3)

@@ -56,7 +56,7 @@ pub fn open(take bytes: List<u8>) -> MapFile {
 pub fn MapFile.choose(self, at: Address) -> Match? {
   claim if succeeds { result?.kind == :query or @is_winner(at.path, result) }
   claim if layout.is_tree(@bytes) and layout.has_query_trees(@bytes) {
-    succeeds and @is_stored_choice(at, result)
+    if succeeds { @is_stored_choice(at, result) } else { not layout.has_destinations(@bytes) }
   }
 
   @find_query(at) else @find(at.path)
@@ -71,19 +71,30 @@ pub spec fn MapFile.is_stored_choice(self, at: Address, found: Match?) -> Bool {
 // Finds the exact or folder rule for a path.
 pub fn MapFile.find(self, path: [Text]) -> Match? {
   claim if succeeds { @is_winner(path, result) }
-  claim if layout.is_tree(@bytes) { succeeds and @is_stored_winner(path, result) }
+  claim if layout.is_tree(@bytes) {
+    if succeeds { @is_stored_winner(path, result) } else { not layout.has_destinations(@bytes) }
+  }
 
   own = @find_own(path)
   if not @either_slash or own?.kind == :exact { return own }
   other = address.other_form(path) else return own
-  if @find_own(other) is some(lent) and lent.kind is :exact {
+  if @find_own(other) is some(lent) and lent.kind is :exact and not @leads_to(lent.rule, path) {
     return Match { kind: :exact, depth: path.size, rule: lent.rule, is_borrowed: true }
   }
 
   own
 }
 
-// The same, but borrows nothing.
+// Whether an exact rule's written destination is this page.
+fn MapFile.leads_to(self, rule: Offset, path: [Text]) -> Bool {
+  claim every to: Address {
+    if is_stored(layout.text(@bytes, rule, 0), to, :exact) { succeeds and result == to.is_at(path) }
+  }
+
+  @destination_at(@word(rule, 0), :exact).is_at(path)
+}
+
+// Finds the rule for a path as `find` does, but borrows nothing.
 fn MapFile.find_own(self, path: [Text]) -> Match? {
   claim if succeeds { @is_own_winner(path, result) and result?.is_borrowed != true }
   claim if layout.is_tree(@bytes) { succeeds and @is_stored_own_winner(path, result) }
@@ -105,12 +116,14 @@ fn MapFile.find_own(self, path: [Text]) -> Match? {
   @match_at(node, :exact, path.size) else longest_folder
 }
 
-// A borrowed rule loses to the path's own exact rule, and beats any folder rule.
+// A borrowed rule loses to the path's own exact rule, and beats any folder rule. One that leads
+// straight back to the path isn't borrowed.
 pub spec fn MapFile.is_winner(self, path: [Text], found: Match?) -> Bool {
   if @either_slash
       and @lacks(path, path.size, :exact)
       and address.other_form(path) is some(other)
-      and @rule_at(other, other.size, :exact) returns some(lent) {
+      and @rule_at(other, other.size, :exact) returns some(lent)
+      and @leads_to(lent, path) returns false {
     return is_borrowing(path, found, lent)
   }
 
@@ -140,7 +153,16 @@ pub spec fn MapFile.is_stored_winner(self, path: [Text], found: Match?) -> Bool 
       and layout.rule_at(@bytes, path, :exact) == layout.nothing
       and address.other_form(path) is some(other)
       and layout.rule_at(@bytes, other, :exact) != layout.nothing {
-    return is_borrowing(path, found, layout.rule_at(@bytes, other, :exact))
+    lent = layout.rule_at(@bytes, other, :exact)
+    return every to: Address {
+      if is_stored(layout.text(@bytes, lent, 0), to, :exact) {
+        if to.site is none and to.path == path {
+          @is_stored_own_winner(path, found) and found?.is_borrowed != true
+        } else {
+          is_borrowing(path, found, lent)
+        }
+      }
+    }
   }
 
   @is_stored_own_winner(path, found) and found?.is_borrowed != true

@@ -79,6 +79,12 @@ pub fn rules_behind(map: MapFile, hop: Hop) -> List<WrittenRule> {
 
     prove every given: RuleSet {
       if contents.holds(map.bytes, given) and hop.is_from(map) {
+        chains.goes_on(given, at) and not given.has_match(at)
+      }
+    }
+
+    prove every given: RuleSet {
+      if contents.holds(map.bytes, given) and hop.is_from(map) {
         chains.goes_on(given, at)
           and found.kind == :exact
           and contents.is_winner(map.bytes, given, at, found)

@@ -46,15 +46,19 @@ pub fn RuleSet.exact_position(self, path: Segments) -> Int? {
   }
 
   if @exact.position(path) is some(own) { return own }
-  if @either_slash { @exact.position(try address.other_form(path)) } else { none }
+  if not @either_slash { return none }
+  lent = try @exact.position(try address.other_form(path))
+  if @exact.value_at(lent).to.is_at(path) { none } else { lent }
 }
 
-// The path that was written in the exact rule that a page uses: its own, or else its other form.
+// The path that was written in the exact rule that a page uses: its own, or else its other form,
+// unless that one's rule leads straight back to the page.
 pub spec fn RuleSet.exact_path(self, path: Segments) -> Segments? {
   if @exact.has(path) { return path }
   if path.size > Size.max_items() { return none }  // Only a proof's list can be that long.
   other = try address.other_form(path)
-  if @either_slash and @exact.has(other) { other } else { none }
+  to = (try @exact.get(other)).to
+  if @either_slash and (to.site is not none or to.path != path) { other } else { none }
 }
 
 pub spec fn RuleSet.exact_rule(self, path: Segments) -> Rule? { @exact.get(try @exact_path(path)) }

@@ -1,6 +1,7 @@
 #!/bin/sh
 # Runs each command on a map built with --either-slash. It has one chain of 100,000 rules, each of
-# which leads to the other form of the next one's page, and a path that's 50,000 segments deep.
+# which leads to the other form of the next one's page, and a path that's 50,000 segments deep. A second
+# map has 100,000 rules that only add a slash.
 set -eu
 count=${COUNT:-100000}
 
@@ -37,3 +38,14 @@ code=0
 [ "$code" = 1 ]
 [ ! -e loop.map ]
 [ "$(grep -c '^  exact ' refused)" = "$((count + 1))" ]
+
+# Rules that only add a slash make no loop, and each page goes on to the folder rule.
+awk -v count="$count" 'BEGIN {
+  print "kind,from,to,department\nfolder,/dept/,/school/,Web" > "rules.csv"
+  for (i = 0; i < count; i++) {
+    printf "exact,/dept/%d,/dept/%d/,Web\n", i, i > "rules.csv"
+    printf "/dept/%d -> /school/%d/\n/dept/%d/ -> /school/%d/\n", i, i, i, i > "expected"
+  }
+}'
+"$PROGRAM" build rules.csv --either-slash -o new.map
+cut -d ' ' -f 1 expected | "$PROGRAM" lookup new.map | cmp expected -
