@@ -236,6 +236,52 @@ test "a page is found whether or not its punctuation is escaped" with scenarios 
   })
 }
 
+const portal_rules = """
+  kind,from,to,department
+  exact,/help,https://portal.example/#/help#fees,IT
+  exact,/faq,https://portal.example/#/help%23fees,IT
+  exact,/find,https://lib.example/a|b^c?q=\{x}|`y`\\z&r=%7c<b>,Library
+  query,/p?k=a%7Cb,/q,Web
+  folder,/phys/,/science/,Physics
+  """
+
+test "a query, a fragment and another site's path keep their punctuation" with scenarios {
+  with_map(() => {
+    write_file("it.csv", portal_rules)
+    expect run_command("build it.csv -o new.map").exit_code == 0
+    list = "/help\n/faq\n/find\n/p?k=a|b&m=\{1}#x#y\n/phys/a|b?c=^\"#d#e\n"
+    expect run_command("lookup new.map", input: list) == CommandResult {
+      stdout: """
+        /help -> https://portal.example/#/help#fees
+        /faq -> https://portal.example/#/help%23fees
+        /find -> https://lib.example/a|b^c?q=\{x}|`y`\\z&r=%7C%3Cb%3E
+        /p?k=a|b&m=\{1}#x#y -> /q?m=\{1}#x#y
+        /phys/a%7Cb?c=^%22#d#e -> /science/a%7Cb?c=^%22#d#e
+
+        """,
+    }
+  })
+}
+
+test "compare tells a second # in a fragment from its escape" with scenarios {
+  with_map(() => {
+    write_file("was.csv", portal_rules.replace("#fees", "%23fees"))
+    write_file("it.csv", portal_rules)
+    expect run_command("build was.csv -o old.map").exit_code == 0
+    expect run_command("build it.csv -o new.map").exit_code == 0
+    expect run_command("compare old.map new.map -", input: "/help\n/phys/x\n") == CommandResult {
+      exit_code: 1,
+      stdout: """
+        /help
+          old: https://portal.example/#/help%23fees
+          new: https://portal.example/#/help#fees
+        1 the same, 1 changed, 0 over the hop limit
+
+        """,
+    }
+  })
+}
+
 test "what can't be seen around an address changes no answer" (blanks: Padding) with scenarios {
   with_map(() => {
     expected = CommandResult { stdout: "/phys/voil%C3%A0 -> /science/physics/voil%C3%A0\n" }
