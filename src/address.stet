@@ -42,6 +42,19 @@ pub spec fn Address.is_tidy(self) -> Bool {
   @has_tidy_parts() and if @site is some(site) { is_site(site) } else { is_direct(@path) }
 }
 
+// Whether the query and the fragment are just as they were written, if they have nothing that
+// README.md lists as escaped. This doesn't use the sets below, so that a slip there can't change
+// the claim too.
+spec fn Address.keeps_punctuation_of(self, written: [u8]) -> Bool {
+  (before_fragment, fragment) = written.cut('#')
+  is_kept(before_fragment.cut('?').1, @query) and is_kept(fragment, @fragment)
+}
+
+spec fn is_kept(written: [u8]?, read: Text?) -> Bool {
+  text = written else return read is none
+  read?.bytes == text or any byte in text { byte is not '!'..='~' or byte is '"' | '<' | '>' | '%' }
+}
+
 // Only a folder can have no segments.
 pub spec fn Address.is_page(self) -> Bool { @is_tidy() and @path.size > 0 }
 
@@ -61,6 +74,7 @@ fn never_escaped(is_own_path: Bool) -> AsciiSet {
 pub fn parse_local(written: [u8]) -> Address? {
   claim (result is not none) == written.starts_with("/")
   claim if result is some(address) { address.site is none and address.is_page() }
+  claim if result is some(address) { address.keeps_punctuation_of(written) }
 
   claim every address: Address {
     if address.site is none and address.is_tidy() and written == ['/'] + address.after_slash() {
@@ -76,7 +90,7 @@ pub fn parse_local(written: [u8]) -> Address? {
 // Reads an address on the map's own site, or else a full http or https URL. Another site's path is
 // left as it is, since that site may give a meaning to its double slashes.
 pub fn parse(written: [u8]) -> Address? {
-  claim if result is some(address) { address.is_page() }
+  claim if result is some(address) { address.is_page() and address.keeps_punctuation_of(written) }
 
   // An address reads back from its own spelling, which is how a map stores it.
   claim every address: Address {
