@@ -19,6 +19,7 @@
 13. Only a map that was built with `--either-slash` borrows a rule, and then only the exact rule of my page's other form.
 14. If any of my standard output couldn't be written, I'm told, and the exit code is never 0, 1 or 2.
 15. No page is sent straight back to itself by a borrowed rule.
+16. A query or a fragment arrives with its punctuation as written, apart from the escapes that README.md lists and what a query rule drops.
 
 ## Other rules
 - A shortened chain is one hop, however long it is. It stops at each page that has any query rule, so exact rules that pass many such pages can exceed the hop limit.
@@ -36,7 +37,7 @@
 - Paths are case-sensitive, and `/a` and `/a/` are different pages. A query rule never matches the other form, and an exact rule does so only with `--either-slash`.
 - A folder rule matches whole segments, with or without a final slash. `/old/` to `/new/` sends `/old` to `/new` and `/old/` to `/new/`, and leaves `/older` alone.
 - An address is matched and printed in one spelling. Repeated slashes are merged, `.` and `..` are resolved, needless escapes such as `%7E` are undone, and spaces, stray `%` signs and bytes beyond ASCII are escaped. Another site's path keeps its slashes and dots.
-- When a folder moves to another site, the written URL keeps its escapes, but the rest of the visitor's path is spelled as on our own site, so `%27` in it becomes `'`.
+- When a folder moves to another site, the written URL keeps its escapes, but the rest of the visitor's path is spelled as on our own site, so `%27` in it becomes `'`, and `|` becomes `%7C`.
 - A visitor's query and fragment go with them, less what a query rule matched, unless the rule's destination has its own. A bare `?` counts as its own query.
 - A rule's address can't start with `//`, and a destination URL can't have a user name.
 - A department has to have a name.

@@ -59,15 +59,32 @@ spec fn is_kept(written: [u8]?, read: Text?) -> Bool {
 pub spec fn Address.is_page(self) -> Bool { @is_tidy() and @path.size > 0 }
 
 const unreserved = ascii_set_where(c => c.is_letter() or c.is_digit() or "-._~".has(c))
-const allowed = ascii_set_where(c => unreserved.has(c) or "!$&'()*+,;=:@/?[]".has(c))
+const kept_in_own_path = ascii_set_where(c => unreserved.has(c) or "!$&'()*+,;=:@/?[]".has(c))
+const kept_elsewhere = ascii_set_where(c => kept_in_own_path.has(c) or "|\{}^\\`".has(c))
+const kept_in_fragment = ascii_set_where(c => kept_elsewhere.has(c) or c == '#')
 
 // Our own server takes each of these for its escape. It may not do that for a semicolon.
 const plain_in_own_path = ascii_set_where(c => unreserved.has(c) or "!$&'()*+,=:@[]".has(c))
 
+type Part = own_path | other_path | query | fragment
+
+fn path_on(site: Text?) -> Part {
+  if site is none { :own_path } else { :other_path }
+}
+
+// The characters that may stand for themselves. Any other is escaped.
+fn Part.allowed(self) -> AsciiSet {
+  match self {
+    :own_path => kept_in_own_path
+    :other_path | :query => kept_elsewhere
+    :fragment => kept_in_fragment
+  }
+}
+
 // The characters whose escapes are undone. In a query, a fragment or another site's path, an escape
 // of punctuation may mean something else than the character does.
-fn never_escaped(is_own_path: Bool) -> AsciiSet {
-  if is_own_path { plain_in_own_path } else { unreserved }
+fn Part.never_escaped(self) -> AsciiSet {
+  if self is :own_path { plain_in_own_path } else { unreserved }
 }
 
 // Reads an address on the map's own site, which starts with a slash.
@@ -90,7 +107,10 @@ pub fn parse_local(written: [u8]) -> Address? {
 // Reads an address on the map's own site, or else a full http or https URL. Another site's path is
 // left as it is, since that site may give a meaning to its double slashes.
 pub fn parse(written: [u8]) -> Address? {
-  claim if result is some(address) { address.is_page() and address.keeps_punctuation_of(written) }
+  claim if result is some(address) { address.is_page() }
+  claim if result is some(address) {
+    address.keeps_punctuation_of(written[(address.site else "").size..])
+  }
 
   // An address reads back from its own spelling, which is how a map stores it.
   claim every address: Address {
@@ -141,6 +161,7 @@ fn is_web_site(site: Str) -> Bool {
 // Splits what follows a path's first slash.
 fn split(site: Text?, written: [u8]) -> Address {
   claim result.site == site and result.has_tidy_parts() and result.path.size > 0
+  claim result.keeps_punctuation_of(written)
   claim every address: Address {
     if address.site == site and address.has_tidy_parts() and written == address.after_slash() {
       result.has_parts_of(address)
@@ -160,10 +181,10 @@ fn split(site: Text?, written: [u8]) -> Address {
     splits_apart(address.path)
   }
 
-  segments = path.split('/').map(segment => respell(segment, is_own_path: site is none))
+  segments = path.split('/').map(segment => respell(segment, path_on(site)))
   prove segments.size == path.parts('/').size
-  prove every depth, part in path.parts('/') {
-    if is_spelled(part, site is none) { segments[depth].bytes == part }
+  prove every depth, piece in path.parts('/') {
+    if is_spelled(piece, path_on(site)) { segments[depth].bytes == piece }
   }
 
   prove every address: Address {
@@ -179,15 +200,15 @@ fn split(site: Text?, written: [u8]) -> Address {
   Address {
     site,
     path: segments,
-    query: query.map(part => respell(part, is_own_path: false)),
-    fragment: fragment.map(part => respell(part, is_own_path: false)),
+    query: query.map(text => respell(text, :query)),
+    fragment: fragment.map(text => respell(text, :fragment)),
   }
 }
 
-// Escapes what a URL can't hold, and undoes the escapes that are never needed.
-fn respell(written: [u8], is_own_path: Bool) -> Text {
-  claim is_spelled(result.bytes, is_own_path)
-  claim if is_spelled(written, is_own_path) { result.bytes == written }
+// Escapes what this part of a URL can't hold, and undoes the escapes that are never needed.
+fn respell(written: [u8], part: Part) -> Text {
+  claim is_spelled(result.bytes, part)
+  claim if is_spelled(written, part) { result.bytes == written }
 
   // An escaped / or ? stays escaped, so it can't start another segment or a query.
   claim written.has('/') or not result.has('/')
@@ -195,16 +216,16 @@ fn respell(written: [u8], is_own_path: Bool) -> Text {
 
   var text = "", at = 0
   while at < written.size {
-    invariant is_spelled(text.bytes, is_own_path)
-    invariant if is_spelled(written, is_own_path) { text.bytes == written[..at] }
+    invariant is_spelled(text.bytes, part)
+    invariant if is_spelled(written, part) { text.bytes == written[..at] }
     invariant written.has('/') or not text.has('/')
     invariant written.has('?') or not text.has('?')
 
     if escape_at(written, at) is some(byte) {
-      add_byte(edit text, byte, never_escaped(is_own_path))
+      add_byte(edit text, byte, part.never_escaped())
       at += 3
     } else {
-      add_byte(edit text, written[at], allowed)
+      add_byte(edit text, written[at], part.allowed())
       at += 1
     }
   }
@@ -331,6 +352,11 @@ pub fn Address.moved_to(self, folder: Address, depth: Size) -> Address {
   claim result.site == folder.site and @keeps_extras(folder, result)
   claim if @site is none and @is_tidy() and folder.is_tidy() and folder.is_folder() {
     result.is_tidy()
+  }
+
+  // A segment of our own site needs no other spelling on another.
+  prove if @site is none and @is_tidy() {
+    every segment in @path { is_segment(segment.bytes, path_on(folder.site)) }
   }
 
   var path = folder.stem() + @path[depth..]

@@ -18,9 +18,9 @@ spec fn or_top(path: [Text]) -> [Text] {
 }
 
 spec fn Address.has_tidy_parts(self) -> Bool {
-  (every segment in @path { is_segment(segment.bytes, @site is none) })
-    and (if @query is some(query) { is_spelled(query.bytes, is_own_path: false) })
-    and (if @fragment is some(fragment) { is_spelled(fragment.bytes, is_own_path: false) })
+  (every segment in @path { is_segment(segment.bytes, path_on(@site)) })
+    and (if @query is some(query) { is_spelled(query.bytes, :query) })
+    and (if @fragment is some(fragment) { is_spelled(fragment.bytes, :fragment) })
 }
 
 // Whether it's a web URL's scheme and host, in lowercase, with nothing after them.
@@ -42,23 +42,23 @@ spec fn is_direct(path: [Text]) -> Bool {
 
 spec fn is_name(segment: Str) -> Bool { segment != "" and segment != "." and segment != ".." }
 
-spec fn is_segment(text: [u8], is_own_path: Bool) -> Bool {
-  is_spelled(text, is_own_path) and not text.has('/') and not text.has('?')
+spec fn is_segment(text: [u8], part: Part) -> Bool {
+  is_spelled(text, part) and not text.has('/') and not text.has('?')
 }
 
-// Whether each byte is allowed in a URL, or starts an escape that's needed and is in capitals.
-spec fn is_spelled(text: [u8], is_own_path: Bool) -> Bool {
+// Whether each byte is allowed in this part, or starts an escape that's needed and is in capitals.
+spec fn is_spelled(text: [u8], part: Part) -> Bool {
   every at in 0..text.size {
-    allowed.has(text[at]) or is_needed_escape(text, at, is_own_path)
+    part.allowed().has(text[at]) or is_needed_escape(text, at, part)
   }
 }
 
-spec fn is_needed_escape(text: [u8], at: Int, is_own_path: Bool) -> Bool {
+spec fn is_needed_escape(text: [u8], at: Int, part: Part) -> Bool {
   0 <= at < text.size - 2
     and text[at] == '%'
     and hex_value(text[at + 1]) is some(high)
     and hex_value(text[at + 2]) is some(low)
-    and not never_escaped(is_own_path).has(u8(high * 16 + low))
+    and not part.never_escaped().has(u8(high * 16 + low))
 }
 
 spec fn hex_value(digit: u8) -> u8? {
@@ -118,7 +118,7 @@ proof fn cuts_apart(address: Address) {
 }
 
 proof fn splits_apart(path: [Text]) {
-  require every segment in path { is_segment(segment.bytes, is_own_path: false) }
+  require every segment in path { is_segment(segment.bytes, :other_path) }
 
   spec joined = path.join("/")
   claim not joined.has('?') and not joined.has('#')
@@ -134,18 +134,18 @@ proof fn splits_apart(path: [Text]) {
 // No escape has an ampersand in it, so cutting there breaks none.
 proof fn pieces_are_spelled(query: [u8]) {
   decreases query.size
-  claim if is_spelled(query, is_own_path: false) {
-    every piece in query.parts('&') { is_spelled(piece, is_own_path: false) }
+  claim if is_spelled(query, :query) {
+    every piece in query.parts('&') { is_spelled(piece, :query) }
   }
 
-  if is_spelled(query, is_own_path: false) and query.find('&') is some(at) {
+  if is_spelled(query, :query) and query.find('&') is some(at) {
     pieces_are_spelled(query[at + 1..])
   }
 }
 
 proof fn joins_spelled(pieces: [[u8]]) {
-  claim if every piece in pieces { is_spelled(piece, is_own_path: false) } {
-    is_spelled(pieces.join("&"), is_own_path: false)
+  claim if every piece in pieces { is_spelled(piece, :query) } {
+    is_spelled(pieces.join("&"), :query)
   }
 
   if pieces.size > 1 { joins_spelled(pieces[1..]) }
