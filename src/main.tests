@@ -553,6 +553,38 @@ test "compare doesn't pass a list whose lines end in CR alone" with scenarios {
   })
 }
 
+test "a line break or a control character beyond ASCII is refused too" with scenarios {
+  with_map(() => {
+    complaint = "has a line break, a tab or another control character in it"
+    write_file("labs.csv", "{header}folder,/phys/labs/,/labs/,Physics,")
+    expect run_command("build old.csv labs.csv -o new.map").exit_code == 0
+    outcome = run_command("compare old.map new.map -", input: "/phys/x\u{85}/phys/labs/x\n")
+    expect outcome.exit_code == 2 and outcome.stderr.contains("line 1 {complaint}")
+
+    write_file("bad.csv", "{header}exact,/dean\u{92}s,/dean,Law,")
+    expect run_command("build bad.csv -o bad.map")
+      == CommandResult { exit_code: 1, stderr: "redirects: bad.csv:2: 'from' {complaint}\n" }
+
+    list = concat([
+      "/phys/x\u{85}/phys/y\n/phys/x\u{2028}/phys/y\n/phys/x\u{2029}y\n/phys/dean\u{92}s\n",
+      "/phys/a%C2%85b\n/phys/Å\n/phys/z\u{85}\n/phys/dean",
+      [0x92],
+      "s\n",
+    ])
+    expect run_command("lookup old.map", input: list) == CommandResult {
+      exit_code: 2,
+      stdout: """
+        /phys/a%C2%85b -> /science/physics/a%C2%85b
+        /phys/%C3%85 -> /science/physics/%C3%85
+        /phys/z -> /science/physics/z
+        /phys/dean%92s -> /science/physics/dean%92s
+
+        """,
+      stderr: [1, 2, 3, 4].map(line => "redirects: line {line} {complaint}\n").join(""),
+    }
+  })
+}
+
 test "two addresses are never answered as one" with scenarios {
   with_map(() => {
     complaint = "has a line break, a tab or another control character in it"
