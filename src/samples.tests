@@ -1,4 +1,5 @@
 // Helpers that several modules' tests share.
+import unicode
 import ./address { Address }
 import ./map_writer
 import ./rule_set { RuleSet }
@@ -36,4 +37,17 @@ pub fn Padding.around(self, text: Str) -> Text {
 }
 
 // Any of these may be what stands between two addresses, or an address and its next column.
-pub fn control_chars() -> List<Char> { List.filled_by(32, code => Char(u8(code))) + ['\u{7f}'] }
+pub fn control_chars() -> List<Char> {
+  chars_with("Control") + chars_with("Line_Separator") + chars_with("Paragraph_Separator")
+}
+
+// Every character that Unicode gives this property or category.
+pub fn chars_with(property: Str) -> List<Char> {
+  ranges = unicode.property_ranges(property) else panic("Unicode has no such property")
+  var chars = List<Char>()
+  for range in ranges.chunks(2) {
+    for code in range[0]..=range[1] { chars.push(Char.of(u32(code)) else panic("not a character")) }
+  }
+
+  chars
+}
