@@ -41,7 +41,7 @@
 - A visitor's query and fragment go with them, less what a query rule matched, unless the rule's destination has its own. A bare `?` counts as its own query.
 - A rule's address can't start with `//`, and a destination URL can't have a user name.
 - A department has to have a name.
-- Spaces of any kind around a cell, a heading or an address are dropped, even no-break and zero-width ones, and so are marks of text direction. A path that really ends in one is written with an escape, such as `%20`.
+- Spaces of any kind around a cell, a heading or an address are dropped, even no-break and zero-width ones, and so are marks of text direction. A path that really ends in one is written with an escape, such as `%20`. An address that isn't UTF-8 loses only its ASCII spaces.
 - Rules of all three kinds may name the same path.
 - A loop that includes a folder rule doesn't stop the build. It shows as a lookup over the hop limit.
 - A loop is listed once, with its rules in the order that a visitor meets them, so a rule that's met twice in one round is listed twice. It's called a loop of "exact rules" if it has no query rule, and otherwise of "rules". A borrowed rule is listed as its row wrote it.
@@ -49,7 +49,7 @@
 - A file begins as a map does if its first four bytes are `RMAP`. A link, or a name such as `/dev/stdout`, is judged by the file that it leads to, and a file that can't be read isn't replaced.
 - A build won't write its map over one of its own rule files, even one that's empty or begins as a map does.
 - In a list of addresses, blank lines are skipped. A line that isn't a path, even a full URL, is reported, and the rest are still answered.
-- An address with a line break, a tab or another control character in it is refused, in a rule, a list or an argument. So is a list whose lines end in CR alone. Escapes such as `%09` are accepted.
+- An address with a line break, a tab or another control character in it is refused, in a rule, a list or an argument. That includes U+0080 to U+009F, U+2028 and U+2029, and a list whose lines end in CR alone. Escapes such as `%09` and `%C2%85` are accepted, and so is a lone byte such as 0x92 that isn't UTF-8.
 - A map records each rule file's name as it was given on the command line.
 - A map that's built with `--either-slash` is written as version 4 of the format. Any other is version 3 if it has query rules, and otherwise version 2. A program from before either feature refuses the maps that use it.
 - A map can't pass 4 GiB, since its offsets have 32 bits.
