@@ -291,6 +291,15 @@ test "what can't be seen around an address changes no answer" (blanks: Padding) 
   })
 }
 
+test "an Arabic letter mark around an address is dropped" with scenarios {
+  with_map(() => {
+    write_file("a.csv", "{header}exact,/fees\u{61c},\u{61c}/new\u{61c},Bursar,")
+    expect run_command("build a.csv -o new.map").exit_code == 0
+    expect run_command("lookup new.map", input: "/fees\n\u{61c}/fees\u{61c}\n")
+      == CommandResult { stdout: "/fees -> /new\n/fees -> /new\n" }
+  })
+}
+
 test "a lookup over the hop limit is reported with its trail, and the rest go on" with scenarios {
   with_map(() => {
     expect run_command("lookup old.map /news/a /fees.html --max-hops 2") == CommandResult {
