@@ -26,6 +26,7 @@ pub table Blank  | text: Str {
   word_joiner    | "\u{2060}"
   order_mark     | "\u{feff}"
   left_to_right  | "\u{200e}"
+  arabic_letter  | "\u{61c}"
   embedding      | "\u{202a}"
   end_of_isolate | "\u{2069}"
 }
