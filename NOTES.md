@@ -41,7 +41,7 @@
 - A visitor's query and fragment go with them, less what a query rule matched, unless the rule's destination has its own. A bare `?` counts as its own query.
 - A rule's address can't start with `//`, and a destination URL can't have a user name.
 - A department has to have a name.
-- Spaces of any kind around a cell, a heading or an address are dropped, even no-break and zero-width ones, and so are marks of text direction. A path that really ends in one is written with an escape, such as `%20`. An address that isn't UTF-8 loses only its ASCII spaces.
+- Spaces of any kind around a cell, a heading or an address are dropped, even no-break and zero-width ones, and so are all the marks of text direction that Unicode lists as Bidi_Control. A path that really ends in one is written with an escape, such as `%20`. An address that isn't UTF-8 loses only its ASCII spaces.
 - Rules of all three kinds may name the same path.
 - A loop that includes a folder rule doesn't stop the build. It shows as a lookup over the hop limit.
 - A loop is listed once, with its rules in the order that a visitor meets them, so a rule that's met twice in one round is listed twice. It's called a loop of "exact rules" if it has no query rule, and otherwise of "rules". A borrowed rule is listed as its row wrote it.

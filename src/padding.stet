@@ -11,7 +11,9 @@ pub fn trim_bytes(written: [u8]) -> [u8] {
 
 fn is_padding(c: Char) -> Bool {
   is_zero_width = c is '\u{200b}' | '\u{2060}' | '\u{feff}'
+
+  // These are all that Unicode lists as Bidi_Control.
   is_direction_mark =
-    c is '\u{200e}' | '\u{200f}' | '\u{202a}'..='\u{202e}' | '\u{2066}'..='\u{2069}'
+    c is '\u{61c}' | '\u{200e}' | '\u{200f}' | '\u{202a}'..='\u{202e}' | '\u{2066}'..='\u{2069}'
   c.is_space() or is_zero_width or is_direction_mark
 }
