@@ -109,6 +109,9 @@ pub data Campus {
   either_slash: Bool,
 }
 
+// A query or a fragment keeps these as they're written.
+const extra_marks = "|\{}^\\`%7C%23"
+
 fn moves_of(drafts: [Draft]) -> List<Move> {
   var moves = List<Move>()
   for number, draft in drafts {
@@ -126,11 +129,11 @@ fn moves_of(drafts: [Draft]) -> List<Move> {
       site: if draft.extra is :other_site { "http://other" } else { "" },
       to: if draft.is_exact { draft.to.path } else { draft.to.path.trim_suffix("/") },
       query: match draft.extra {
-        :query => "?{number}"
+        :query => "?{number}{extra_marks}"
         :terms(own) => query_of(own, is_escaped: number % 2 == 0)
         else => ""
       },
-      fragment: if draft.extra is :fragment { "#{number}" } else { "" },
+      fragment: if draft.extra is :fragment { "#{number}#{extra_marks}" } else { "" },
     })
   }
 
@@ -311,7 +314,7 @@ pub fn visits() -> List<Visit> {
   Place.all.flat_map(
     place => [
       Visit { path: place.path, query: "", fragment: "" },
-      Visit { path: place.path, query: "?mine", fragment: "#mine" },
+      Visit { path: place.path, query: "?mine{extra_marks}", fragment: "#mine#{extra_marks}" },
       Visit { path: place.path, query: "?id=7%2F0&&mine&id+x&id=7/&id=7/0", fragment: "#mine" },
       Visit { path: place.path.trim_suffix("/") + "/x/", query: "?mine", fragment: "" },
       Visit { path: place.path.trim_suffix("/") + "/", query: "?id=7/", fragment: "#mine" },
