@@ -96,7 +96,7 @@ NotAMap is Shown {
 }
 
 fn main() -> u8 {
-  // Any other exit code means that all that was printed has been written, whatever the run found.
+  // Any other exit code means that a command's whole report was written, whatever the run found.
   claim result is 101 | 141 or after Console.print(_) returned _ { Stdout.flush returned :done }
 
   // A loss is never kept quiet, unless the reader closed the pipe.
