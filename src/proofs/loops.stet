@@ -246,7 +246,6 @@ proof fn is_on_query_page(rules: RuleSet, round: [Hop], i: Int) {
 
   spec before = if i == 0 { round.size - 1 } else { i - 1 }
   moves(rules, round[before])
-  links(rules, round, i)
 }
 
 proof fn joins_next(rules: RuleSet, round: [Hop], i: Int, hop: Hop) {
