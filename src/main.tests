@@ -1094,3 +1094,88 @@ test "compare lists just the addresses whose ends differ in the model" (
     }
   })
 }
+
+const exported_rules = "\u{feff}Department,Year, From ,TO,Kind,Note\r\n"
+  + "Bursar,2004,/fees.html,/bursar/fees?y=2004#due,Exact,\"Moved, twice\"\r\n"
+  + ",,,,,\r\n"
+  + "Law,2009,/bursar/fees,/phys/tuition#now,exact,\r\n"
+  + "Physics,2011,/phys,/science/physics,folder,Merged\r\n"
+  + "Web,2012,/phys/,/science/physics/,folder,\r\n"
+  + "Labs,2015,/phys/labs/,https://Labs.example/,folder,\r\n"
+  + "Press,2016,/news/,/news/archive/,folder,\r\n"
+  + "Web,2018,/old/,/,folder,\r\n"
+
+test "a spreadsheet's export goes through every command" with scenarios {
+  scenarios.run(main, autostart: false, files: [("r.csv", exported_rules)], () => {
+    built = run_command("build r.csv -o r.map")
+    expect built.exit_code == 0 and built.stdout == ""
+    expect built.stderr.starts_with("2 exact rules (1 shortened) and 4 folder rules")
+
+    expect run_command("explain r.map /fees.html?mine#top") == CommandResult {
+      stdout: """
+        /fees.html?mine#top -> /science/physics/tuition?y=2004#now
+          hop 1 to /phys/tuition?y=2004#now, shortened from 2 rules
+            exact /fees.html -> /bursar/fees?y=2004#due
+              Bursar (r.csv:2): Moved, twice
+            exact /bursar/fees -> /phys/tuition#now
+              Law (r.csv:4)
+          hop 2 to /science/physics/tuition?y=2004#now
+            folder /phys/ -> /science/physics/
+              Physics (r.csv:5): Merged
+              Web (r.csv:6)
+
+        """,
+    }
+
+    list = "/phys\n/physics\n\n/x/..//phys/./labs/c%2B%2B.pdf\nhttps://uni.example/phys\n"
+      + "/old//evil.example\n/old/\\evil.example\n/Phys/a\n"
+    expect run_command("lookup r.map", input: list) == CommandResult {
+      ..trouble("line 5 isn't a path that starts with /"),
+      stdout: """
+        /phys -> /science/physics
+        /physics has no rule
+        /phys/labs/c++.pdf -> https://labs.example/c++.pdf
+        /old/evil.example -> /evil.example
+        /old/%5Cevil.example -> /%5Cevil.example
+        /Phys/a has no rule
+
+        """,
+    }
+
+    trail = "exceeds the limit of 2 hops: "
+      + "/news/1 -> /news/archive/1 -> /news/archive/archive/1 -> ..."
+    expect run_command("explain r.map /news/1 --max-hops 2") == CommandResult {
+      exit_code: 1,
+      stdout: """
+        /news/1 {trail}
+          hop 1 to /news/archive/1
+            folder /news/ -> /news/archive/
+              Press (r.csv:8)
+          hop 2 to /news/archive/archive/1
+            folder /news/ -> /news/archive/
+              Press (r.csv:8)
+
+        """,
+    }
+
+    write_file("list.txt", "/fees.html\n/news/1\n")
+    expect run_command("compare r.map r.map list.txt --max-hops 2") == CommandResult {
+      exit_code: 1,
+      stdout: "/news/1\n  old: {trail}\n  new: {trail}\n1 the same, 0 changed, 1 over the hop limit\n",
+    }
+
+    // A build that's refused leaves the map as it was.
+    write_file(
+      "law.csv",
+      "kind,from,to,department\nexact,/jobs,/careers,Law\nfolder,/phys/,/law/,Law\n",
+    )
+    expect run_command("build r.csv law.csv -o r.map") == CommandResult {
+      exit_code: 1,
+      stderr: "redirects: law.csv:3: Physics already sends this to /science/physics (r.csv:5)\n",
+    }
+
+    expect run_command("lookup r.map /jobs /phys/a")
+      == CommandResult { stdout: "/jobs has no rule\n/phys/a -> /science/physics/a\n" }
+    expect run_command("lookup r.csv /phys/a") == trouble("r.csv: it isn't a compiled redirect map")
+  })
+}
