@@ -73,7 +73,8 @@ pub spec fn is_folder_rule(file: [u8], offset: Int, rules: RuleSet, path: Segmen
   layout.is_rule(file, offset, rule, rule.to, 1)
 }
 
-// A query rule that matches beats the other kinds.
+// A query rule that matches beats the other kinds. This is the statement of the winner to trust,
+// and winner.stet says what the others are for.
 pub spec fn is_winner(file: [u8], rules: RuleSet, at: Address, found: Match?) -> Bool {
   opaque
   if rules.has_match(at) { return is_query_winner(file, rules, at, found) }
@@ -110,8 +111,8 @@ pub spec fn is_query_winner(file: [u8], rules: RuleSet, at: Address, found: Matc
     and is_query_rule(file, winner.query, winner.rule, rules, supplied)
 }
 
-pub proof fn stored_winner_wins(map: MapFile, rules: RuleSet, path: Segments, found: Match?) {
-  require holds(map.bytes, rules), map.is_stored_winner(path, found)
+pub proof fn stored_path_rule_wins(map: MapFile, rules: RuleSet, path: Segments, found: Match?) {
+  require holds(map.bytes, rules), map.is_stored_path_winner(path, found)
   claim is_path_winner(map.bytes, rules, path, found)
 
   // No record starts at offset 0, so a rule that was given is never taken for nothing.
@@ -150,7 +151,7 @@ proof fn stored_query_wins(map: MapFile, rules: RuleSet, at: Address, found: Mat
 }
 
 pub proof fn stored_rule_wins(map: MapFile, rules: RuleSet, at: Address, found: Match?) {
-  require holds(map.bytes, rules), map.is_stored_choice(at, found)
+  require holds(map.bytes, rules), map.is_stored_winner(at, found)
   claim is_winner(map.bytes, rules, at, found)
 
   if found?.kind == :query {
@@ -158,6 +159,6 @@ pub proof fn stored_rule_wins(map: MapFile, rules: RuleSet, at: Address, found: 
   } else {
     // No query rule matches, so the path decides.
     stored_query_wins(map, rules, at, none)
-    stored_winner_wins(map, rules, at.path, found)
+    stored_path_rule_wins(map, rules, at.path, found)
   }
 }

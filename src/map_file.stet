@@ -1,6 +1,6 @@
 // Finds rules in a compiled map by following the offsets in its bytes, without rebuilding the tree.
-// layout.stet describes the records.
-part query_search, proofs/map_file, proofs/query_search
+// layout.stet describes the records, and winner.stet says what the claims mean by a winner.
+part query_search, winner, proofs/map_file, proofs/query_search
 
 import crc
 import ./address { Address }
@@ -54,25 +54,26 @@ pub fn open(take bytes: List<u8>) -> MapFile {
 
 // Finds the rule that wins for a visitor. A query rule that matches beats the other kinds.
 pub fn MapFile.choose(self, at: Address) -> Match? {
-  claim if succeeds { result?.kind == :query or @is_winner(at.path, result) }
+  claim if succeeds {
+    result?.kind == :query or @is_reached_path_winner(at.path, result)
+  }
+
   claim if layout.is_tree(@bytes) and layout.has_query_trees(@bytes) {
-    if succeeds { @is_stored_choice(at, result) } else { not layout.has_destinations(@bytes) }
+    if succeeds { @is_stored_winner(at, result) } else { not layout.has_destinations(@bytes) }
   }
 
   @find_query(at) else @find(at.path)
 }
 
-pub spec fn MapFile.is_stored_choice(self, at: Address, found: Match?) -> Bool {
-  opaque
-  if found?.kind == :query { return @is_stored_query_winner(at, found) }
-  @is_stored_query_winner(at, none) and @is_stored_winner(at.path, found)
-}
-
 // Finds the exact or folder rule for a path.
 pub fn MapFile.find(self, path: [Text]) -> Match? {
-  claim if succeeds { @is_winner(path, result) }
+  claim if succeeds { @is_reached_path_winner(path, result) }
   claim if layout.is_tree(@bytes) {
-    if succeeds { @is_stored_winner(path, result) } else { not layout.has_destinations(@bytes) }
+    if succeeds {
+      @is_stored_path_winner(path, result)
+    } else {
+      not layout.has_destinations(@bytes)
+    }
   }
 
   own = @find_own(path)
@@ -96,7 +97,10 @@ fn MapFile.leads_to(self, rule: Offset, path: [Text]) -> Bool {
 
 // Finds the rule for a path as `find` does, but borrows nothing.
 fn MapFile.find_own(self, path: [Text]) -> Match? {
-  claim if succeeds { @is_own_winner(path, result) and result?.is_borrowed != true }
+  claim if succeeds {
+    @is_reached_own_winner(path, result) and result?.is_borrowed != true
+  }
+
   claim if layout.is_tree(@bytes) { succeeds and @is_stored_own_winner(path, result) }
 
   proof reads_tree(self, path)
@@ -114,105 +118,6 @@ fn MapFile.find_own(self, path: [Text]) -> Match? {
   }
 
   @match_at(node, :exact, path.size) else longest_folder
-}
-
-// A borrowed rule loses to the path's own exact rule, and beats any folder rule. One that leads
-// straight back to the path isn't borrowed.
-pub spec fn MapFile.is_winner(self, path: [Text], found: Match?) -> Bool {
-  if @either_slash
-      and @lacks(path, path.size, :exact)
-      and address.other_form(path) is some(other)
-      and @rule_at(other, other.size, :exact) returns some(lent)
-      and @leads_to(lent, path) returns false {
-    return is_borrowing(path, found, lent)
-  }
-
-  @is_own_winner(path, found) and found?.is_borrowed != true
-}
-
-spec fn is_borrowing(path: [Text], found: Match?, lent: Offset) -> Bool {
-  found is some(winner)
-    and winner.is_borrowed
-    and winner.kind == :exact
-    and winner.depth == path.size
-    and winner.rule == lent
-}
-
-// An exact rule beats a folder rule, and the longest matching folder wins.
-spec fn MapFile.is_own_winner(self, path: [Text], found: Match?) -> Bool {
-  if @lacks(path, path.size, :exact) { return @is_longest_folder(path, path.size, found) }
-  found is some(winner)
-    and winner.kind == :exact
-    and winner.depth == path.size
-    and @has(path, winner)
-}
-
-// The same, in the layout's own terms, so that it doesn't rest on the reader's search.
-pub spec fn MapFile.is_stored_winner(self, path: [Text], found: Match?) -> Bool {
-  if layout.is_either_slash(@bytes)
-      and layout.rule_at(@bytes, path, :exact) == layout.nothing
-      and address.other_form(path) is some(other)
-      and layout.rule_at(@bytes, other, :exact) != layout.nothing {
-    lent = layout.rule_at(@bytes, other, :exact)
-    return every to: Address {
-      if is_stored(layout.text(@bytes, lent, 0), to, :exact) {
-        if to.site is none and to.path == path {
-          @is_stored_own_winner(path, found) and found?.is_borrowed != true
-        } else {
-          is_borrowing(path, found, lent)
-        }
-      }
-    }
-  }
-
-  @is_stored_own_winner(path, found) and found?.is_borrowed != true
-}
-
-spec fn MapFile.is_stored_own_winner(self, path: [Text], found: Match?) -> Bool {
-  exact = layout.rule_at(@bytes, path, :exact)
-  winner = found else return exact == layout.nothing and @has_no_folder(path, 0)
-  match winner.kind {
-    :exact => exact != layout.nothing and winner.rule == exact and winner.depth == path.size
-    :folder => exact == layout.nothing
-      and winner.depth <= path.size
-      and winner.rule != layout.nothing
-      and winner.rule == layout.rule_at(@bytes, path[..winner.depth], :folder)
-      and @has_no_folder(path, winner.depth + 1)
-    :query => false
-  }
-}
-
-spec fn MapFile.has_no_folder(self, path: [Text], least_depth: Int) -> Bool {
-  every depth in max(least_depth, 0)..=path.size {
-    layout.rule_at(@bytes, path[..depth], :folder) == layout.nothing
-  }
-}
-
-// Whether it's the longest of the folders that name at most `limit` of the path's segments.
-spec fn MapFile.is_longest_folder(self, path: [Text], limit: Int, found: Match?) -> Bool {
-  winner = found else return every depth in 0..=limit { @lacks(path, depth, :folder) }
-  winner.kind == :folder
-    and winner.depth <= limit
-    and @has(path, winner)
-    and every depth in winner.depth + 1..=limit { @lacks(path, depth, :folder) }
-}
-
-spec fn MapFile.has(self, path: [Text], found: Match) -> Bool {
-  @rule_at(path, found.depth, found.kind) returns rule and rule == found.rule
-}
-
-spec fn MapFile.lacks(self, path: [Text], depth: Int, kind: Kind) -> Bool {
-  @rule_at(path, depth, kind) returns none
-}
-
-// The rule of this kind that the tree has for the path's first `depth` segments.
-spec fn MapFile.rule_at(self, path: [Text], depth: Int, kind: Kind) -> Offset? fails Unreadable {
-  @rule_of(try @node_at(path, depth), kind)
-}
-
-spec fn MapFile.node_at(self, path: [Text], depth: Int) -> Offset? fails Unreadable {
-  if depth <= 0 { return @root }
-  @child(try @node_at(path, depth - 1), try path.get(depth - 1))
 }
 
 fn MapFile.match_at(self, node: Offset, kind: Kind, depth: Size) -> Match? {
@@ -345,14 +250,6 @@ fn MapFile.destination_at(self, text: Offset, kind: Kind) -> Address {
   match kind {
     :exact | :query => destination
     :folder => destination.as_folder()
-  }
-}
-
-// Whether the text is the spelling of a destination that a rule of this kind could have.
-spec fn is_stored(text: [u8]?, destination: Address, kind: Kind) -> Bool {
-  text == destination.spelling() and match kind {
-    :exact | :query => destination.is_page()
-    :folder => destination.is_tidy() and destination.is_folder()
   }
 }
 

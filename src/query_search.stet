@@ -22,28 +22,6 @@ fn MapFile.find_query(self, at: Address) -> Match? {
   }
 }
 
-// Whether it's the best of the stored query rules that match, in the layout's own terms.
-pub spec fn MapFile.is_stored_query_winner(self, at: Address, found: Match?) -> Bool {
-  winner = found else return every other: Parameters { not @has_match(at, other) }
-  record = layout.query_at(@bytes, at.path, winner.parameters)
-  winner.kind == :query
-    and not winner.is_borrowed
-    and winner.depth == at.path.size
-    and @has_match(at, winner.parameters)
-    and layout.word(@bytes, record, 0) == winner.query
-    and layout.word(@bytes, record, 1) == winner.rule
-    and every other: Parameters {
-      if @has_match(at, other) { not query_string.beats(other, winner.parameters) }
-    }
-}
-
-pub spec fn MapFile.has_match(self, at: Address, parameters: Parameters) -> Bool {
-  parameters.size > 0
-    and query_string.is_ascending(parameters)
-    and layout.query_at(@bytes, at.path, parameters) != layout.nothing
-    and every parameter in parameters { at.has_parameter(parameter) }
-}
-
 // Returns the top of the tree of this page's query rules.
 fn MapFile.page(self, path: [Text]) -> Offset? {
   claim if @pages != layout.nothing and layout.is_tree_below(@bytes, @pages) {

@@ -127,7 +127,7 @@ pub proof fn a_hop_moves_the_visitor(map: MapFile, start: Address, limit: HopLim
 
 pub fn next_hop(map: MapFile, from: Address) -> Hop? {
   claim if succeeds and from.site is none {
-    result?.rule.kind == :query or map.is_winner(from.path, result?.rule)
+    result?.rule.kind == :query or map.is_reached_path_winner(from.path, result?.rule)
   }
 
   claim if succeeds and result is some(hop) { hop.from == from and obeys(map, hop) }
@@ -245,12 +245,12 @@ pub spec fn is_moved(rules: RuleSet, at: Address) -> Bool {
       or rules.has_folder(at.path, 0))
 }
 
-pub spec fn Hop.is_from(self, map: MapFile) -> Bool { map.is_stored_choice(@from, @rule) }
+pub spec fn Hop.is_from(self, map: MapFile) -> Bool { map.is_stored_winner(@from, @rule) }
 
 // Whether a hop takes the winning rule, and goes to that rule's destination.
 spec fn obeys(map: MapFile, hop: Hop) -> Bool {
   hop.from.site is none
-    and (hop.rule.kind is :query or map.is_winner(hop.from.path, hop.rule))
+    and (hop.rule.kind is :query or map.is_reached_path_winner(hop.from.path, hop.rule))
     and map.destination(hop.rule) returns destination
     and hop.lands_at(destination)
 }

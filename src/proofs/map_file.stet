@@ -1,5 +1,13 @@
-// The lemmas behind the claims of map_file.stet.
+// The terms and lemmas behind the claims of map_file.stet.
 part of map_file
+
+// Whether the text is the spelling of a destination that a rule of this kind could have.
+spec fn is_stored(text: [u8]?, destination: Address, kind: Kind) -> Bool {
+  text == destination.spelling() and match kind {
+    :exact | :query => destination.is_page()
+    :folder => destination.is_tidy() and destination.is_folder()
+  }
+}
 
 proof fn nothing_below(map: MapFile, path: [Text], depth: Int) {
   require depth >= 0, map.node_at(path, depth) returns none
