@@ -133,30 +133,50 @@ fn MapFile.rule_of(self, node: Offset, kind: Kind) -> Offset? {
   if rule == layout.nothing { none } else { rule }
 }
 
-// A binary search of the node's branches.
-fn MapFile.child(self, node: Offset, segment: Str) -> Offset? {
+// Returns the node that a branch with this label leads to.
+inline fn MapFile.child(self, node: Offset, label: Str) -> Offset? {
   claim terminates
   claim if layout.is_node(@bytes, node) {
-    succeeds and result == layout.child(@bytes, node, segment.bytes)
+    succeeds and result == layout.child(@bytes, node, label.bytes)
   }
 
-  var low = 0, high = Int(@word(node, 2))
+  (index, is_equal) = try @branch_from(node, label)
+  proof layout.child_is_target(@bytes, node, index)
+  if is_equal { @word(branch_at(node, index), 1) } else { none }
+}
+
+// A binary search for the node's first branch whose label doesn't come before `least`. Returns its
+// index, and whether its label is `least` itself. This and `child` are inline since a lookup runs
+// them for every segment.
+inline fn MapFile.branch_from(self, node: Offset, least: Str) -> (u32, Bool)? {
+  claim terminates
+  claim if layout.is_node(@bytes, node) and layout.word(@bytes, node, 2) is some(count) {
+    succeeds and (result is none or (result?.0 else count) < count) and every branch in 0..count {
+      layout.label(@bytes, node, branch) is some(label)
+        and label.less(least) == (branch < (result?.0 else count))
+        and (label == least.bytes) == (result == (u32(branch), true))
+    }
+  }
+
+  count = Int(@word(node, 2))
+  var low = 0, high = count
   while low < high {
-    invariant if layout.is_node(@bytes, node) and layout.word(@bytes, node, 2) is some(count) {
-      0 <= low and high <= count and every branch in 0..count {
-        if layout.label(@bytes, node, branch) == segment.bytes { low <= branch < high }
+    invariant 0 <= low <= high <= count
+    invariant if layout.is_node(@bytes, node) {
+      every branch in 0..count {
+        layout.label(@bytes, node, branch) is some(label)
+          and (branch >= low or label.less(least))
+          and (branch < high or least.bytes.less(label))
       }
     }
 
     middle = (low + high) / 2
-    branch = branch_at(node, middle)
-    label = @bytes_at(@word(branch, 0))
-    proof layout.child_is_target(@bytes, node, middle)
-    if label == segment.bytes { return @word(branch, 1) }
-    if label.less(segment) { low = middle + 1 } else { high = middle }
+    label = @bytes_at(@word(branch_at(node, middle), 0))
+    if label == least.bytes { return (u32(middle), true) }
+    if label.less(least) { low = middle + 1 } else { high = middle }
   }
 
-  none
+  if low < count { (u32(low), false) } else { none }
 }
 
 inline fn branch_at(node: Offset, index: Int) -> Int {

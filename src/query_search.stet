@@ -135,41 +135,13 @@ fn MapFile.next_branch(self, fork: Fork, wanted: Parameters) -> (Size, Offset)? 
       }
     }
 
-    index = try @branch_from(fork.node, wanted[position])
+    (index, is_equal) = try @branch_from(fork.node, wanted[position])
     proof layout.child_is_target(@bytes, fork.node, index)
     branch = branch_at(fork.node, index)
+    if is_equal { return (position, @word(branch, 1)) }
     label = @bytes_at(@word(branch, 0))
-    if label == wanted[position].bytes { return (position, @word(branch, 1)) }
     position += 1 + wanted[position + 1..].partition_point(parameter => parameter.bytes.less(label))
   }
 
   none
-}
-
-// Returns the index of the node's first branch whose label doesn't come before this one.
-fn MapFile.branch_from(self, node: Offset, least: Str) -> u32? {
-  claim if layout.is_node(@bytes, node) and layout.word(@bytes, node, 2) is some(count) {
-    succeeds and (result is none or (result else count) < count) and every branch in 0..count {
-      layout.label(@bytes, node, branch) is some(label)
-        and label.less(least) == (branch < (result else count))
-    }
-  }
-
-  count = Int(@word(node, 2))
-  var low = 0, high = count
-  while low < high {
-    invariant 0 <= low <= high <= count
-    invariant if layout.is_node(@bytes, node) {
-      every branch in 0..count {
-        layout.label(@bytes, node, branch) is some(label)
-          and if label.less(least) { branch < high } else { low <= branch }
-      }
-    }
-
-    middle = (low + high) / 2
-    label = @bytes_at(@word(branch_at(node, middle), 0))
-    if label.less(least) { low = middle + 1 } else { high = middle }
-  }
-
-  if low < count { u32(low) } else { none }
 }
