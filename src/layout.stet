@@ -25,13 +25,6 @@ import ./address { Address, Segments }
 import ./rule_set { Kind, Rule, Source }
 
 pub const magic = "RMAP"
-pub const version = 2  // It covers how paths are spelled too, since lookups compare their bytes.
-
-// It's only for maps with query rules, which an older program would miss.
-pub const query_version = 3
-
-// It's only for maps whose pages borrow rules, which an older program wouldn't do.
-pub const either_slash_version = 4
 pub const nothing = 0
 pub const word_size = 4
 
@@ -45,29 +38,46 @@ pub const branch_size = 2 * word_size
 pub const rule_head_size = 4 * word_size
 pub const source_size = 4 * word_size
 
-// What a map's CRC-32 starts from, so that damage can't pass one version off as another.
-pub fn checksum_start(map_version: u32) -> u32 {
-  if map_version == either_slash_version { 2 } else if map_version == query_version { 1 } else { 0 }
+// The versions that can be read. A version covers how paths are spelled too, since lookups compare
+// their bytes. Each starts its CRC-32 differently, so that damage can't pass one off as another.
+pub table Version | number: u32 | checksum_start: u32 | ends_with_pages: Bool | borrows: Bool {
+  paths_only      | 2           | 0                   | false                 | false
+  with_queries    | 3           | 1                   | true                  | false
+  either_slash    | 4           | 2                   | true                  | true
+}
+
+pub fn Version.numbered(number: u32) -> Version? {
+  Version.all.first_where(version => version.number == number)
+}
+
+// A map gets the oldest version that can hold it. An older program then refuses just the maps that
+// it would answer wrongly, by missing their query rules or by borrowing nothing.
+pub fn Version.needed_for(has_query_rules: Bool, either_slash: Bool) -> Version {
+  if either_slash { :either_slash } else if has_query_rules { :with_queries } else { :paths_only }
 }
 
 // The rest of this file says the same for proofs. Neither the writer nor the reader runs any of it.
+// It doesn't use `ends_with_pages` or `borrows`, so that a slip there can't change the claims too.
 
 // Whether the header is whole, and has the checksum of the bytes that are there.
 pub spec fn is_sealed(file: [u8]) -> Bool {
-  file.size >= header_size
-    and file.starts_with(magic)
-    and file.le32(version_at) is some(found)
-    and (found == version or found == query_version or found == either_slash_version)
-    and file.le32(checksum_at) == crc.crc32_of(checksum_start(found), file[root_at..])
+  file.size >= header_size and file.starts_with(magic) and any version: Version {
+    has_version(file, version)
+      and file.le32(checksum_at) == crc.crc32_of(version.checksum_start, file[root_at..])
+  }
+}
+
+spec fn has_version(file: [u8], version: Version) -> Bool {
+  file.le32(version_at) == version.number
 }
 
 pub spec fn root(file: [u8]) -> u32 { file.le32(root_at) else nothing }
 
-pub spec fn is_either_slash(file: [u8]) -> Bool { file.le32(version_at) == either_slash_version }
+pub spec fn is_either_slash(file: [u8]) -> Bool { has_version(file, :either_slash) }
 
 // The root of the tree of pages that have query rules, or nothing.
 pub spec fn pages_root(file: [u8]) -> u32 {
-  if file.le32(version_at) != query_version and not is_either_slash(file) { return nothing }
+  if not has_version(file, :with_queries) and not is_either_slash(file) { return nothing }
   file.le32(file.size - word_size) else nothing
 }
 

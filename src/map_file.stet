@@ -4,7 +4,7 @@ part query_search, winner, proofs/map_file, proofs/query_search
 
 import crc
 import ./address { Address }
-import ./layout { word_size }
+import ./layout { Version, word_size }
 import ./query_string { Parameter, Parameters }
 import ./rule_set { Kind, Source }
 
@@ -38,18 +38,18 @@ pub fn open(take bytes: List<u8>) -> MapFile {
   claim if succeeds { result.bytes == old bytes }
 
   if not bytes.starts_with(layout.magic) { fail Unreadable.not_a_map }
-  version = bytes.le32(layout.version_at) else fail Unreadable.damaged
-  if not layout.version <= version <= layout.either_slash_version { fail Unreadable.other_version }
+  number = bytes.le32(layout.version_at) else fail Unreadable.damaged
+  version = Version.numbered(number) else fail Unreadable.other_version
   root = bytes.le32(layout.root_at) else fail Unreadable.damaged
-  checksum = crc.crc32(layout.checksum_start(version), bytes[layout.root_at..])
+  checksum = crc.crc32(version.checksum_start, bytes[layout.root_at..])
   if bytes.le32(layout.checksum_at) != checksum { fail Unreadable.damaged }
-  either_slash = version == layout.either_slash_version
-  if version == layout.version {
-    return MapFile { bytes, root, pages: layout.nothing, either_slash }
+
+  var pages: Offset = layout.nothing
+  if version.ends_with_pages {
+    pages = bytes.le32(bytes.size - word_size) else fail Unreadable.damaged
   }
 
-  pages = bytes.le32(bytes.size - word_size) else fail Unreadable.damaged
-  MapFile { bytes, root, pages, either_slash }
+  MapFile { bytes, root, pages, either_slash: version.borrows }
 }
 
 // Finds the rule that wins for a visitor. A query rule that matches beats the other kinds.

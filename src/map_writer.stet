@@ -5,7 +5,7 @@ import crc
 import ./address { Segments }
 import ./chains { Shortcut }
 import ./contents
-import ./layout
+import ./layout { Version }
 import ./path_tree { Node, Tree }
 import ./rule_set { Page, QueryRule, Rule, RuleSet, Source }
 
@@ -343,13 +343,12 @@ fn Writer.finish(take self, root: Int, pages: Int, either_slash: Bool) -> List<u
   claim if succeeds { layout.is_either_slash(result) == either_slash }
 
   var bytes = take @bytes
-  var version: u32 = if pages == layout.nothing { layout.version } else { layout.query_version }
-  if either_slash { version = layout.either_slash_version }
-  if version != layout.version { bytes.put_le32(to_word(pages)) }
+  version = Version.needed_for(has_query_rules: pages != layout.nothing, either_slash: either_slash)
+  if version.ends_with_pages { bytes.put_le32(to_word(pages)) }
   bytes[..layout.version_at].copy_from(layout.magic)
-  bytes.store_le32(layout.version_at, version)
+  bytes.store_le32(layout.version_at, version.number)
   bytes.store_le32(layout.root_at, to_word(root))
-  checksum = crc.crc32(layout.checksum_start(version), bytes[layout.root_at..])
+  checksum = crc.crc32(version.checksum_start, bytes[layout.root_at..])
   bytes.store_le32(layout.checksum_at, checksum)
   bytes
 }

@@ -1,16 +1,16 @@
 import crc
-import ./layout
+import ./layout { Version }
 import ./samples { at, compile_rows }
 
 test "a forged map is either explained or called damaged" {
   (first, version) = each(
-    ("exact,/a,/b,Law", layout.version),
-    ("query,/a?x&y,/b,Law", layout.query_version),
-    ("exact,/a/,/b/,Law", layout.either_slash_version),
+    ("exact,/a,/b,Law", Version.paths_only),
+    ("query,/a?x&y,/b,Law", Version.with_queries),
+    ("exact,/a/,/b/,Law", Version.either_slash),
   )
   bytes = compile_rows(
     [first, "exact,/b,/c/d,Law", "folder,/c/,/e/,Art"],
-    either_slash: version == layout.either_slash_version,
+    either_slash: version is :either_slash,
   )
   var explained = 0, refused = 0
   for position in layout.root_at..bytes.size {
@@ -19,7 +19,7 @@ test "a forged map is either explained or called damaged" {
       forged[position] = byte
       forged.store_le32(
         layout.checksum_at,
-        crc.crc32(layout.checksum_start(u32(version)), forged[layout.root_at..]),
+        crc.crc32(version.checksum_start, forged[layout.root_at..]),
       )
       map = map_file.open(forged)
       _ = trace_route(map, routes.follow(map, at("/a?x&y&z"), 10)) catch reason {
