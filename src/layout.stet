@@ -4,8 +4,8 @@
 // in the file, and 0 refers to nothing.
 //
 //   header  the magic bytes, the version, a CRC-32 of all that follows it, and the root node
-//   node    its exact rule, its folder rule, a count, and that many branches sorted by segment
-//   branch  a segment (text), and the node that it leads to
+//   node    its entry, its folder rule, a count, and that many branches sorted by label
+//   branch  a label (text), and the node that it leads to
 //   rule    its destination as written (text), the end of its chain (text), the number of rules
 //           in that chain, a count, and that many sources
 //   source  a department (text), a note (text), a file's name (text), and a line number
@@ -14,14 +14,21 @@
 //
 // Texts are pooled, so each is stored once however many records use it.
 //
-// A map that has query rules ends with one more word, which is the root of a second tree of paths.
-// In place of an exact rule, a page's node there has the top of a tree of its own, whose branches
-// are parameters. A rule's sorted parameters lead down that to the node that has its query record.
+// Nodes make up three kinds of tree, of which only the first has folder rules:
 //
-// A map that was built with --either-slash has its own version, and always ends with that word,
-// which may be 0. Its rules are stored once, as they were written, and are borrowed by the reader.
+//   the tree           its labels are               a node's entry is
+//   of paths           a path's segments            the path's exact rule
+//   of pages           a path's segments            the top of that page's own tree
+//   of one page        a rule's sorted parameters   the query record
+//
+// The header's root is that of the tree of paths. The tree of pages has just those with query
+// rules, and its root is the file's last word, in the versions that have it. That word may be 0.
+//
+// In a map that was built with --either-slash, the rules are stored once, as they were written, and
+// are borrowed by the reader.
 import crc
 import ./address { Address, Segments }
+import ./query_string { Parameters }
 import ./rule_set { Kind, Rule, Source }
 
 pub const magic = "RMAP"
@@ -37,6 +44,9 @@ pub const node_head_size = 3 * word_size
 pub const branch_size = 2 * word_size
 pub const rule_head_size = 4 * word_size
 pub const source_size = 4 * word_size
+
+// The way down any of the trees, from its top to a node.
+pub type Labels = List<Text>
 
 // The versions that can be read. A version covers how paths are spelled too, since lookups compare
 // their bytes. Each starts its CRC-32 differently, so that damage can't pass one off as another.
@@ -145,29 +155,29 @@ pub spec fn is_node(file: [u8], node: Int) -> Bool {
     }
 }
 
-// Where a node's branch for this segment leads, found by looking at every branch.
-pub spec fn child(file: [u8], node: Int, segment: [u8]) -> u32? {
+// Where a node's branch with this label leads, found by looking at every branch.
+pub spec fn child(file: [u8], node: Int, wanted: [u8]) -> u32? {
   branches = range_list(0, try word(file, node, 2))
-  target(file, node, try branches.find_where(branch => label(file, node, branch) == segment))
+  target(file, node, try branches.find_where(branch => label(file, node, branch) == wanted))
 }
 
-pub spec fn node_at(file: [u8], top: Int, path: [Text]) -> Int? {
-  segment = path.last() else return top
-  Int(try child(file, try node_at(file, top, path[..path.size - 1]), segment.bytes))
+pub spec fn node_at(file: [u8], top: Int, labels: [Text]) -> Int? {
+  last = labels.last() else return top
+  Int(try child(file, try node_at(file, top, labels[..labels.size - 1]), last.bytes))
 }
 
 // Whether every path that leads anywhere leads to a whole node.
 pub spec fn is_tree(file: [u8]) -> Bool { is_tree_below(file, root(file)) }
 
 pub spec fn is_tree_below(file: [u8], top: Int) -> Bool {
-  every path: Segments {
-    if node_at(file, top, path) is some(node) { is_node(file, node) }
+  every labels: Labels {
+    if node_at(file, top, labels) is some(node) { is_node(file, node) }
   }
 }
 
-// What's stored in place of an exact rule, in a tree of pages or of parameters, or nothing.
-pub spec fn entry_at(file: [u8], top: Int, path: [Text]) -> u32 {
-  node = node_at(file, top, path) else return nothing
+// The entry of the node that these labels lead to, or nothing.
+pub spec fn entry_at(file: [u8], top: Int, labels: [Text]) -> u32 {
+  node = node_at(file, top, labels) else return nothing
   word(file, node, 0) else nothing
 }
 
@@ -191,7 +201,7 @@ pub spec fn has_query_trees(file: [u8]) -> Bool {
 }
 
 pub spec fn is_page_tree(file: [u8], top: Int) -> Bool {
-  is_tree_below(file, top) and every parameters: Segments {
+  is_tree_below(file, top) and every parameters: Parameters {
     record = entry_at(file, top, parameters)
     record == nothing or (word(file, record, 0) is not none and word(file, record, 1) is not none)
   }
@@ -214,7 +224,6 @@ pub spec fn has_destinations(file: [u8]) -> Bool {
 // No two branches of a node have the same label, so the first match is the only one.
 pub proof fn child_is_target(file: [u8], node: Int, branch: Int) {
   claim if is_node(file, node) and 0 <= branch < (word(file, node, 2) else 0) {
-    label(file, node, branch) is some(segment)
-      and child(file, node, segment) == target(file, node, branch)
+    label(file, node, branch) is some(own) and child(file, node, own) == target(file, node, branch)
   }
 }

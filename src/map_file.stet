@@ -124,13 +124,15 @@ fn MapFile.match_at(self, node: Offset, kind: Kind, depth: Size) -> Match? {
   Match { kind, depth, rule: try @rule_of(node, kind) }
 }
 
+// In the tree of paths, a node's entry is its exact rule.
 fn MapFile.rule_of(self, node: Offset, kind: Kind) -> Offset? {
-  rule = @word(node, match kind {
-    :exact | :query => 0
-    :folder => 1
-  })
+  @link(node, if kind is :folder { 1 } else { 0 })
+}
 
-  if rule == layout.nothing { none } else { rule }
+// Returns the record that a field refers to, if there is one.
+fn MapFile.link(self, record: Offset, field: u8) -> Offset? {
+  offset = @word(record, field)
+  if offset == layout.nothing { none } else { offset }
 }
 
 // Returns the node that a branch with this label leads to.

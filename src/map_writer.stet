@@ -5,8 +5,9 @@ import crc
 import ./address { Segments }
 import ./chains { Shortcut }
 import ./contents
-import ./layout { Version }
+import ./layout { Labels, Version }
 import ./path_tree { Node, Tree }
+import ./query_string { Parameters }
 import ./rule_set { Page, QueryRule, Rule, RuleSet, Source }
 
 // The map would pass 4 GiB, which is as far as its offsets reach.
@@ -21,45 +22,45 @@ pub fn compile(rules: RuleSet) -> Compiled {
   var writer = Writer {}, tree = Tree()
   for position, shortcut in shortcuts {
     invariant writer.bytes.size >= (position + 1) * layout.rule_head_size
-    invariant every path: Segments { tree.rule_at(path, :folder) == layout.nothing }
+    invariant every path: Segments { tree.stored_at(path, :folder_rule) == layout.nothing }
     invariant every path: Segments {
       (rules.exact.position(path) else position) < position
-        or tree.rule_at(path, :exact) == layout.nothing
+        or tree.stored_at(path, :entry) == layout.nothing
     }
 
     invariant every file: List<u8> {
       if leads_to(writer.bytes, file) {
         every path: Segments {
           if (rules.exact.position(path) else position) < position {
-            contents.is_exact_rule(file, tree.rule_at(path, :exact), rules, path)
+            contents.is_exact_rule(file, tree.stored_at(path, :entry), rules, path)
           }
         }
       }
     }
 
     rule = writer.add_rule(rules.exact.value_at(position), shortcut)
-    tree.put(:exact, rules.exact.key_at(position), rule)
+    tree.put(:entry, rules.exact.key_at(position), rule)
   }
 
   // Where a folder rule leads next depends on the rest of the path, so it's never shortened.
   for path, folder in rules.folders {
     invariant writer.bytes.size >= (rules.exact.size + 1) * layout.rule_head_size
     invariant every other: Segments {
-      rules.folders.has(other) or tree.rule_at(other, :folder) == layout.nothing
+      rules.folders.has(other) or tree.stored_at(other, :folder_rule) == layout.nothing
     }
 
     invariant every file: List<u8> {
       if leads_to(writer.bytes, file) {
         every other: Segments {
-          contents.is_exact_rule(file, tree.rule_at(other, :exact), rules, other)
+          contents.is_exact_rule(file, tree.stored_at(other, :entry), rules, other)
             and (_rest.has(other)
-              or contents.is_folder_rule(file, tree.rule_at(other, :folder), rules, other))
+              or contents.is_folder_rule(file, tree.stored_at(other, :folder_rule), rules, other))
         }
       }
     }
 
     rule = writer.add_rule(folder, Shortcut { end: folder.to, length: 1 })
-    tree.put(:folder, path, rule)
+    tree.put(:folder_rule, path, rule)
   }
 
   root = writer.add_tree(tree)
@@ -192,13 +193,18 @@ fn Writer.add_pages(edit self, rules: RuleSet, shortcuts: [Shortcut]) -> Int {
       if leads_to(@bytes, file) {
         leads_to(old @bytes, file) and every other: Segments {
           _rest.has(other)
-            or contents.is_page(file, tree.rule_at(other, :exact), rules, rules.queries.get(other))
+            or contents.is_page(
+              file,
+              tree.stored_at(other, :entry),
+              rules,
+              rules.queries.get(other),
+            )
         }
       }
     }
 
     top = @add_page(page, rules, shortcuts)
-    tree.put(:query, path, top)
+    tree.put(:entry, path, top)
   }
 
   @add_tree(tree)
@@ -218,15 +224,15 @@ fn Writer.add_page(edit self, page: Page, rules: RuleSet, shortcuts: [Shortcut])
   for parameters, supplied in page {
     invariant every file: List<u8> {
       if leads_to(@bytes, file) {
-        leads_to(old @bytes, file) and every other: Segments {
+        leads_to(old @bytes, file) and every other: Parameters {
           _rest.has(other)
-            or contents.is_query_record(file, tree.rule_at(other, :exact), rules, page.get(other))
+            or contents.is_query_record(file, tree.stored_at(other, :entry), rules, page.get(other))
         }
       }
     }
 
     record = @add_query_rule(supplied, rules, shortcuts)
-    tree.put(:query, parameters, record)
+    tree.put(:entry, parameters, record)
   }
 
   @add_tree(tree)
@@ -276,7 +282,7 @@ fn Writer.add_tree(edit self, tree: Tree) -> Int {
   prove every file: List<u8> {
     if leads_to(@bytes, file) { has_tree(file, offsets[0], tree) }
   } by {
-    prove every path: Segments { has_path(file, offsets[0], tree, path) } by {
+    prove every path: Labels { has_path(file, offsets[0], tree, path) } by {
       same_way_down(file, tree, offsets, path)
     }
   }
@@ -292,43 +298,43 @@ fn Writer.add_node(edit self, node: Node, offsets: [Int]) -> Int {
     }
   }
 
-  segments = node.children.keys().sorted()
+  labels = node.children.keys().sorted()
 
-  // No two segments are the same, so their order is strict, as the reader's search needs.
-  prove every j in 0..segments.size {
-    every i in 0..j { segments[i].bytes.less(segments[j].bytes) }
+  // No two labels are the same, so their order is strict, as the reader's search needs.
+  prove every j in 0..labels.size {
+    every i in 0..j { labels[i].bytes.less(labels[j].bytes) }
   }
 
-  var words: List<Int> = [node.exact, node.folder, node.children.size]
-  for done, segment in segments {
+  var words: List<Int> = [node.entry, node.folder_rule, node.children.size]
+  for done, label in labels {
     invariant words.size == 3 + 2 * done
     invariant every branch in 0..done {
-      words[4 + 2 * branch] == offsets[node.children[segments[branch]]]
+      words[4 + 2 * branch] == offsets[node.children[labels[branch]]]
     }
 
     invariant every file: List<u8> {
       if leads_to(@bytes, file) {
         leads_to(old @bytes, file) and every branch in 0..done {
-          layout.text_at(file, words[3 + 2 * branch]) == segments[branch].bytes
+          layout.text_at(file, words[3 + 2 * branch]) == labels[branch].bytes
         }
       }
     }
 
-    words.extend([@add_text(segment), offsets[node.children[segment]]])
+    words.extend([@add_text(label), offsets[node.children[label]]])
   }
 
   offset = @add_words(words)
   prove every file: List<u8> {
     if leads_to(@bytes, file) { has_node(file, offset, node, offsets) }
   } by {
-    prove every branch, segment in segments {
-      layout.label(file, offset, branch) == segment.bytes
-        and layout.target(file, offset, branch) == offsets[node.children[segment]]
+    prove every branch, label in labels {
+      layout.label(file, offset, branch) == label.bytes
+        and layout.target(file, offset, branch) == offsets[node.children[label]]
     } by {
       prove layout.word(file, offset, 3 + 2 * branch) == words[3 + 2 * branch]
     }
 
-    branches_make_node(file, offset, node, offsets, segments)
+    branches_make_node(file, offset, node, offsets, labels)
   }
 
   offset

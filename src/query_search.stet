@@ -40,7 +40,7 @@ fn MapFile.page(self, path: [Text]) -> Offset? {
     node = try @child(node, segment)
   }
 
-  @rule_of(node, :query)
+  @link(node, 0)
 }
 
 data Best { parameters: Parameters, record: Offset }
@@ -81,8 +81,7 @@ fn MapFile.best_below(self, top: Offset, wanted: Parameters) -> Best? {
         layout.node_at(@bytes, top, chosen) == Int(child) and layout.is_node(@bytes, child)
       }
 
-      if @rule_of(child, :query) is some(record)
-          and query_string.beats(chosen, best?.parameters else []) {
+      if @link(child, 0) is some(record) and query_string.beats(chosen, best?.parameters else []) {
         best = Best { parameters: chosen, record }
       }
 

@@ -13,48 +13,49 @@ spec fn lists_source(file: [u8], words: [Int], at: Int, source: Source) -> Bool 
 // Whether the record at this offset is this node, given the offset of each node in the tree.
 spec fn has_node(file: [u8], offset: Int, node: Node, offsets: [Int]) -> Bool {
   layout.is_node(file, offset)
-    and layout.word(file, offset, 0) == node.exact
-    and layout.word(file, offset, 1) == node.folder
-    and every segment: Text {
-      match node.children.get(segment) {
+    and layout.word(file, offset, 0) == node.entry
+    and layout.word(file, offset, 1) == node.folder_rule
+    and every label: Text {
+      match node.children.get(label) {
         some(child) =>
-          0 <= child < offsets.size and layout.child(file, offset, segment.bytes) == offsets[child]
-        none => layout.child(file, offset, segment.bytes) is none
+          0 <= child < offsets.size and layout.child(file, offset, label.bytes) == offsets[child]
+        none => layout.child(file, offset, label.bytes) is none
       }
     }
 }
 
-// Whether each path leads to the same rules in the file as in the tree.
+// Whether each path leads to the same records in the file as in the tree.
 spec fn has_tree(file: [u8], root: Int, tree: Tree) -> Bool {
-  every path: Segments { has_path(file, root, tree, path) }
+  every path: Labels { has_path(file, root, tree, path) }
 }
 
 spec fn has_path(file: [u8], root: Int, tree: Tree, path: [Text]) -> Bool {
   node = layout.node_at(file, root, path) else return path_tree.node_at(tree.nodes, path) is none
   layout.is_node(file, node)
-    and layout.word(file, node, 0) == tree.rule_at(path, :exact)
-    and layout.word(file, node, 1) == tree.rule_at(path, :folder)
+    and layout.word(file, node, 0) == tree.stored_at(path, :entry)
+    and layout.word(file, node, 1) == tree.stored_at(path, :folder_rule)
 }
 
-proof fn branches_make_node(file: [u8], offset: Int, node: Node, offsets: [Int], segments: [Text]) {
-  require every j in 0..segments.size {
-    every i in 0..j { segments[i].bytes.less(segments[j].bytes) }
+proof fn branches_make_node(file: [u8], offset: Int, node: Node, offsets: [Int], labels: [Text]) {
+  require every j in 0..labels.size {
+    every i in 0..j { labels[i].bytes.less(labels[j].bytes) }
   }
 
-  require every segment: Text { segments.has(segment) == node.children.has(segment) }
-  require layout.word(file, offset, 0) == node.exact, layout.word(file, offset, 1) == node.folder
-  require layout.word(file, offset, 2) == segments.size
-  require every branch, segment in segments {
-    node.children.get(segment) is some(child)
+  require every label: Text { labels.has(label) == node.children.has(label) }
+  require layout.word(file, offset, 0) == node.entry,
+    layout.word(file, offset, 1) == node.folder_rule
+  require layout.word(file, offset, 2) == labels.size
+  require every branch, label in labels {
+    node.children.get(label) is some(child)
       and 0 <= child < offsets.size
-      and layout.label(file, offset, branch) == segment.bytes
+      and layout.label(file, offset, branch) == label.bytes
       and layout.target(file, offset, branch) == offsets[child]
   }
 
   claim has_node(file, offset, node, offsets)
 }
 
-proof fn same_way_down(file: [u8], tree: Tree, offsets: [Int], path: Segments) {
+proof fn same_way_down(file: [u8], tree: Tree, offsets: [Int], path: Labels) {
   require offsets.size == tree.nodes.size
   require every position, node in tree.nodes { has_node(file, offsets[position], node, offsets) }
   claim layout.node_at(file, offsets[0], path)
