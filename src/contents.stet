@@ -38,8 +38,8 @@ pub spec fn is_page(file: [u8], top: Int, rules: RuleSet, found: Page?) -> Bool 
 
 pub spec fn is_query_record(file: [u8], offset: Int, rules: RuleSet, found: QueryRule?) -> Bool {
   supplied = found else return offset == layout.nothing
-  layout.word(file, offset, 0) is some(query)
-    and layout.word(file, offset, 1) is some(rule)
+  layout.word(file, offset, :written_query) is some(query)
+    and layout.word(file, offset, :query_rule) is some(rule)
     and is_query_rule(file, query, rule, rules, supplied)
 }
 

@@ -40,6 +40,33 @@ pub const checksum_at = 8
 pub const root_at = 12
 pub const header_size = 16
 
+// Which word of its record each field is. The writer lists a record's words without using this, so
+// its proofs catch a slip here.
+pub table Field | position: u8 {
+  // Of a node
+  entry         | 0
+  folder_rule   | 1
+  branch_count  | 2
+  // Of a branch
+  label         | 0
+  target        | 1
+  // Of a rule
+  destination   | 0
+  chain_end     | 1
+  chain_length  | 2
+  source_count  | 3
+  // Of a source
+  department    | 0
+  note          | 1
+  file_name     | 2
+  line          | 3
+  // Of a query record
+  written_query | 0
+  query_rule    | 1
+  // Of a text
+  text_size     | 0
+}
+
 pub const node_head_size = 3 * word_size
 pub const branch_size = 2 * word_size
 pub const rule_head_size = 4 * word_size
@@ -91,58 +118,62 @@ pub spec fn pages_root(file: [u8]) -> u32 {
   file.le32(file.size - word_size) else nothing
 }
 
-// One field of a record, or none if it isn't in the file. No record starts in the header.
-pub spec fn word(file: [u8], record: Int, field: Int) -> u32? {
-  at = record + field * word_size
+pub spec fn word(file: [u8], record: Int, field: Field) -> u32? {
+  word_at(file, record, field.position)
+}
+
+// One word of a record, or none if it isn't in the file. No record starts in the header.
+pub spec fn word_at(file: [u8], record: Int, position: Int) -> u32? {
+  at = record + position * word_size
   if at < header_size or at + word_size > file.size { return none }
   file.le32(at)
 }
 
 pub spec fn text_at(file: [u8], offset: Int) -> [u8]? {
   start = offset + word_size
-  end = start + (try word(file, offset, 0))
+  end = start + (try word(file, offset, :text_size))
   if start <= end <= file.size { file[start..end] } else { none }
 }
 
 // The text that a field refers to.
-pub spec fn text(file: [u8], record: Int, field: Int) -> [u8]? {
+pub spec fn text(file: [u8], record: Int, field: Field) -> [u8]? {
   text_at(file, try word(file, record, field))
 }
 
 // Whether the record at this offset is this rule, with the end of its chain and all of its credits.
 pub spec fn is_rule(file: [u8], offset: Int, rule: Rule, end: Address, length: Int) -> Bool {
-  text(file, offset, 0) == rule.to.spelling()
-    and text(file, offset, 1) == end.spelling()
-    and word(file, offset, 2) == length
+  text(file, offset, :destination) == rule.to.spelling()
+    and text(file, offset, :chain_end) == end.spelling()
+    and word(file, offset, :chain_length) == length
     and has_sources(file, offset, rule.sources)
 }
 
 pub spec fn has_sources(file: [u8], offset: Int, sources: [Source]) -> Bool {
-  word(file, offset, 3) == sources.size and every index, source in sources {
+  word(file, offset, :source_count) == sources.size and every index, source in sources {
     is_source(file, offset + rule_head_size + index * source_size, source)
   }
 }
 
 pub spec fn is_source(file: [u8], offset: Int, source: Source) -> Bool {
-  text(file, offset, 0) == source.department.bytes
-    and text(file, offset, 1) == source.note.bytes
-    and text(file, offset, 2) == source.file.bytes
-    and word(file, offset, 3) == source.line
+  text(file, offset, :department) == source.department.bytes
+    and text(file, offset, :note) == source.note.bytes
+    and text(file, offset, :file_name) == source.file.bytes
+    and word(file, offset, :line) == source.line
 }
 
 pub spec fn label(file: [u8], node: Int, branch: Int) -> [u8]? {
-  text(file, node + node_head_size + branch * branch_size, 0)
+  text(file, node + node_head_size + branch * branch_size, :label)
 }
 
 pub spec fn target(file: [u8], node: Int, branch: Int) -> u32? {
-  word(file, node + node_head_size + branch * branch_size, 1)
+  word(file, node + node_head_size + branch * branch_size, :target)
 }
 
 // Whether a whole node is there, with its branches in order.
 pub spec fn is_node(file: [u8], node: Int) -> Bool {
-  count = word(file, node, 2) else return false
-  word(file, node, 0) is not none
-    and word(file, node, 1) is not none
+  count = word(file, node, :branch_count) else return false
+  word(file, node, :entry) is not none
+    and word(file, node, :folder_rule) is not none
     and every i in 0..count {
       label(file, node, i) is not none and target(file, node, i) is not none
     }
@@ -157,7 +188,7 @@ pub spec fn is_node(file: [u8], node: Int) -> Bool {
 
 // Where a node's branch with this label leads, found by looking at every branch.
 pub spec fn child(file: [u8], node: Int, wanted: [u8]) -> u32? {
-  branches = range_list(0, try word(file, node, 2))
+  branches = range_list(0, try word(file, node, :branch_count))
   target(file, node, try branches.find_where(branch => label(file, node, branch) == wanted))
 }
 
@@ -178,7 +209,7 @@ pub spec fn is_tree_below(file: [u8], top: Int) -> Bool {
 // The entry of the node that these labels lead to, or nothing.
 pub spec fn entry_at(file: [u8], top: Int, labels: [Text]) -> u32 {
   node = node_at(file, top, labels) else return nothing
-  word(file, node, 0) else nothing
+  word(file, node, :entry) else nothing
 }
 
 // The top of the tree of this page's query rules, or nothing.
@@ -203,27 +234,31 @@ pub spec fn has_query_trees(file: [u8]) -> Bool {
 pub spec fn is_page_tree(file: [u8], top: Int) -> Bool {
   is_tree_below(file, top) and every parameters: Parameters {
     record = entry_at(file, top, parameters)
-    record == nothing or (word(file, record, 0) is not none and word(file, record, 1) is not none)
+    record == nothing
+      or (word(file, record, :written_query) is not none
+        and word(file, record, :query_rule) is not none)
   }
 }
 
 // The offset of the rule of this kind that's stored for just this path, or nothing.
 pub spec fn rule_at(file: [u8], path: [Text], kind: Kind) -> u32 {
   node = node_at(file, root(file), path) else return nothing
-  word(file, node, if kind is :folder { 1 } else { 0 }) else nothing
+  word(file, node, if kind is :folder { :folder_rule } else { :entry }) else nothing
 }
 
 // Whether each exact rule's written destination is the spelling of a page.
 pub spec fn has_destinations(file: [u8]) -> Bool {
   every path: Segments {
     rule = rule_at(file, path, :exact)
-    rule == nothing or any to: Address { to.is_page() and text(file, rule, 0) == to.spelling() }
+    rule == nothing or any to: Address {
+      to.is_page() and text(file, rule, :destination) == to.spelling()
+    }
   }
 }
 
 // No two branches of a node have the same label, so the first match is the only one.
 pub proof fn child_is_target(file: [u8], node: Int, branch: Int) {
-  claim if is_node(file, node) and 0 <= branch < (word(file, node, 2) else 0) {
+  claim if is_node(file, node) and 0 <= branch < (word(file, node, :branch_count) else 0) {
     label(file, node, branch) is some(own) and child(file, node, own) == target(file, node, branch)
   }
 }

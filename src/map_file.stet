@@ -4,7 +4,7 @@ part query_search, winner, proofs/map_file, proofs/query_search
 
 import crc
 import ./address { Address }
-import ./layout { Version, word_size }
+import ./layout { Field, Version, word_size }
 import ./query_string { Parameter, Parameters }
 import ./rule_set { Kind, Source }
 
@@ -89,10 +89,12 @@ pub fn MapFile.find(self, path: [Text]) -> Match? {
 // Whether an exact rule's written destination is this page.
 fn MapFile.leads_to(self, rule: Offset, path: [Text]) -> Bool {
   claim every to: Address {
-    if is_stored(layout.text(@bytes, rule, 0), to, :exact) { succeeds and result == to.is_at(path) }
+    if is_stored(layout.text(@bytes, rule, :destination), to, :exact) {
+      succeeds and result == to.is_at(path)
+    }
   }
 
-  @destination_at(@word(rule, 0), :exact).is_at(path)
+  @destination_at(@word(rule, :destination), :exact).is_at(path)
 }
 
 // Finds the rule for a path as `find` does, but borrows nothing.
@@ -126,11 +128,11 @@ fn MapFile.match_at(self, node: Offset, kind: Kind, depth: Size) -> Match? {
 
 // In the tree of paths, a node's entry is its exact rule.
 fn MapFile.rule_of(self, node: Offset, kind: Kind) -> Offset? {
-  @link(node, if kind is :folder { 1 } else { 0 })
+  @link(node, if kind is :folder { :folder_rule } else { :entry })
 }
 
 // Returns the record that a field refers to, if there is one.
-fn MapFile.link(self, record: Offset, field: u8) -> Offset? {
+fn MapFile.link(self, record: Offset, field: Field) -> Offset? {
   offset = @word(record, field)
   if offset == layout.nothing { none } else { offset }
 }
@@ -144,7 +146,7 @@ inline fn MapFile.child(self, node: Offset, label: Str) -> Offset? {
 
   (index, is_equal) = try @branch_from(node, label)
   proof layout.child_is_target(@bytes, node, index)
-  if is_equal { @word(branch_at(node, index), 1) } else { none }
+  if is_equal { @word(branch_at(node, index), :target) } else { none }
 }
 
 // A binary search for the node's first branch whose label doesn't come before `least`. Returns its
@@ -152,7 +154,8 @@ inline fn MapFile.child(self, node: Offset, label: Str) -> Offset? {
 // them for every segment.
 inline fn MapFile.branch_from(self, node: Offset, least: Str) -> (u32, Bool)? {
   claim terminates
-  claim if layout.is_node(@bytes, node) and layout.word(@bytes, node, 2) is some(count) {
+  claim if layout.is_node(@bytes, node)
+      and layout.word(@bytes, node, :branch_count) is some(count) {
     succeeds and (result is none or (result?.0 else count) < count) and every branch in 0..count {
       layout.label(@bytes, node, branch) is some(label)
         and label.less(least) == (branch < (result?.0 else count))
@@ -160,7 +163,7 @@ inline fn MapFile.branch_from(self, node: Offset, least: Str) -> (u32, Bool)? {
     }
   }
 
-  count = Int(@word(node, 2))
+  count = Int(@word(node, :branch_count))
   var low = 0, high = count
   while low < high {
     invariant 0 <= low <= high <= count
@@ -173,7 +176,7 @@ inline fn MapFile.branch_from(self, node: Offset, least: Str) -> (u32, Bool)? {
     }
 
     middle = (low + high) / 2
-    label = @bytes_at(@word(branch_at(node, middle), 0))
+    label = @bytes_at(@word(branch_at(node, middle), :label))
     if label == least.bytes { return (u32(middle), true) }
     if label.less(least) { low = middle + 1 } else { high = middle }
   }
@@ -188,10 +191,12 @@ inline fn branch_at(node: Offset, index: Int) -> Int {
 // Returns the destination that the rule's department wrote.
 pub fn MapFile.written_destination(self, found: Match) -> Address {
   claim every to: Address {
-    if is_stored(layout.text(@bytes, found.rule, 0), to, found.kind) { succeeds and result == to }
+    if is_stored(layout.text(@bytes, found.rule, :destination), to, found.kind) {
+      succeeds and result == to
+    }
   }
 
-  @destination_at(@word(found.rule, 0), found.kind)
+  @destination_at(@word(found.rule, :destination), found.kind)
 }
 
 // Returns a query rule's query, as its first source wrote it.
@@ -209,15 +214,17 @@ pub fn MapFile.written_query(self, found: Match) -> Text? {
 // Returns the destination after shortening.
 pub fn MapFile.destination(self, found: Match) -> Address {
   claim every end: Address {
-    if is_stored(layout.text(@bytes, found.rule, 1), end, found.kind) { succeeds and result == end }
+    if is_stored(layout.text(@bytes, found.rule, :chain_end), end, found.kind) {
+      succeeds and result == end
+    }
   }
 
-  @destination_at(@word(found.rule, 1), found.kind)
+  @destination_at(@word(found.rule, :chain_end), found.kind)
 }
 
 // Returns how many rules were shortened into this one, counting itself.
 pub fn MapFile.chain_length(self, found: Match) -> Size {
-  claim if layout.word(@bytes, found.rule, 2) is some(length) {
+  claim if layout.word(@bytes, found.rule, :chain_length) is some(length) {
     if succeeds {
       result == length
     } else {
@@ -225,7 +232,7 @@ pub fn MapFile.chain_length(self, found: Match) -> Size {
     }
   }
 
-  length = Int(@word(found.rule, 2))
+  length = Int(@word(found.rule, :chain_length))
   if not 1 <= length <= @bytes.size / layout.rule_head_size { fail Unreadable.damaged }
   length
 }
@@ -236,7 +243,7 @@ pub fn MapFile.sources(self, found: Match) -> List<Source> {
   }
 
   var sources = List<Source>()
-  for index in 0..Int(@word(found.rule, 3)) {
+  for index in 0..Int(@word(found.rule, :source_count)) {
     invariant every stored: List<Source> {
       if layout.has_sources(@bytes, found.rule, stored) { sources == stored[..index] }
     }
@@ -249,10 +256,10 @@ pub fn MapFile.sources(self, found: Match) -> List<Source> {
     }
 
     sources.push(Source {
-      department: @text_at(@word(source, 0)),
-      note: @text_at(@word(source, 1)),
-      file: @text_at(@word(source, 2)),
-      line: @word(source, 3),
+      department: @text_at(@word(source, :department)),
+      note: @text_at(@word(source, :note)),
+      file: @text_at(@word(source, :file_name)),
+      line: @word(source, :line),
     })
   }
 
@@ -287,12 +294,12 @@ fn MapFile.bytes_at(self, text: Offset) -> [u8] {
   claim if layout.text_at(@bytes, text) is some(stored) { succeeds and result == stored }
 
   start = Int(text) + word_size
-  @bytes.slice(start, start + @word(text, 0)) else fail Unreadable.damaged
+  @bytes.slice(start, start + @word(text, :text_size)) else fail Unreadable.damaged
 }
 
 // Returns one field of the record at this offset.
-fn MapFile.word(self, record: Size, field: u8) -> u32 {
+fn MapFile.word(self, record: Size, field: Field) -> u32 {
   claim if layout.word(@bytes, record, field) is some(stored) { succeeds and result == stored }
 
-  @bytes.le32(record + Int(field) * word_size) else fail Unreadable.damaged
+  @bytes.le32(record + Int(field.position) * word_size) else fail Unreadable.damaged
 }

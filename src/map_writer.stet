@@ -109,7 +109,7 @@ fn Writer.add_words(edit self, words: [Int]) -> Int {
   claim every file: List<u8> {
     if succeeds and leads_to(@bytes, file) {
       leads_to(old @bytes, file)
-        and every field, word in words { layout.word(file, result, field) == word }
+        and every position, word in words { layout.word_at(file, result, position) == word }
     }
   }
 
@@ -331,7 +331,7 @@ fn Writer.add_node(edit self, node: Node, offsets: [Int]) -> Int {
       layout.label(file, offset, branch) == label.bytes
         and layout.target(file, offset, branch) == offsets[node.children[label]]
     } by {
-      prove layout.word(file, offset, 3 + 2 * branch) == words[3 + 2 * branch]
+      prove layout.word_at(file, offset, 3 + 2 * branch) == words[3 + 2 * branch]
     }
 
     branches_make_node(file, offset, node, offsets, labels)

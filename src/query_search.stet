@@ -16,8 +16,8 @@ fn MapFile.find_query(self, at: Address) -> Match? {
   Match {
     kind: :query,
     depth: at.path.size,
-    rule: @word(record, 1),
-    query: @word(record, 0),
+    rule: @word(record, :query_rule),
+    query: @word(record, :written_query),
     parameters,
   }
 }
@@ -40,7 +40,7 @@ fn MapFile.page(self, path: [Text]) -> Offset? {
     node = try @child(node, segment)
   }
 
-  @link(node, 0)
+  @link(node, :entry)
 }
 
 data Best { parameters: Parameters, record: Offset }
@@ -81,7 +81,8 @@ fn MapFile.best_below(self, top: Offset, wanted: Parameters) -> Best? {
         layout.node_at(@bytes, top, chosen) == Int(child) and layout.is_node(@bytes, child)
       }
 
-      if @link(child, 0) is some(record) and query_string.beats(chosen, best?.parameters else []) {
+      if @link(child, :entry) is some(record)
+          and query_string.beats(chosen, best?.parameters else []) {
         best = Best { parameters: chosen, record }
       }
 
@@ -137,8 +138,8 @@ fn MapFile.next_branch(self, fork: Fork, wanted: Parameters) -> (Size, Offset)? 
     (index, is_equal) = try @branch_from(fork.node, wanted[position])
     proof layout.child_is_target(@bytes, fork.node, index)
     branch = branch_at(fork.node, index)
-    if is_equal { return (position, @word(branch, 1)) }
-    label = @bytes_at(@word(branch, 0))
+    if is_equal { return (position, @word(branch, :target)) }
+    label = @bytes_at(@word(branch, :label))
     position += 1 + wanted[position + 1..].partition_point(parameter => parameter.bytes.less(label))
   }
 

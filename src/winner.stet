@@ -28,8 +28,8 @@ pub spec fn MapFile.is_stored_query_winner(self, at: Address, found: Match?) -> 
     and not winner.is_borrowed
     and winner.depth == at.path.size
     and @has_match(at, winner.parameters)
-    and layout.word(@bytes, record, 0) == winner.query
-    and layout.word(@bytes, record, 1) == winner.rule
+    and layout.word(@bytes, record, :written_query) == winner.query
+    and layout.word(@bytes, record, :query_rule) == winner.rule
     and every other: Parameters {
       if @has_match(at, other) { not query_string.beats(other, winner.parameters) }
     }
@@ -51,7 +51,7 @@ pub spec fn MapFile.is_stored_path_winner(self, path: [Text], found: Match?) -> 
       and layout.rule_at(@bytes, other, :exact) != layout.nothing {
     lent = layout.rule_at(@bytes, other, :exact)
     return every to: Address {
-      if is_stored(layout.text(@bytes, lent, 0), to, :exact) {
+      if is_stored(layout.text(@bytes, lent, :destination), to, :exact) {
         if to.site is none and to.path == path {
           @is_stored_own_winner(path, found) and found?.is_borrowed != true
         } else {

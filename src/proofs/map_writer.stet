@@ -13,8 +13,8 @@ spec fn lists_source(file: [u8], words: [Int], at: Int, source: Source) -> Bool 
 // Whether the record at this offset is this node, given the offset of each node in the tree.
 spec fn has_node(file: [u8], offset: Int, node: Node, offsets: [Int]) -> Bool {
   layout.is_node(file, offset)
-    and layout.word(file, offset, 0) == node.entry
-    and layout.word(file, offset, 1) == node.folder_rule
+    and layout.word(file, offset, :entry) == node.entry
+    and layout.word(file, offset, :folder_rule) == node.folder_rule
     and every label: Text {
       match node.children.get(label) {
         some(child) =>
@@ -32,8 +32,8 @@ spec fn has_tree(file: [u8], root: Int, tree: Tree) -> Bool {
 spec fn has_path(file: [u8], root: Int, tree: Tree, path: [Text]) -> Bool {
   node = layout.node_at(file, root, path) else return path_tree.node_at(tree.nodes, path) is none
   layout.is_node(file, node)
-    and layout.word(file, node, 0) == tree.stored_at(path, :entry)
-    and layout.word(file, node, 1) == tree.stored_at(path, :folder_rule)
+    and layout.word(file, node, :entry) == tree.stored_at(path, :entry)
+    and layout.word(file, node, :folder_rule) == tree.stored_at(path, :folder_rule)
 }
 
 proof fn branches_make_node(file: [u8], offset: Int, node: Node, offsets: [Int], labels: [Text]) {
@@ -42,9 +42,9 @@ proof fn branches_make_node(file: [u8], offset: Int, node: Node, offsets: [Int],
   }
 
   require every label: Text { labels.has(label) == node.children.has(label) }
-  require layout.word(file, offset, 0) == node.entry,
-    layout.word(file, offset, 1) == node.folder_rule
-  require layout.word(file, offset, 2) == labels.size
+  require layout.word(file, offset, :entry) == node.entry,
+    layout.word(file, offset, :folder_rule) == node.folder_rule
+  require layout.word(file, offset, :branch_count) == labels.size
   require every branch, label in labels {
     node.children.get(label) is some(child)
       and 0 <= child < offsets.size

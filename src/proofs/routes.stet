@@ -3,7 +3,9 @@ part of routes
 
 spec fn reads_as(file: [u8], rule: Match, end: Address) -> Bool {
   every stored: Address {
-    if stored.is_page() and layout.text(file, rule.rule, 1) == stored.spelling() { end == stored }
+    if stored.is_page() and layout.text(file, rule.rule, :chain_end) == stored.spelling() {
+      end == stored
+    }
   }
 }
 
