@@ -145,17 +145,6 @@ pub fn parse(written: [u8]) -> Address? {
   split(site, rest.strip_prefix("/") else rest)
 }
 
-// `parse` would escape a line break or a tab, but in what a person supplies, one means that a
-// second address or another column has been run together with the first. A byte that isn't part of
-// any UTF-8 character, as in an old log, doesn't count as one.
-pub fn has_control_char(written: [u8]) -> Bool {
-  if written.all(byte => byte is ' '..='~') { return false }  // Most addresses need no decoding.
-  text = written.utf8_lossy()
-  text.has_controls() or text.contains("\u{2028}") or text.contains("\u{2029}")
-}
-
-pub const control_char_complaint = "has a line break, a tab or another control character in it"
-
 fn is_web_site(site: Str) -> Bool {
   parts = url.parse(site) else return false
   is_web = parts.normalized_scheme() is some("http" | "https")

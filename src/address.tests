@@ -1,8 +1,6 @@
-import ./samples { control_chars }
+import ./samples { at }
 
 fn spelling(written: Str) -> Text? { parse(written).map(address => address.text()) }
-
-fn at(written: Str) -> Address { parse(written) else panic("not an address") }
 
 test spelling {
   "/"                                => "/"
@@ -92,25 +90,6 @@ test "all the spellings of a page are one address" (name: List<PathByte>) {
   written = concat(["/a", name.flat_map(part => part.written())])
   escaped = "/a{name.map(part => "%{Int(part.byte).hex(2)}").join("")}"
   expect parse_local(written) == at(escaped) and parse(written) == at(escaped)
-}
-
-test "only Unicode's control characters and line breaks count as such" {
-  var found = Set<Char>()
-  for code in u32(0)..=0x10ffff {
-    if Char.of(code) is some(c) and has_control_char("/a{c}b") { found.add(c) }
-  }
-
-  expect found == Set.of(control_chars())
-}
-
-// The bytes that those characters have in UTF-8, and some that are near them.
-const near_controls: List<u8> = [
-  'a', 0x80, 0x85, 0x92, 0x9f, 0xa0, 0xa8, 0xa9, 0xc2, 0xc3, 0xe2, 0xf0, 0xff,
-]
-
-test "bytes that aren't UTF-8 neither hide a control character nor make one" (picks: List<u8>) {
-  written = picks.map(pick => near_controls[Int(pick) % near_controls.size])
-  expect has_control_char(written) == control_chars().any(c => written.contains("{c}"))
 }
 
 table Piece | text: Str {

@@ -10,12 +10,12 @@ import ./layout
 import ./loops
 import ./map_file { MapFile, Unreadable }
 import ./map_writer
-import ./padding
 import ./provenance { TracedHop, WrittenRule }
 import ./report
 import ./routes { HopLimit, Route }
 import ./rule_set { RuleSet }
 import ./sheet
+import ./typed_input
 
 // The only thing that's ever written is a whole map that compiled.
 claim before io.save(_, bytes, _) {
@@ -282,7 +282,7 @@ fn each_given<E>(addresses: [Text], handle: fn(Address) -> Status fails E) -> St
   if addresses.is_empty() { return each_listed(io.stdin(), handle) }
   var worst = Status.fine
   for written in addresses {
-    trimmed = padding.trim_bytes(system.raw_name_bytes(written))
+    trimmed = typed_input.trim_bytes(system.raw_name_bytes(written))
     status = handle_written(trimmed, "'{written}'", handle)
     worst = worst.or_worse(status)
   }
@@ -295,7 +295,7 @@ fn each_listed<E>(take list: io.Reader, handle: fn(Address) -> Status fails E) -
   var worst = Status.fine, line_number = 0
   list.each_line(line => {
     line_number += 1
-    written = padding.trim_bytes(line)
+    written = typed_input.trim_bytes(line)
     if written.is_empty() { return }
     worst = worst.or_worse(handle_written(written, "line {line_number}", handle))
   })
@@ -306,7 +306,10 @@ fn each_listed<E>(take list: io.Reader, handle: fn(Address) -> Status fails E) -
 // Handles one address, or else says what's wrong with the argument or the line that `place` names.
 fn handle_written<E>(written: [u8], place: Str, handle: fn(Address) -> Status fails E) -> Status {
   start = address.parse_local(written) else return refuse(place, "isn't a path that starts with /")
-  if address.has_control_char(written) { return refuse(place, address.control_char_complaint) }
+  if typed_input.has_control_char(written) {
+    return refuse(place, typed_input.control_char_complaint)
+  }
+
   handle(start)
 }
 

@@ -1,9 +1,9 @@
 // Reads the CSV files in which departments supply their rules.
 import csv
 import ./address { Address }
-import ./padding
 import ./query_string
 import ./rule_set { Conflict, Kind, RuleSet, Source }
+import ./typed_input
 
 const required_columns = ["kind", "from", "to", "department"]
 const optional_columns = ["note"]
@@ -38,7 +38,7 @@ fn Mistake.message(self) -> Text {
     :not_csv(kind) => "{kind.message()}"
     :missing_column(name) => "the header has no '{name}' column"
     :bad_kind => "'kind' has to be query, exact or folder"
-    :control_char(column) => "'{column}' {address.control_char_complaint}"
+    :control_char(column) => "'{column}' {typed_input.control_char_complaint}"
     :bad_from => "'from' has to be a path that starts with one /"
     :from_has_query => "'from' can't have a ? or a #, since this kind matches only the path: "
       + "use the query kind to match a query"
@@ -69,7 +69,7 @@ pub fn read_into(edit rules: RuleSet, file: Str, contents: [u8]) -> List<Problem
     // `named_reader` would refuse a repeated heading, even over columns that are ignored.
     var rows = csv.reader(text, ',')
     _ = rows.next()
-    headings = rows.row.map(name => padding.trim(name).lower_ascii())
+    headings = rows.row.map(name => typed_input.trim(name).lower_ascii())
     if mistake_in(headings) is some(mistake) { return [Problem { file, line: rows.line, mistake }] }
 
     while rows.next() {
@@ -78,7 +78,7 @@ pub fn read_into(edit rules: RuleSet, file: Str, contents: [u8]) -> List<Problem
       }
 
       // A spreadsheet writes an empty row as a line of commas.
-      if rows.row.all(cell => padding.trim(cell).is_empty()) { continue }
+      if rows.row.all(cell => typed_input.trim(cell).is_empty()) { continue }
       add_row(edit rules, file, Row { headings, cells: rows.row, line: rows.line }) catch mistake {
         problems.push(Problem { file, line: rows.line, mistake })
       }
@@ -137,7 +137,7 @@ fn check_query_from(from: Address, written: Str) {
 
 fn address_cell(row: Row, column: Str) -> Str {
   written = cell(row, column)
-  if address.has_control_char(written) { fail Mistake.control_char(column) }
+  if typed_input.has_control_char(written) { fail Mistake.control_char(column) }
   written
 }
 
@@ -149,5 +149,5 @@ fn has_star_in_path(written: Str) -> Bool {
 // A column that the file leaves out reads as empty.
 fn cell(row: Row, column: Str) -> Str {
   position = row.headings.find(column) else return ""
-  padding.trim(row.cells[position])
+  typed_input.trim(row.cells[position])
 }
