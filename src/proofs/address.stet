@@ -1,4 +1,4 @@
-// The terms and lemmas behind the claims of address.stet.
+// The terms and lemmas behind the claims of address.stet and its parts.
 part of address
 
 spec fn Address.after_slash(self) -> [u8] {
