@@ -65,14 +65,16 @@ Command is cli.Cli
 Follow is cli.Cli
 Build is cli.Cli { out as "-o --out MAP" }
 
-// How a run went, from best to worst.
-table Status  | exit_code: u8 {
-  fine        | 0
-  findings    | 1
-  trouble     | 2
-  lost_output | 101
-  closed_pipe | 141
+// How a command went, from best to worst.
+table Status | exit_code: u8 {
+  fine       | 0
+  findings   | 1
+  trouble    | 2
 }
+
+// These replace a command's own exit code if its standard output wasn't all written.
+const lost_output_code = 101
+const closed_pipe_code = 141
 
 fn Status.or_worse(self, other: Status) -> Status {
   claim result.exit_code == max(@exit_code, other.exit_code)
@@ -113,10 +115,10 @@ fn main() -> u8 {
   // The runtime reports lost output only in a run that would exit with 0.
   match Stdout.flush() {
     :done => status.exit_code
-    :failed(:closed) => Status.closed_pipe.exit_code
+    :failed(:closed) => closed_pipe_code
     :failed(reason) => {
       complain("standard output couldn't be written: {reason}")
-      Status.lost_output.exit_code
+      lost_output_code
     }
   }
 }

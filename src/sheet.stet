@@ -17,14 +17,14 @@ pub type Mistake =
   | bad_kind
   | control_char(column: Text)
   | bad_from
-  | from_has_query
-  | from_has_fragment
-  | from_has_star
+  | query_or_fragment_in_path_rule
+  | fragment_in_query_rule
+  | star_in_query_rule
   | no_parameter
   | empty_name
   | repeated_name
   | bad_to
-  | star(column: Text)
+  | star_in_path(column: Text)
   | no_department
   | conflict(Conflict)
 
@@ -40,15 +40,17 @@ fn Mistake.message(self) -> Text {
     :bad_kind => "'kind' has to be query, exact or folder"
     :control_char(column) => "'{column}' {typed_input.control_char_complaint}"
     :bad_from => "'from' has to be a path that starts with one /"
-    :from_has_query => "'from' can't have a ? or a #, since this kind matches only the path: "
-      + "use the query kind to match a query"
-    :from_has_fragment => "'from' can't have a #, since no rule matches a fragment"
-    :from_has_star => "'from' has a *: a query rule has no wildcards, and %2A names a real star"
+    :query_or_fragment_in_path_rule =>
+      "'from' can't have a ? or a #, since this kind matches only the path: "
+        + "use the query kind to match a query"
+    :fragment_in_query_rule => "'from' can't have a #, since no rule matches a fragment"
+    :star_in_query_rule =>
+      "'from' has a *: a query rule has no wildcards, and %2A names a real star"
     :no_parameter => "'from' needs a parameter in a query rule, as in /page.php?id=7"
     :empty_name => "'from' has a parameter with an empty name"
     :repeated_name => "'from' has a repeated parameter name"
     :bad_to => "'to' has to be a path that starts with one /, or an http or https URL"
-    :star(column) => "'{column}' has a * in its path: a folder rule needs no star, "
+    :star_in_path(column) => "'{column}' has a * in its path: a folder rule needs no star, "
       + "and %2A names a page that really has one"
     :no_department => "'department' is empty"
     :conflict(Conflict { to, source }) =>
@@ -110,7 +112,7 @@ fn add_row(edit rules: RuleSet, file: Str, row: Row) {
   }
 
   to = address.parse(address_cell(row, "to")) else fail Mistake.bad_to
-  if to.site is none and has_star_in_path(cell(row, "to")) { fail Mistake.star("to") }
+  if to.site is none and has_star_in_path(cell(row, "to")) { fail Mistake.star_in_path("to") }
   department = cell(row, "department")
   if department.is_empty() { fail Mistake.no_department }
 
@@ -119,15 +121,18 @@ fn add_row(edit rules: RuleSet, file: Str, row: Row) {
 }
 
 fn check_path_from(from: Address, written: Str) {
-  if from.query is not none or from.fragment is not none { fail Mistake.from_has_query }
-  if has_star_in_path(written) { fail Mistake.star("from") }
+  if from.query is not none or from.fragment is not none {
+    fail Mistake.query_or_fragment_in_path_rule
+  }
+
+  if has_star_in_path(written) { fail Mistake.star_in_path("from") }
 }
 
 fn check_query_from(from: Address, written: Str) {
   claim if succeeds { from.has_any_parameter() }
 
-  if written.has('*') { fail Mistake.from_has_star }
-  if from.fragment is not none { fail Mistake.from_has_fragment }
+  if written.has('*') { fail Mistake.star_in_query_rule }
+  if from.fragment is not none { fail Mistake.fragment_in_query_rule }
   query = from.query else fail Mistake.no_parameter
   if query_string.parameters(query).is_empty() { fail Mistake.no_parameter }
   names = query_string.names(query)

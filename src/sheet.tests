@@ -186,11 +186,11 @@ test mistake_in_query_rule {
   "/p?id=7&t&id=7"   => :repeated_name
   "/p?id=7&%69d=8"   => :repeated_name
   "/p?a+b=1&a%20b"   => :repeated_name
-  "/p?id=7#top"      => :from_has_fragment
-  "/p?id=7#"         => :from_has_fragment
-  "/p?id=*"          => :from_has_star
-  "/p?*"             => :from_has_star
-  "/*/../p?id=7"     => :from_has_star
+  "/p?id=7#top"      => :fragment_in_query_rule
+  "/p?id=7#"         => :fragment_in_query_rule
+  "/p?id=*"          => :star_in_query_rule
+  "/p?*"             => :star_in_query_rule
+  "/*/../p?id=7"     => :star_in_query_rule
   "?id=7"            => :bad_from
   "//p?id=7"         => :bad_from
   "http://a/p?id=7"  => :bad_from
