@@ -1,5 +1,10 @@
-// Finds the loops that pass a page with query rules. Whether a visitor leaves such a page depends
-// on their query, so this follows addresses through the compiled map, as a lookup would.
+// Reports a build's loops, which are of two kinds. A chain that loops stops the rules from
+// compiling, and chains.stet finds it. A loop that passes a page with query rules doesn't, and is
+// found here. So a build calls `report_from_map` if its rules compiled, and `report_without_map` if
+// they didn't.
+//
+// Whether a visitor leaves a page with query rules depends on their query, so the search follows
+// addresses through a compiled map, as a lookup would.
 //
 // It's enough to start from each such page with no query, and from each query rule's own address.
 // If a loop has a destination with its own query, all who take that hop go on alike, and one of
@@ -18,7 +23,7 @@ import ./routes { Hop }
 import ./rule_set { Page, RuleSet }
 
 // Reports each loop of the map that these rules compiled into, and returns how many there are.
-pub fn report_each(rules: RuleSet, compiled: [u8], report: fn([WrittenRule])) -> Int {
+pub fn report_from_map(rules: RuleSet, compiled: [u8], report: fn([WrittenRule])) -> Int {
   proved require contents.holds(compiled, rules)
 
   // There's a report just when exact and query rules would send some address round for ever.
@@ -44,17 +49,14 @@ pub fn report_each(rules: RuleSet, compiled: [u8], report: fn([WrittenRule])) ->
   }
 }
 
-// Reports each loop of rules that didn't compile, since these chains are loops.
-pub fn report_all(rules: RuleSet, known: chains.Loops, report: fn([WrittenRule])) {
+// Reports the chains whose loops stopped these rules from compiling, and then any other loops.
+pub fn report_without_map(rules: RuleSet, known: chains.Loops, report: fn([WrittenRule])) {
   for chain in known.all { report(chain.map(position => exact_rule(rules, position))) }
 
-  // No other loop has a rule of those chains, so the rest are searched with those rules led off the
-  // site. If they were removed, their pages could borrow others, and so make loops that aren't
-  // there.
+  // The search for the others needs a map. None of them has a rule of those chains, so they're all
+  // still there once those are broken.
   if rules.queries.is_empty() { return }
-  var rest = copy rules
-  off_site = address.parse("https://loop.invalid/") else panic("that's a URL")
-  for position in known.all.flatten() { rest.divert_exact(position, off_site) }
+  rest = with_loops_broken(rules, known)
   compiled = map_writer.compile(rest) catch e {
     match e {
       chains.Loops(_) => panic("those loops were broken")
@@ -62,7 +64,16 @@ pub fn report_all(rules: RuleSet, known: chains.Loops, report: fn([WrittenRule])
     }
   }
 
-  _ = report_each(rest, compiled.bytes, report)
+  _ = report_from_map(rest, compiled.bytes, report)
+}
+
+// Returns rules that compile, since each rule of these loops now leads off the site. If those were
+// removed instead, their pages could borrow others, and so make loops that aren't there.
+fn with_loops_broken(rules: RuleSet, known: chains.Loops) -> RuleSet {
+  var rest = copy rules
+  off_site = address.parse("https://loop.invalid/") else panic("that's a URL")
+  for position in known.all.flatten() { rest.break_loop_at(position, off_site) }
+  rest
 }
 
 fn exact_rule(rules: RuleSet, position: Int) -> WrittenRule {

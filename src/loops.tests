@@ -11,7 +11,7 @@ fn loops_in(written: Str) -> Text {
     expect sheet.read_into(edit rules, "a.csv", row).is_empty()
   }
 
-  count = report_each(rules, map_writer.compile(rules).bytes, found => {
+  count = report_from_map(rules, map_writer.compile(rules).bytes, found => {
     listed.push(found.map(rule => rule.from.text()).join(" "))
   })
 

@@ -24,7 +24,7 @@ claim before io.save(_, bytes, _) {
 
 // No loop was found in that map.
 claim before io.save(_, bytes, _) {
-  last loops.report_each(_, searched, _) returned 0 and searched == bytes
+  last loops.report_from_map(_, searched, _) returned 0 and searched == bytes
 }
 
 // It never takes the place of a file that was seen to hold anything but a map.
@@ -167,14 +167,14 @@ fn build(sheets: [cli.File], out: cli.File, either_slash: Bool) -> Status {
   // This goes on after a bad row, so that one run reports the loops too.
   compiled = map_writer.compile(rules) catch e {
     match e {
-      chains.Loops(known) => loops.report_all(rules, known, print_loop)
+      chains.Loops(known) => loops.report_without_map(rules, known, print_loop)
       map_writer.TooLarge(_) => complain("the map would be larger than 4 GiB")
     }
 
     return :findings
   }
 
-  loop_count = loops.report_each(rules, compiled.bytes, print_loop)
+  loop_count = loops.report_from_map(rules, compiled.bytes, print_loop)
   if is_refused or loop_count > 0 { return :findings }
 
   // Another file may have taken the map's place while the rules were read and compiled.

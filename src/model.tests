@@ -399,12 +399,12 @@ fn check_against(campus: Campus, visited: [Visit], spelling: Spelling, limit: Li
   // A clash would stop a build. The other rules are compiled here anyway, to try more of them.
   var reported = List<List<Text>>()
   compiled = map_writer.compile(rules) catch chains.Loops(known) {
-    loops.report_all(rules, known, found => reported.push(loop_of(found)))
+    loops.report_without_map(rules, known, found => reported.push(loop_of(found)))
     expect reported.sorted() == campus.loops()
     return
   }
 
-  count = loops.report_each(rules, compiled.bytes, found => reported.push(loop_of(found)))
+  count = loops.report_from_map(rules, compiled.bytes, found => reported.push(loop_of(found)))
   expect reported.sorted() == campus.loops() and count == reported.size
   map = map_file.open(compiled.bytes)
   for visit in visited {

@@ -109,13 +109,14 @@ pub fn RuleSet.add(edit self, kind: Kind, from: Address, to: Address, source: So
   }
 }
 
-// Gives the exact rule at this position another destination.
-pub fn RuleSet.divert_exact(edit self, position: Int, to: Address) {
+// Leads the exact rule at this position off the site. It's only for `loops.with_loops_broken`,
+// whose rules are searched for more loops and never saved.
+pub fn RuleSet.break_loop_at(edit self, position: Int, off_site: Address) {
   require 0 <= position < @exact.size
-  proved require to.is_page()
+  proved require off_site.is_page()
 
   path = copy @exact.key_at(position)
-  @exact[path].to = to
+  @exact[path].to = off_site
 }
 
 fn add_rule(edit rules: Map<Segments, Rule>, from: Segments, to: Address, source: Source) {
