@@ -1,16 +1,4 @@
-import ./rule_set { Source }
-
-// Reads rules that are written as "/a>/b /b?id=7>/c".
-fn rules_of(written: Str, either_slash: Bool = false) -> RuleSet {
-  var rules = RuleSet(either_slash)
-  for rule in written.words() {
-    [from, to] = rule.split('>').filter_map(side => address.parse(side)) else panic("not a rule")
-    source = Source { department: "Law", note: "", file: "a.csv", line: 2 }
-    rules.add(if from.query is none { :exact } else { :query }, from, to, source)
-  }
-
-  rules
-}
+import ./samples { rules_of }
 
 fn shortened(written: Str, either_slash: Bool = false) -> Text {
   shorten(rules_of(written, either_slash))

@@ -1,4 +1,4 @@
-import ./address { Address }
+import ./samples { at }
 
 // Each differs from the first in just one way.
 const ends = [
@@ -6,9 +6,7 @@ const ends = [
   "http://a/a?x#y", "https://a/a?x#y", "http://b/a?x#y", "http://a:81/a?x#y",
 ]
 
-fn ending_at(written: Str) -> Ending {
-  :arrived(address.parse(written) else panic("not an address"))
-}
+fn ending_at(written: Str) -> Ending { :arrived(at(written)) }
 
 test "two ends are the same only if every part of them is" {
   for before in ends {

@@ -1,16 +1,9 @@
-import ./sheet
+import ./samples { rules_of }
 
-// Reads rules that are written as "/a>/b /b?id=7>/c /d/>/e/", where the last is a folder rule.
 // Returns the `from` of each rule of each loop that passes a page with query rules.
 fn loops_in(written: Str) -> Text {
-  var rules = RuleSet(), listed = List<Text>()
-  for rule in written.words() {
-    from = rule.cut('>').0
-    kind = if from.has('?') { "query" } else if from.ends_with("/") { "folder" } else { "exact" }
-    row = "kind,from,to,department\n{kind},{rule.replace(">", ",")},Law"
-    expect sheet.read_into(edit rules, "a.csv", row).is_empty()
-  }
-
+  rules = rules_of(written)
+  var listed = List<Text>()
   count = report_from_map(rules, map_writer.compile(rules).bytes, found => {
     listed.push(found.map(rule => rule.from.text()).join(" "))
   })
@@ -30,7 +23,7 @@ test "coming back to a page isn't always a loop" {
       "/p?b>/p?a&b /p?a>/home",
       "/p?a>/q? /q>/p",
       "/p?a>http://other/p?a",
-      "/p?a>/d/p?a /d/>/",
+      "/p?a>/d/p?a /d/>>/",
     )
   ) == ""
 }

@@ -1,13 +1,12 @@
 // These tests run the real main on a simulated machine.
 import codec
-import crc
 import server/scenarios {
   CommandResult, check_all_or_nothing, check_concurrent, read_file, read_file_bytes, run_command,
   write_file,
 }
 import ./layout
 import ./model { Campus, Draft, Drafts, Journey, Limit, Spelling, Visit, buildable }
-import ./samples { Padding, control_chars }
+import ./samples { Padding, control_chars, reseal }
 
 const header = "kind,from,to,department,note\n"
 
@@ -377,7 +376,7 @@ test "a map of version 1, which could miss pages, is refused until it's built ag
 fn forge(text: Str) {
   var bytes = read_file_bytes("old.map") else panic("it was built")
   bytes[bytes.find_bytes(text) else panic("the map has this text")] = 0xff
-  bytes.store_le32(layout.checksum_at, crc.crc32(0, bytes[layout.root_at..]))
+  reseal(edit bytes, :paths_only)
   write_file("forged.map", bytes)
 }
 

@@ -1,4 +1,4 @@
-import ./samples { at, compile_rows }
+import ./samples { at, compile_rows, reseal }
 
 fn sample(either_slash: Bool = false) -> List<u8> {
   compile_rows(
@@ -95,7 +95,7 @@ test "a refusal says what's wrong" {
 test "an offset that leads out of the file is damage, even under a good checksum" {
   var bytes = sample()
   bytes.store_le32(layout.root_at, u32(bytes.size))
-  bytes.store_le32(layout.checksum_at, crc.crc32(0, bytes[layout.root_at..]))
+  reseal(edit bytes, :paths_only)
   expect open(bytes).find(["sci"]) fails :damaged
 }
 

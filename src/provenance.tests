@@ -1,6 +1,5 @@
-import crc
 import ./layout { Version }
-import ./samples { at, compile_rows }
+import ./samples { at, compile_rows, reseal }
 
 test "a forged map is either explained or called damaged" {
   (first, version) = each(
@@ -17,10 +16,7 @@ test "a forged map is either explained or called damaged" {
     for byte in [u8(0), 1, 16, '/', 0xff] {
       var forged = copy bytes
       forged[position] = byte
-      forged.store_le32(
-        layout.checksum_at,
-        crc.crc32(version.checksum_start, forged[layout.root_at..]),
-      )
+      reseal(edit forged, version)
       map = map_file.open(forged)
       _ = trace_route(map, routes.follow(map, at("/a?x&y&z"), 10)) catch reason {
         expect reason == :damaged

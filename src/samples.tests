@@ -1,18 +1,41 @@
 // Helpers that several modules' tests share.
+import crc
 import unicode
 import ./address { Address }
+import ./layout { Version }
 import ./map_writer
 import ./rule_set { RuleSet }
 import ./sheet
 
 pub fn at(written: Str) -> Address { address.parse(written) else panic("not an address") }
 
-// Compiles rows of kind, from, to and department, as if they were in a.csv below its header.
-pub fn compile_rows(rows: [Str], either_slash: Bool = false) -> List<u8> {
+// Reads rows of kind, from, to and department, as if they were in a.csv below its header.
+fn read_rows(rows: [Str], either_slash: Bool) -> RuleSet {
   var rules = RuleSet(either_slash)
   problems = sheet.read_into(edit rules, "a.csv", "kind,from,to,department\n{rows.join("\n")}")
   expect problems.is_empty()
-  map_writer.compile(rules).bytes
+  rules
+}
+
+pub fn compile_rows(rows: [Str], either_slash: Bool = false) -> List<u8> {
+  map_writer.compile(read_rows(rows, either_slash)).bytes
+}
+
+// Reads rules that are written as "/a>/b /b?id=7>/c /d/>>/e/", where the last is a folder rule.
+pub fn rules_of(written: Str, either_slash: Bool = false) -> RuleSet {
+  rows = written.words().map(rule => row_of(rule))
+  read_rows(rows.map(row => row[..]), either_slash)
+}
+
+fn row_of(rule: Str) -> Text {
+  (from, some(to)) = rule.cut('>') else panic("not a rule")
+  kind = if to.starts_with(">") { "folder" } else if from.has('?') { "query" } else { "exact" }
+  "{kind},{from},{to.trim_prefix(">")},Law"
+}
+
+// Makes a forged map's checksum good again.
+pub fn reseal(edit bytes: List<u8>, version: Version) {
+  bytes.store_le32(layout.checksum_at, crc.crc32(version.checksum_start, bytes[layout.root_at..]))
 }
 
 // What comes along unseen when text is pasted from a web page or a document.
