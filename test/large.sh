@@ -2,6 +2,7 @@
 # Runs each command on far more rules than a campus has. The set has one chain of 100,000 rules, a
 # folder with 100,000 children, and a path that's 50,000 segments deep.
 set -eu
+. "$(dirname "$0")/helpers.sh"
 count=${COUNT:-100000}
 
 awk -v count="$count" 'BEGIN {
@@ -34,15 +35,11 @@ cmp expected answers
 # One more rule at the chain's end changes where all of it leads.
 printf 'kind,from,to,department\nexact,/page/%d,/home,Press\n' "$count" > more.csv
 "$PROGRAM" build rules.csv more.csv -o new.map
-code=0
-"$PROGRAM" compare old.map new.map addresses > compared || code=$?
-[ "$code" = 1 ]
+expect_exit 1 "$PROGRAM" compare old.map new.map addresses > compared
 [ "$(tail -n 1 compared | tr -d ,)" = "$((count + 1)) the same $count changed 0 over the hop limit" ]
 
 # A rule back to its start makes it a loop.
 printf 'kind,from,to,department\nexact,/page/%d,/page/0,Press\n' "$count" > back.csv
-code=0
-"$PROGRAM" build rules.csv back.csv -o loop.map 2> refused || code=$?
-[ "$code" = 1 ]
+expect_exit 1 "$PROGRAM" build rules.csv back.csv -o loop.map
 [ ! -e loop.map ]
-[ "$(grep -c '^  exact ' refused)" = "$((count + 1))" ]
+[ "$(grep -c '^  exact ' err)" = "$((count + 1))" ]

@@ -1,13 +1,13 @@
 #!/bin/sh
 # Tests what the built program, $PROGRAM, does when its standard output can't be written.
 set -eu
+. "$(dirname "$0")/helpers.sh"
 
 # Runs a command with standard output as it is, and checks that its loss is reported.
 expect_loss() {
-  code=0
-  "$PROGRAM" "$@" 2> err || code=$?
-  if [ "$code" != 101 ] || [ "$(grep -c 'standard output' err)" != 1 ]; then
-    echo "$*: expected exit code 101 and one message, but got $code: $(cat err)" >&2
+  expect_exit 101 "$PROGRAM" "$@"
+  if [ "$(grep -c 'standard output' err)" != 1 ]; then
+    echo "$*: expected one message, but got: $(cat err)" >&2
     exit 1
   fi
 }
@@ -54,8 +54,10 @@ expect_every_loss >&-
 cmp old.map quiet.map
 
 # A reader that has seen enough ends the run quietly.
-{ "$PROGRAM" lookup old.map < long 2> err || echo $? > code; } | head -n 1 > first
-[ "$(cat code)" = 141 ]
+mkfifo to_head
+head -n 1 < to_head > first &
+expect_exit 141 "$PROGRAM" lookup old.map < long > to_head
+wait
 [ ! -s err ]
 
 # So does one that left before a short report began, even if SIGPIPE is ignored.
@@ -64,7 +66,5 @@ mkfifo pipe
 exec 3> pipe
 wait
 trap '' PIPE
-code=0
-"$PROGRAM" lookup old.map < endless >&3 2> err || code=$?
-[ "$code" = 141 ]
+expect_exit 141 "$PROGRAM" lookup old.map < endless >&3
 [ ! -s err ]

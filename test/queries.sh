@@ -1,6 +1,7 @@
 #!/bin/sh
 # Runs each command on pages that have 100,000 query rules.
 set -eu
+. "$(dirname "$0")/helpers.sh"
 count=${COUNT:-100000}
 
 # The rules of /cms share all but one parameter, and those of /grid share each with thousands more.
@@ -54,8 +55,6 @@ awk -v count="$count" 'BEGIN {
 
 # A rule back to the start of /next makes it a loop.
 printf 'kind,from,to,department\nquery,/next?id=%d,/next?id=1&t=x,Press\n' $((count + 1)) > back.csv
-code=0
-"$PROGRAM" build rules.csv back.csv -o loop.map 2> refused || code=$?
-[ "$code" = 1 ]
+expect_exit 1 "$PROGRAM" build rules.csv back.csv -o loop.map
 [ ! -e loop.map ]
-[ "$(grep -c '^  query ' refused)" = "$((count + 1))" ]
+[ "$(grep -c '^  query ' err)" = "$((count + 1))" ]

@@ -1,18 +1,7 @@
 #!/bin/sh
 # Tests the output and exit codes of the built program, $PROGRAM. It runs in an empty folder.
 set -eu
-
-# Runs a command, saves what it prints in the files out and err, and checks its exit code.
-expect_exit() {
-  expected_code=$1
-  shift
-  code=0
-  "$@" > out 2> err || code=$?
-  if [ "$code" != "$expected_code" ]; then
-    echo "$*: expected exit code $expected_code, but got $code: $(cat err)"
-    exit 1
-  fi
-}
+. "$(dirname "$0")/helpers.sh"
 
 expect_text() {
   grep -qF -- "$2" "$1" || { echo "expected '$2' in $1, but got: $(cat "$1")"; exit 1; }
@@ -27,7 +16,7 @@ expect_exit 1 "$PROGRAM" build rules.csv loop.csv -o site.map
 expect_text err 'a loop of 3 exact rules'
 
 # The second address has a Latin-1 byte, as an old log might.
-expect_exit 0 "$PROGRAM" lookup site.map /a "$(printf '/caf\351')"
+expect_exit 0 "$PROGRAM" lookup site.map /a "$(printf '/caf\351')" > out
 printf '/a -> /c\n/caf%%E9 has no rule\n' | diff - out
 
 # A map that's piped onward has nothing else mixed into it.
@@ -36,7 +25,7 @@ cmp site.map piped.map
 
 # A device is written to, and so is standard output if it's an empty file.
 expect_exit 0 "$PROGRAM" build rules.csv -o /dev/null
-expect_exit 0 "$PROGRAM" build rules.csv -o /dev/stdout
+expect_exit 0 "$PROGRAM" build rules.csv -o /dev/stdout > out
 cmp site.map out
 
 # A sheet isn't replaced by way of a link or an open descriptor.
@@ -61,5 +50,5 @@ if [ -e /dev/full ]; then
   cmp site.map quiet.map
 fi
 
-expect_exit 0 "$PROGRAM" --help
+expect_exit 0 "$PROGRAM" --help > out
 expect_text out usage

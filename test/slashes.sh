@@ -3,6 +3,7 @@
 # which leads to the other form of the next one's page, and a path that's 50,000 segments deep. A second
 # map has 100,000 rules that only add a slash.
 set -eu
+. "$(dirname "$0")/helpers.sh"
 count=${COUNT:-100000}
 
 awk -v count="$count" 'BEGIN {
@@ -26,18 +27,14 @@ cmp expected answers
 
 # Without the option, only the last rule's own page ends at the same place.
 "$PROGRAM" build rules.csv -o old.map
-code=0
-"$PROGRAM" compare old.map new.map addresses > compared || code=$?
-[ "$code" = 1 ]
+expect_exit 1 "$PROGRAM" compare old.map new.map addresses > compared
 [ "$(tail -n 1 compared | tr -d ,)" = "1 the same $((2 * count)) changed 0 over the hop limit" ]
 
 # A rule back to its start makes it a loop. The query rule has the build look for others too.
 printf 'kind,from,to,department\nexact,/page/%d,/page/0/,Press\nquery,/p?x,/q,Press\n' "$count" > back.csv
-code=0
-"$PROGRAM" build rules.csv back.csv --either-slash -o loop.map 2> refused || code=$?
-[ "$code" = 1 ]
+expect_exit 1 "$PROGRAM" build rules.csv back.csv --either-slash -o loop.map
 [ ! -e loop.map ]
-[ "$(grep -c '^  exact ' refused)" = "$((count + 1))" ]
+[ "$(grep -c '^  exact ' err)" = "$((count + 1))" ]
 
 # Rules that only add a slash make no loop, and each page goes on to the folder rule.
 awk -v count="$count" 'BEGIN {
