@@ -18,9 +18,16 @@ const old_rules = """
   folder,/news/,/news/archive/,Press,
   """
 
-// Runs a test's commands on a machine where old.csv has been built into old.map.
+// Each with_ function runs a test's commands on a new machine, which has the files that it names.
+fn with_no_files(scene: fn()) { scenarios.run(main, autostart: false, scene) }
+
+fn with_old_sheet(scene: fn()) {
+  scenarios.run(main, autostart: false, files: [("old.csv", old_rules)], scene)
+}
+
+// Here old.csv has been built into old.map.
 fn with_map(scene: fn()) {
-  scenarios.run(main, autostart: false, files: [("old.csv", old_rules)], () => {
+  with_old_sheet(() => {
     expect run_command("build old.csv -o old.map")
       == CommandResult { stderr: "2 exact rules (1 shortened) and 2 folder rules in 458 bytes\n" }
     scene()
@@ -59,14 +66,14 @@ test "a loop across two departments' files stops the build, and the old map stay
 }
 
 test "a no-break space after an address doesn't hide a loop" with scenarios {
-  with_map(() => {
+  with_no_files(() => {
     write_file("law.csv", "{header}exact,/a,/b\u{a0},Law,\nexact,/b,/a,Law,")
     expect run_command("build law.csv -o new.map").stderr.contains("a loop of 2 exact rules")
   })
 }
 
 test "an escaped apostrophe doesn't hide a loop" with scenarios {
-  with_map(() => {
+  with_no_files(() => {
     write_file("law.csv", "{header}exact,/o'brien,/staff,Arts,\nexact,/staff,/o%27brien,Law,")
     outcome = run_command("build law.csv -o new.map")
     expect outcome.exit_code == 1 and outcome.stderr.contains("a loop of 2 exact rules")
@@ -74,7 +81,7 @@ test "an escaped apostrophe doesn't hide a loop" with scenarios {
 }
 
 test "a bad row stops the build, and no map is written" with scenarios {
-  with_map(() => {
+  with_old_sheet(() => {
     write_file("law.csv", "{header}folder,/phys,/law,Law,")
     expect run_command("build law.csv old.csv -o new.map") == CommandResult {
       exit_code: 1,
@@ -86,7 +93,7 @@ test "a bad row stops the build, and no map is written" with scenarios {
 }
 
 test "a star that's meant as a wildcard stops the build" with scenarios {
-  with_map(() => {
+  with_no_files(() => {
     write_file("star.csv", "{header}folder,/old/*,/new/*,Arts,")
     expect run_command("build star.csv -o star.map") == CommandResult {
       exit_code: 1,
@@ -99,7 +106,7 @@ test "a star that's meant as a wildcard stops the build" with scenarios {
 }
 
 test "one build reports every file's bad rows, and its loops too" with scenarios {
-  with_map(() => {
+  with_no_files(() => {
     write_file("a.csv", "{header}exact,/a,/a,Law,\nexact,/b,/c,,\nexact,/c\nexact,d,/e,Law,")
     write_file("b.csv", "{header}page,/f,/g,Art,")
     expect run_command("build a.csv b.csv -o new.map") == CommandResult {
@@ -120,7 +127,7 @@ test "one build reports every file's bad rows, and its loops too" with scenarios
 }
 
 test "a build needs its rules, and won't overwrite them" with scenarios {
-  with_map(() => {
+  with_old_sheet(() => {
     expect run_command("build -o new.map").exit_code == 2
     expect run_command("build x.csv -o new.map") == trouble("\"x.csv\": no such file or folder")
     expect run_command("build old.csv -o ./old.csv") == not_a_map("./old.csv")
@@ -137,7 +144,7 @@ test "a build needs its rules, and won't overwrite them" with scenarios {
 }
 
 test "a build whose map's name was forgotten leaves the first sheet alone" with scenarios {
-  with_map(() => {
+  with_old_sheet(() => {
     write_file("law.csv", "{header}folder,/c%2B%2B/,/law/c++/,Law,")
     expect run_command("build -o old.csv law.csv") == not_a_map("old.csv")
     expect read_file("old.csv") == old_rules
@@ -207,7 +214,7 @@ test "lookup answers each address on its own line" with scenarios {
 }
 
 test "a page is found whether or not its punctuation is escaped" with scenarios {
-  with_map(() => {
+  with_no_files(() => {
     write_file(
       "arts.csv",
       """
@@ -245,7 +252,7 @@ const portal_rules = """
   """
 
 test "a query, a fragment and another site's path keep their punctuation" with scenarios {
-  with_map(() => {
+  with_no_files(() => {
     write_file("it.csv", portal_rules)
     expect run_command("build it.csv -o new.map").exit_code == 0
     list = "/help\n/faq\n/find\n/p?k=a|b&m=\{1}#x#y\n/phys/a|b?c=^\"#d#e\n"
@@ -263,7 +270,7 @@ test "a query, a fragment and another site's path keep their punctuation" with s
 }
 
 test "compare tells a second # in a fragment from its escape" with scenarios {
-  with_map(() => {
+  with_no_files(() => {
     write_file("was.csv", portal_rules.replace("#fees", "%23fees"))
     write_file("it.csv", portal_rules)
     expect run_command("build was.csv -o old.map").exit_code == 0
@@ -291,7 +298,7 @@ test "what can't be seen around an address changes no answer" (blanks: Padding) 
 }
 
 test "an Arabic letter mark around an address is dropped" with scenarios {
-  with_map(() => {
+  with_no_files(() => {
     write_file("a.csv", "{header}exact,/fees\u{61c},\u{61c}/new\u{61c},Bursar,")
     expect run_command("build a.csv -o new.map").exit_code == 0
     expect run_command("lookup new.map", input: "/fees\n\u{61c}/fees\u{61c}\n")
@@ -314,7 +321,7 @@ test "a lookup over the hop limit is reported with its trail, and the rest go on
 }
 
 test "a folder can move to a URL that ends in two slashes" with scenarios {
-  with_map(() => {
+  with_no_files(() => {
     archive = "https://archive.example/2005/http://"
     write_file("new.csv", "{header}folder,/mirror/,{archive},Library,")
     expect run_command("build new.csv -o new.map").exit_code == 0
@@ -403,7 +410,7 @@ test "the worst result sets the exit code, wherever it comes" with scenarios {
 }
 
 test "a route may take 10 hops by default, and no more" with scenarios {
-  with_map(() => {
+  with_no_files(() => {
     var rows: Text = header
     for step in 0..11 { rows.add("folder,/{step}/,/{step + 1}/,Law,\n") }
     write_file("new.csv", rows)
@@ -435,7 +442,7 @@ test "every command takes a hop limit of 1 to 100, and no other" (drawn: Int) wi
 }
 
 test "explain shows every rule of a shortened chain, and all who supplied it" with scenarios {
-  with_map(() => {
+  with_old_sheet(() => {
     write_file("law.csv", "{header}exact,/bursar/fees,/phys/tuition,Law,Ours too")
     expect run_command("build old.csv law.csv -o new.map").exit_code == 0
     expect run_command("explain new.map /fees.html#top /a") == CommandResult {
@@ -633,7 +640,7 @@ const cms_rules = """
   exact,/p,/p?id=1,Web
   """
 
-// Runs a test's commands on a machine where live.csv and cms.csv have been built into new.map.
+// Here live.csv and cms.csv have been built into new.map.
 fn with_query_map(scene: fn()) {
   scenarios.run(
     main,
@@ -760,7 +767,7 @@ test "a loop through a query rule stops the build, and is listed beside any othe
 }
 
 test "a query rule that clashes or has a star stops the build" with scenarios {
-  with_query_map(() => {
+  with_no_files(() => {
     rows = "query,/page.php?id=7&t=a+b,/fees,Law,\nquery,/page.php?t=a%20b&id=7,/grants,Arts,\n"
     write_file("bad.csv", "{header}{rows}query,/page.php?id=*,/fees,Law,")
     expect run_command("build bad.csv -o bad.map") == CommandResult {
@@ -788,8 +795,7 @@ const slash_rules = """
   folder,/physics/,/phys/,Web,
   """
 
-// Runs a test's commands on a machine where r.csv has been built into new.map with --either-slash,
-// and into old.map without it.
+// Here r.csv has been built into new.map with --either-slash, and into old.map without it.
 fn with_slash_maps(scene: fn()) {
   scenarios.run(main, autostart: false, files: [("r.csv", slash_rules)], () => {
     counts = "4 exact rules (0 shortened), 1 query rule (0 shortened) and 2 folder rules"
@@ -848,7 +854,7 @@ test "explain shows a borrowed rule as its row wrote it" with scenarios {
 }
 
 test "a chain is shortened through a borrowed rule" with scenarios {
-  with_slash_maps(() => {
+  with_no_files(() => {
     write_file("a.csv", "{header}exact,/a,/b,Law,\nexact,/b/,/c/,Art,")
     expect run_command("build a.csv --either-slash -o a.map").stderr
       .starts_with("2 exact rules (1 shortened)")
@@ -895,7 +901,7 @@ test "a borrowed rule that closes a loop stops the build, and is listed as writt
 }
 
 test "a rule that only adds or removes a slash isn't a loop" with scenarios {
-  with_slash_maps(() => {
+  with_no_files(() => {
     write_file(
       "a.csv",
       """
@@ -936,7 +942,7 @@ const earlier_map =
 
 test "an earlier program's map keeps its destinations, and lends no page a way back to itself"
     with scenarios {
-  with_map(() => {
+  with_no_files(() => {
     write_file("a.map", codec.from_base64(earlier_map) else panic("it's base64"))
     expect run_command("lookup a.map /a /a/")
       == CommandResult { stdout: "/a -> /b#c%23d%7Ce\n/a/ has no rule\n" }
@@ -945,7 +951,7 @@ test "an earlier program's map keeps its destinations, and lends no page a way b
 
 // If /a borrowed the rule of /a/, either sheet would have a second loop.
 test "a page whose own rule loops still borrows nothing" with scenarios {
-  with_slash_maps(() => {
+  with_no_files(() => {
     others =
       each("exact,/a/,/a,Art,\nquery,/p?x,/q,Art,", "exact,/a/,/p?x,Art,\nquery,/p?x,/a,Art,")
     write_file("a.csv", "{header}exact,/a,/a,Law,\n{others}")
@@ -1022,7 +1028,7 @@ test "a build replaces the map only if no rules clash or loop" (drafts: Drafts) 
 
 test "lookup prints the model's ends and trails" (drafts: Drafts, spelling: Spelling, limit: Limit)
     with scenarios {
-  with_map(() => {
+  with_no_files(() => {
     campus = buildable(drafts, either_slash: each(false, true))
     expect build_campus(campus, "new.map").exit_code == 0
     var expected = CommandResult {}
@@ -1075,7 +1081,7 @@ test "compare lists just the addresses whose ends differ in the model" (
   picks: List<u8>,
   either_slash: (Bool, Bool),
 ) with scenarios {
-  with_map(() => {
+  with_no_files(() => {
     old_campus =
       buildable(if dropped is some(draft) { common + [draft] } else { common }, either_slash.0)
     new_campus =
@@ -1105,7 +1111,8 @@ const exported_rules = "\u{feff}Department,Year, From ,TO,Kind,Note\r\n"
   + "Web,2018,/old/,/,folder,\r\n"
 
 test "a spreadsheet's export goes through every command" with scenarios {
-  scenarios.run(main, autostart: false, files: [("r.csv", exported_rules)], () => {
+  with_no_files(() => {
+    write_file("r.csv", exported_rules)
     built = run_command("build r.csv -o r.map")
     expect built.exit_code == 0 and built.stdout == ""
     expect built.stderr.starts_with("2 exact rules (1 shortened) and 4 folder rules")
