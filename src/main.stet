@@ -1,5 +1,5 @@
 // The command line, and all of the program's reading and writing.
-part commands/build
+part commands/build, commands/lookup, commands/explain
 
 import cli
 import io
@@ -127,26 +127,6 @@ fn run(command: Command) -> Status {
     :compare(old_map, new_map, list, options) =>
       compare(NamedMap.open(old_map), NamedMap.open(new_map), list.path(), options.max_hops)
   }
-}
-
-fn lookup(map: NamedMap, addresses: [Text], limit: HopLimit) -> Status {
-  claim if succeeds and result is :fine { has_every_route_arrived() }
-
-  each_given(addresses, start => {
-    route = map.follow(start, limit)
-    Console.print(report.answer(route))
-    status_of(route)
-  })
-}
-
-fn explain(map: NamedMap, addresses: [Text], limit: HopLimit) -> Status {
-  claim if succeeds and result is :fine { has_every_route_arrived() }
-
-  each_given(addresses, start => {
-    route = map.follow(start, limit)
-    Console.print(report.explanation(route, map.trace_route(route)))
-    status_of(route)
-  })
 }
 
 fn compare(old_map: NamedMap, new_map: NamedMap, list: Path?, limit: HopLimit) -> Status {
