@@ -1,9 +1,10 @@
-// These tests run the real main on a simulated machine.
+// These tests run the real main on a simulated machine. Each command's own tests are beside it in
+// commands/, and use the helpers here. This file has those that span several commands.
 import codec
 import server/scenarios { CommandResult, read_file_bytes, run_command, write_file }
 import ./layout
 import ./model { Campus, Journey, Spelling, Visit }
-import ./samples { Padding, control_chars, reseal }
+import ./samples { reseal }
 
 const header = "kind,from,to,department,note\n"
 
@@ -28,176 +29,6 @@ fn with_map(scene: fn()) {
     expect run_command("build old.csv -o old.map")
       == CommandResult { stderr: "2 exact rules (1 shortened) and 2 folder rules in 458 bytes\n" }
     scene()
-  })
-}
-
-fn trouble(message: Str) -> CommandResult {
-  CommandResult { exit_code: 2, stderr: "redirects: {message}\n" }
-}
-
-const bad_limit = "--max-hops: has to be from 1 to 100 (see --help)"
-
-const portal_rules = """
-  kind,from,to,department
-  exact,/help,https://portal.example/#/help#fees,IT
-  exact,/faq,https://portal.example/#/help%23fees,IT
-  exact,/find,https://lib.example/a|b^c?q=\{x}|`y`\\z&r=%7c<b>,Library
-  query,/p?k=a%7Cb,/q,Web
-  folder,/phys/,/science/,Physics
-  """
-
-test "what can't be seen around an address changes no answer" (blanks: Padding) with scenarios {
-  with_map(() => {
-    expected = CommandResult { stdout: "/phys/voil%C3%A0 -> /science/physics/voil%C3%A0\n" }
-    padded = blanks.around("/phys/voilà")
-    expect run_command("lookup old.map", input: "{blanks.around("")}\n{padded}\n") == expected
-    expect run_command("lookup old.map '{padded}'") == expected
-  })
-}
-
-test "an Arabic letter mark around an address is dropped" with scenarios {
-  with_no_files(() => {
-    write_file("a.csv", "{header}exact,/fees\u{61c},\u{61c}/new\u{61c},Bursar,")
-    expect run_command("build a.csv -o new.map").exit_code == 0
-    expect run_command("lookup new.map", input: "/fees\n\u{61c}/fees\u{61c}\n")
-      == CommandResult { stdout: "/fees -> /new\n/fees -> /new\n" }
-  })
-}
-
-test "a bad address is named, and the rest go on" with scenarios {
-  with_map(() => {
-    expect run_command("lookup old.map fees /a") == CommandResult {
-      ..trouble("'fees' isn't a path that starts with /"),
-      stdout: "/a has no rule\n",
-    }
-
-    expect run_command("lookup old.map", input: "\nhttp://a/\n/a\n") == CommandResult {
-      ..trouble("line 2 isn't a path that starts with /"),
-      stdout: "/a has no rule\n",
-    }
-  })
-}
-
-test "a file that isn't a whole map gives no answers" with scenarios {
-  with_map(() => {
-    bytes = read_file_bytes("old.map") else panic("it was built")
-    write_file("cut.map", bytes[..bytes.size - 1])
-    expect run_command("lookup cut.map /a") == trouble("cut.map: the map is damaged")
-    expect run_command("lookup old.csv /a") == trouble("old.csv: it isn't a compiled redirect map")
-  })
-}
-
-test "a map of version 1, which could miss pages, is refused until it's built again"
-    with scenarios {
-  with_map(() => {
-    var bytes = read_file_bytes("old.map") else panic("it was built")
-    bytes.store_le32(layout.version_at, 1)
-    write_file("v1.map", bytes)
-    command = each(
-      "lookup v1.map",
-      "explain v1.map",
-      "compare v1.map old.map -",
-      "compare old.map v1.map -",
-    )
-    expect run_command(command, input: "/fees.html")
-      == trouble("v1.map: it has another version of the format, so build it again")
-    expect run_command("build old.csv -o v1.map").exit_code == 0
-    expect run_command(command, input: "/fees.html").exit_code == 0
-  })
-}
-
-// Saves a copy of old.map as forged.map, with a text spoiled and the checksum made good again.
-fn forge(text: Str) {
-  var bytes = read_file_bytes("old.map") else panic("it was built")
-  bytes[bytes.find_bytes(text) else panic("the map has this text")] = 0xff
-  reseal(edit bytes, :paths_only)
-  write_file("forged.map", bytes)
-}
-
-test "damage that's only met along a route is blamed on its own map" with scenarios {
-  with_map(() => {
-    damaged = trouble("forged.map: the map is damaged")
-    forge("/phys/tuition")
-    expect run_command("lookup forged.map /fees.html") == damaged
-    expect run_command("compare forged.map old.map -", input: "/fees.html") == damaged
-    expect run_command("compare old.map forged.map -", input: "/fees.html") == damaged
-
-    forge("Bursar")
-    expect run_command("explain forged.map /fees.html") == damaged
-  })
-}
-
-test "the worst result sets the exit code, wherever it comes" with scenarios {
-  with_map(() => {
-    expect run_command("lookup old.map {each("bad /news /a", "/a /news bad")}").exit_code == 2
-    list = each("bad\n/news\n/a", "/a\n/news\nbad")
-    expect run_command("lookup old.map", input: list).exit_code == 2
-    expect run_command("compare old.map old.map -", input: list).exit_code == 2
-  })
-}
-
-test "every command takes a hop limit of 1 to 100, and no other" (drawn: Int) with scenarios {
-  with_map(() => {
-    command = each("lookup old.map", "explain old.map", "compare old.map old.map -")
-    for limit in [0, 1, 100, 101, drawn % 200, drawn] {
-      outcome = run_command("{command} --max-hops={limit}", input: "/news/a")
-      if 1 <= limit <= 100 {
-        expect outcome.exit_code == 1 and outcome.stdout.contains("the limit of {limit} hop")
-      } else {
-        expect outcome == trouble(bad_limit)
-      }
-    }
-  })
-}
-
-test "a line break or a control character beyond ASCII is refused too" with scenarios {
-  with_map(() => {
-    complaint = "has a line break, a tab or another control character in it"
-    write_file("labs.csv", "{header}folder,/phys/labs/,/labs/,Physics,")
-    expect run_command("build old.csv labs.csv -o new.map").exit_code == 0
-    outcome = run_command("compare old.map new.map -", input: "/phys/x\u{85}/phys/labs/x\n")
-    expect outcome.exit_code == 2 and outcome.stderr.contains("line 1 {complaint}")
-
-    write_file("bad.csv", "{header}exact,/dean\u{92}s,/dean,Law,")
-    expect run_command("build bad.csv -o bad.map")
-      == CommandResult { exit_code: 1, stderr: "redirects: bad.csv:2: 'from' {complaint}\n" }
-
-    list = concat([
-      "/phys/x\u{85}/phys/y\n/phys/x\u{2028}/phys/y\n/phys/x\u{2029}y\n/phys/dean\u{92}s\n",
-      "/phys/a%C2%85b\n/phys/Å\n/phys/z\u{85}\n/phys/dean",
-      [0x92],
-      "s\n",
-    ])
-    expect run_command("lookup old.map", input: list) == CommandResult {
-      exit_code: 2,
-      stdout: """
-        /phys/a%C2%85b -> /science/physics/a%C2%85b
-        /phys/%C3%85 -> /science/physics/%C3%85
-        /phys/z -> /science/physics/z
-        /phys/dean%92s -> /science/physics/dean%92s
-
-        """,
-      stderr: [1, 2, 3, 4].map(line => "redirects: line {line} {complaint}\n").join(""),
-    }
-  })
-}
-
-test "two addresses are never answered as one" with scenarios {
-  with_map(() => {
-    complaint = "has a line break, a tab or another control character in it"
-    for between in control_chars() {
-      joined = "/a{between}/fees.html"
-      if between != '\n' {
-        expect run_command("lookup old.map", input: "{joined}\n/b")
-          == CommandResult { ..trouble("line 1 {complaint}"), stdout: "/b has no rule\n" }
-      }
-
-      // No argument can hold a NUL.
-      if between != '\0' {
-        expect run_command("lookup old.map '{joined}'")
-          == trouble("'/a\u{fffd}/fees.html' {complaint}")
-      }
-    }
   })
 }
 
@@ -260,39 +91,20 @@ fn with_slash_maps(scene: fn()) {
   })
 }
 
-// An earlier program built this with --either-slash, from the rows exact,/a,/a/?x and
-// query,/a/?x,/b#c#d|e. It let /a/ borrow the first, and it escaped the second's fragment.
-const earlier_map =
-  "Uk1BUAQAAAA35hZQXgAAAAUAAAAvYS8/eAMAAABMYXcAAAAABQAAAG8uY3N2EAAAABAAAAABAAAAAQAAABkAAAAg"
-    + "AAAAJAAAAAIAAAAtAAAAAAAAAAAAAAABAAAAYQAAAAAAAAAAAQAAAFkAAABNAAAAAQAAAHgMAAAAL2IjYyUyM2Ql"
-    + "N0NldwAAAHcAAAABAAAAAQAAABkAAAAgAAAAJAAAAAMAAAByAAAAhwAAAKcAAAAAAAAAAAAAAAMAAAA3OCAAAAAA"
-    + "AAAAAAEAAAC7AAAArwAAAMIAAAAAAAAAAAAAAAAAAAAAAAAAAQAAACAAAADWAAAAAAAAAAAAAAABAAAAWQAAAOIA"
-    + "AAD2AAAA"
+const portal_rules = """
+  kind,from,to,department
+  exact,/help,https://portal.example/#/help#fees,IT
+  exact,/faq,https://portal.example/#/help%23fees,IT
+  exact,/find,https://lib.example/a|b^c?q=\{x}|`y`\\z&r=%7c<b>,Library
+  query,/p?k=a%7Cb,/q,Web
+  folder,/phys/,/science/,Physics
+  """
 
-test "an earlier program's map keeps its destinations, and lends no page a way back to itself"
-    with scenarios {
-  with_no_files(() => {
-    write_file("a.map", codec.from_base64(earlier_map) else panic("it's base64"))
-    expect run_command("lookup a.map /a /a/")
-      == CommandResult { stdout: "/a -> /b#c%23d%7Ce\n/a/ has no rule\n" }
-  })
+fn trouble(message: Str) -> CommandResult {
+  CommandResult { exit_code: 2, stderr: "redirects: {message}\n" }
 }
 
-test "only build takes --either-slash, and its help explains it" with scenarios {
-  with_slash_maps(() => {
-    command = each(
-      "lookup old.map --either-slash /admissions",
-      "explain new.map /admissions --either-slash",
-      "compare old.map new.map - --either-slash",
-    )
-    outcome = run_command(command, input: "/law")
-    expect outcome.exit_code == 2
-      and outcome.stdout == ""
-      and outcome.stderr.contains("--either-slash")
-    help = run_command("build --help").stdout
-    expect help.contains("--either-slash") and help.contains("final slash")
-  })
-}
+const bad_limit = "--max-hops: has to be from 1 to 100 (see --help)"
 
 fn build_campus(campus: Campus, map: Str) -> CommandResult {
   for (file, text) in campus.sheets { write_file(file, text) }
@@ -313,6 +125,109 @@ fn outcome_of(journey: Journey) -> Text {
 fn visit_list(visits: [Visit], spelling: Spelling) -> Text {
   visits.map(visit => "{visit.written(spelling)}\n").join("")
 }
+
+// Options
+
+test "every command takes a hop limit of 1 to 100, and no other" (drawn: Int) with scenarios {
+  with_map(() => {
+    command = each("lookup old.map", "explain old.map", "compare old.map old.map -")
+    for limit in [0, 1, 100, 101, drawn % 200, drawn] {
+      outcome = run_command("{command} --max-hops={limit}", input: "/news/a")
+      if 1 <= limit <= 100 {
+        expect outcome.exit_code == 1 and outcome.stdout.contains("the limit of {limit} hop")
+      } else {
+        expect outcome == trouble(bad_limit)
+      }
+    }
+  })
+}
+
+test "only build takes --either-slash, and its help explains it" with scenarios {
+  with_slash_maps(() => {
+    command = each(
+      "lookup old.map --either-slash /admissions",
+      "explain new.map /admissions --either-slash",
+      "compare old.map new.map - --either-slash",
+    )
+    outcome = run_command(command, input: "/law")
+    expect outcome.exit_code == 2
+      and outcome.stdout == ""
+      and outcome.stderr.contains("--either-slash")
+    help = run_command("build --help").stdout
+    expect help.contains("--either-slash") and help.contains("final slash")
+  })
+}
+
+// Opening a map
+
+test "a file that isn't a whole map gives no answers" with scenarios {
+  with_map(() => {
+    bytes = read_file_bytes("old.map") else panic("it was built")
+    write_file("cut.map", bytes[..bytes.size - 1])
+    expect run_command("lookup cut.map /a") == trouble("cut.map: the map is damaged")
+    expect run_command("lookup old.csv /a") == trouble("old.csv: it isn't a compiled redirect map")
+  })
+}
+
+test "a map of version 1, which could miss pages, is refused until it's built again"
+    with scenarios {
+  with_map(() => {
+    var bytes = read_file_bytes("old.map") else panic("it was built")
+    bytes.store_le32(layout.version_at, 1)
+    write_file("v1.map", bytes)
+    command = each(
+      "lookup v1.map",
+      "explain v1.map",
+      "compare v1.map old.map -",
+      "compare old.map v1.map -",
+    )
+    expect run_command(command, input: "/fees.html")
+      == trouble("v1.map: it has another version of the format, so build it again")
+    expect run_command("build old.csv -o v1.map").exit_code == 0
+    expect run_command(command, input: "/fees.html").exit_code == 0
+  })
+}
+
+// An earlier program built this with --either-slash, from the rows exact,/a,/a/?x and
+// query,/a/?x,/b#c#d|e. It let /a/ borrow the first, and it escaped the second's fragment.
+const earlier_map =
+  "Uk1BUAQAAAA35hZQXgAAAAUAAAAvYS8/eAMAAABMYXcAAAAABQAAAG8uY3N2EAAAABAAAAABAAAAAQAAABkAAAAg"
+    + "AAAAJAAAAAIAAAAtAAAAAAAAAAAAAAABAAAAYQAAAAAAAAAAAQAAAFkAAABNAAAAAQAAAHgMAAAAL2IjYyUyM2Ql"
+    + "N0NldwAAAHcAAAABAAAAAQAAABkAAAAgAAAAJAAAAAMAAAByAAAAhwAAAKcAAAAAAAAAAAAAAAMAAAA3OCAAAAAA"
+    + "AAAAAAEAAAC7AAAArwAAAMIAAAAAAAAAAAAAAAAAAAAAAAAAAQAAACAAAADWAAAAAAAAAAAAAAABAAAAWQAAAOIA"
+    + "AAD2AAAA"
+
+test "an earlier program's map keeps its destinations, and lends no page a way back to itself"
+    with scenarios {
+  with_no_files(() => {
+    write_file("a.map", codec.from_base64(earlier_map) else panic("it's base64"))
+    expect run_command("lookup a.map /a /a/")
+      == CommandResult { stdout: "/a -> /b#c%23d%7Ce\n/a/ has no rule\n" }
+  })
+}
+
+// Saves a copy of old.map as forged.map, with a text spoiled and the checksum made good again.
+fn forge(text: Str) {
+  var bytes = read_file_bytes("old.map") else panic("it was built")
+  bytes[bytes.find_bytes(text) else panic("the map has this text")] = 0xff
+  reseal(edit bytes, :paths_only)
+  write_file("forged.map", bytes)
+}
+
+test "damage that's only met along a route is blamed on its own map" with scenarios {
+  with_map(() => {
+    damaged = trouble("forged.map: the map is damaged")
+    forge("/phys/tuition")
+    expect run_command("lookup forged.map /fees.html") == damaged
+    expect run_command("compare forged.map old.map -", input: "/fees.html") == damaged
+    expect run_command("compare old.map forged.map -", input: "/fees.html") == damaged
+
+    forge("Bursar")
+    expect run_command("explain forged.map /fees.html") == damaged
+  })
+}
+
+// All the commands together
 
 const exported_rules = "\u{feff}Department,Year, From ,TO,Kind,Note\r\n"
   + "Bursar,2004,/fees.html,/bursar/fees?y=2004#due,Exact,\"Moved, twice\"\r\n"
