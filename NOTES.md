@@ -39,7 +39,6 @@
 - In a tie between query rules, a name or a value comes before any longer one that starts with it.
 - Only a query rule drops the empty pieces of a visitor's query.
 - A chain goes on through a borrowed rule, and counts as shortened. Query rules stop it only at the form of the page that they name.
-- A shortened chain stops at each page that has any query rule, so exact rules that pass many such pages can exceed the hop limit.
 
 ### Builds and maps
 - A build reports every bad row and every loop, but stops reading a file where its CSV is broken, as by a row with too few cells.
@@ -50,5 +49,3 @@
 - A map records each rule file's name as it was given on the command line.
 - The spec's "binary" tree is a tree in a binary file, with a branch for each path segment.
 - A map that's built with `--either-slash` is written as version 4 of the format. Any other is version 3 if it has query rules, and otherwise version 2. A program from before either feature refuses the maps that use it.
-- A map can't pass 4 GiB, since its offsets have 32 bits.
-- Maps come only from our own builds. One that's forged along with its checksum can give any answer, or take a lot of memory.
