@@ -124,7 +124,6 @@ proof fn goes_down(
   spec last = chosen.size
   if leaves_at(key, wanted, chosen, last, forks[last].next) {
     takes_branch(file, top, wanted, forks, chosen, key, (position, child))
-    if key[last] != wanted[position] { comes_after(wanted, position, key[last]) }
   }
 }
 
@@ -150,12 +149,6 @@ proof fn goes_up(
     takes_branch(file, top, wanted, forks, chosen, key, branch)
     if branch is some((position, _)) { fits_in(key, wanted, last, position) }
   }
-}
-
-proof fn comes_after(wanted: [Parameter], position: Int, later: Parameter) {
-  require query_string.is_ascending(wanted), 0 <= position < wanted.size
-  require wanted.has(later), wanted[position] < later
-  claim position + 1 < wanted.size and wanted[position + 1] <= later
 }
 
 // A path that leads to a node passes one at each depth.
